@@ -1,0 +1,13 @@
+test "the balance is the purse plus taxes minus construction" {
+  var treasury = Treasury(100)
+  treasury.collect(30)
+  expect treasury.spend(45)
+  expect treasury == Treasury { purse: 100, taxes: 30, construction: 45, balance: 85 }
+}
+
+test "the last crown can be spent, but no more" {
+  var treasury = Treasury(10)
+  expect not treasury.spend(11)
+  expect treasury.spend(10)
+  expect treasury.balance == 0
+}
