@@ -1,0 +1,27 @@
+// The town's calendar, and the five eras that it builds in.
+import ./geometry { Distance }
+
+// Time is counted in months since the founding.
+pub type Month = Int where it >= 0
+
+pub const founding_year = 1200
+
+// `half_width` is from the middle of a street to its curb, in decimeters. `street_price` is for
+// each meter over level ground, and `tax_rate` is what a meter of frontage pays each year.
+pub table Era | title: Str | first_year: Int | half_width: Distance | street_price: Int
+    | tax_rate: F32 {
+  charter | "Charter lanes"    | 1200 | 24 | 10  | 0.13
+  guild   | "Guild rings"      | 1400 | 30 | 20  | 0.3
+  crown   | "Crown avenues"    | 1570 | 50 | 40  | 0.7
+  iron    | "Iron grid"        | 1730 | 42 | 60  | 1.0
+  garden  | "Garden crescents" | 1900 | 34 | 150 | 1.0
+}
+
+pub fn year_of(month: Month) -> Int { founding_year + month / 12 }
+
+pub fn Era.at(month: Month) -> Era {
+  Era.all.last_where(era => era.first_year <= year_of(month)) else :charter
+}
+
+expect Era.at(0) == :charter and Era.at(200 * 12 - 1) == :charter and Era.at(200 * 12) == :guild
+expect Era.at(5000 * 12) == :garden
