@@ -1,14 +1,15 @@
 // The town's calendar, and the five eras that it builds in.
-import ./geometry { Distance }
 
 // Time is counted in months since the founding.
 pub type Month = Int where it >= 0
+
+pub type HalfWidth = Int where 0 < it <= 100
 
 pub const founding_year = 1200
 
 // `half_width` is from the middle of a street to its curb, in decimeters. `street_price` is for
 // each meter over level ground, and `tax_rate` is what a meter of frontage pays each year.
-pub table Era | title: Str | first_year: Int | half_width: Distance | street_price: Int
+pub table Era | title: Str | first_year: Int | half_width: HalfWidth | street_price: Int
     | tax_rate: F32 {
   charter | "Charter lanes"    | 1200 | 24 | 10  | 0.13
   guild   | "Guild rings"      | 1400 | 30 | 20  | 0.3

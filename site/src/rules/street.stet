@@ -1,6 +1,6 @@
 // Streets, and the rule that keeps them from nearly meeting.
-import ./era { Era, Month }
-import ./geometry { Distance, Point, Segment, distance_squared, per_meter }
+import ./era { Era, HalfWidth, Month }
+import ./geometry { Point, Segment, distance_squared, per_meter }
 import ./polygon { Polygon }
 import ./treasury { Crowns }
 
@@ -11,7 +11,7 @@ pub const clearance = 120
 // which is the number that gives them their name. `roadway` is the ground between the curbs.
 pub type Street {
   pub readonly line: Segment,
-  pub readonly half_width: Distance,
+  pub readonly half_width: HalfWidth,
   pub readonly roadway: Polygon,
   pub readonly built: Month,
   pub readonly price: Crowns,

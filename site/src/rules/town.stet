@@ -1,0 +1,118 @@
+// Everything that has been built, and the money that paid for it. Other modules can only propose a
+// street or a lot, so the claims here hold however those are planned.
+import ./geometry { Point }
+import ./lot { Lot }
+import ./polygon { are_apart }
+import ./street { Street, join_or_keep_clear }
+import ./treasury { Crowns, Treasury }
+
+pub type Verdict = built | in_the_way | too_dear
+
+// Streets and lots are only ever added, so each list is in order of age.
+pub type Town {
+  pub readonly treasury: Treasury,
+  pub readonly streets: List<Street> = [],
+  pub readonly lots: List<Lot> = [],
+  junctions: Map<Point, List<Size>> = Map(),
+}
+  // What has been spent on construction is exactly the price of what stands.
+  claim @treasury.construction == @streets.sum(street => street.price)
+  // No street ends just short of another, or crosses it without a junction.
+  claim every later in 0..@streets.size {
+    every earlier in 0..later {
+      join_or_keep_clear(@streets[earlier].line, @streets[later].line)
+    }
+  }
+  // Every lot fronts a street.
+  claim every lot in @lots {
+    lot.street < @streets.size and lot.fronts(@streets[lot.street])
+  }
+  // No two lots overlap.
+  claim every later in 0..@lots.size {
+    every earlier in 0..later { are_apart(@lots[earlier].outline, @lots[later].outline) }
+  }
+  // No street runs over a lot.
+  claim every lot in @lots {
+    every street in @streets { are_apart(lot.outline, street.roadway) }
+  }
+
+pub fn Town.new(purse: Crowns) -> Town {
+  claim result.treasury.purse == purse and result.treasury.balance == purse
+
+  Town { treasury: Treasury(purse) }
+}
+
+// The positions in `streets` of those that end at this point.
+pub fn Town.streets_at(self, point: Point) -> List<Size> { @junctions.get(point) else [] }
+
+pub fn Town.has_room_for_street(self, street: Street) -> Bool {
+  @streets.all(other => join_or_keep_clear(other.line, street.line))
+    and @lots.all(lot => are_apart(lot.outline, street.roadway))
+}
+
+pub fn Town.build_street(edit self, street: Street) -> Verdict {
+  claim (result == :built)
+    == (old @has_room_for_street(street) and street.price <= old @treasury.balance)
+  claim if result == :built {
+    @streets == old @streets + [street]
+  } else {
+    @streets == old @streets
+  }
+
+  claim @treasury.purse == old @treasury.purse and @treasury.taxes == old @treasury.taxes
+
+  if not @has_room_for_street(street) { return :in_the_way }
+  if not @treasury.spend(street.price) { return :too_dear }
+  @junctions.get_or_insert(street.line.from, []).push(@streets.size)
+  @junctions.get_or_insert(street.line.to, []).push(@streets.size)
+  @streets.push(street)
+  :built
+}
+
+pub fn Town.has_room_for_lot(self, lot: Lot) -> Bool {
+  lot.street < @streets.size
+    and lot.fronts(@streets[lot.street])
+    and @lots.all(other => are_apart(other.outline, lot.outline))
+    and @streets.all(street => are_apart(lot.outline, street.roadway))
+}
+
+// Returns false, and changes nothing, if the lot would break a rule.
+pub fn Town.add_lot(edit self, lot: Lot) -> Bool {
+  claim result == old @has_room_for_lot(lot)
+  claim if result { @lots == old @lots + [lot] } else { identical(self, old self) }
+  claim @treasury == old @treasury
+
+  if not @has_room_for_lot(lot) { return false }
+  @lots.push(lot)
+  true
+}
+
+pub fn Town.yearly_taxes(self) -> Crowns { @lots.sum(lot => lot.tax) }
+
+pub fn Town.collect_taxes(edit self) {
+  claim @treasury.taxes == old @treasury.taxes + @lots.sum(lot => lot.tax)
+  claim @treasury.purse == old @treasury.purse
+
+  @treasury.collect(@yearly_taxes())
+}
+
+// The harm that the rules are there to prevent: ground that belongs to two people, or to someone
+// and to the street.
+pub proof fn no_ground_is_claimed_twice(town: Town, mine: Size, point: Point) {
+  require mine < town.lots.size and town.lots[mine].outline.contains(point)
+  claim every other in 0..town.lots.size {
+    other == mine or not town.lots[other].outline.contains(point)
+  } by {
+    if other != mine {
+      polygon.apart_share_no_point(
+        town.lots[min(mine, other)].outline,
+        town.lots[max(mine, other)].outline,
+        point,
+      )
+    }
+  }
+
+  claim every street in town.streets { not street.roadway.contains(point) } by {
+    polygon.apart_share_no_point(town.lots[mine].outline, street.roadway, point)
+  }
+}
