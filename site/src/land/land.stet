@@ -1,0 +1,98 @@
+// The ground that a town is built on, as a grid of heights and of distances to water, in meters.
+import shading { Vec2, floor, noise, smoothstep, vec2 }
+import ../plane { distance_to_segment }
+
+pub const columns = 256
+pub const rows = 160
+pub const cell_size: F32 = 8
+pub const size: Vec2 = vec2(F32(columns), F32(rows)) * cell_size
+
+// Land slopes down to water from this far away, so greater distances needn't be known.
+pub const valley_width: F32 = 150
+const highest: F32 = 110
+
+// `shore` is the distance to the nearest water, and is negative in it. `relief` is how high the
+// ground would be if there were no valleys.
+pub data Ground { relief: F32, shore: F32 = valley_width }
+pub Ground is vector
+
+pub fn Ground.height(self) -> F32 { @relief * smoothstep(-20, valley_width, @shore) }
+
+// `version` goes up at each change, so that a picture of the land can tell when it's stale.
+pub type Land { cells: List<Ground>, pub readonly version: Int = 0 }
+  where cells.size == columns * rows
+
+pub fn Land.flat() -> Land { Land.shaped_by(_ => 0) }
+
+pub fn Land.shaped_by(relief: fn(Vec2) -> F32) -> Land {
+  Land {
+    cells: List.filled_by(columns * rows, k => Ground {
+      relief: relief(center_of(k % columns, k / columns)),
+    }),
+  }
+}
+
+fn center_of(column: Int, row: Int) -> Vec2 { (vec2(F32(column), F32(row)) + 0.5) * cell_size }
+
+// How far a place is inside the edge of the map. It's negative outside.
+pub fn margin(at: Vec2) -> F32 { min(min(at.x, size.x - at.x), min(at.y, size.y - at.y)) }
+
+// Each cell's height and distance to water, in rows from the top.
+pub fn Land.heights_and_shores(self) -> List<Vec2> {
+  @cells.map(ground => vec2(ground.height(), ground.shore))
+}
+
+// Blends the four nearest cells.
+pub fn Land.ground(self, at: Vec2) -> Ground {
+  in_cells = at / cell_size - 0.5
+  corner = in_cells.map(floor)
+  share = in_cells - corner
+  (column, row) = (corner.x.to_int_clamped(-1, columns), corner.y.to_int_clamped(-1, rows))
+  above = @cell(column, row) * (1 - share.x) + @cell(column + 1, row) * share.x
+  below = @cell(column, row + 1) * (1 - share.x) + @cell(column + 1, row + 1) * share.x
+  above * (1 - share.y) + below * share.y
+}
+
+fn Land.cell(self, column: Int, row: Int) -> Ground {
+  @cells[row.clamp(0, rows - 1) * columns + column.clamp(0, columns - 1)]
+}
+
+// Whether a place is far enough from the water to build on.
+pub fn Land.is_dry(self, at: Vec2) -> Bool { @ground(at).shore > 5 }
+
+pub fn Land.dig_river(edit self, from: Vec2, to: Vec2, radius: F32) {
+  reach = (to - from).length() / 2 + radius + valley_width
+  @reshape(from.mix(to, 0.5), reach, (at, edit ground) => {
+    ragged_radius = radius * (1 - noise(at / 45) * 0.3)
+    ground.shore = min(ground.shore, distance_to_segment(at, from, to) - ragged_radius)
+  })
+}
+
+pub fn Land.raise_hill(edit self, center: Vec2, radius: F32, rise: F32) {
+  @reshape(center, radius, (at, edit ground) => {
+    spurs = 0.55 + noise(at / 110) * 0.6 + noise(at / 41) * 0.15
+    ground.relief =
+      min(ground.relief + rise * spurs * smoothstep(radius, 0, (at - center).length()), highest)
+  })
+}
+
+// Fills in any water, and wears hills down a little at each call.
+pub fn Land.level(edit self, center: Vec2, radius: F32) {
+  @reshape(center, radius + valley_width, (at, edit ground) => {
+    inside = radius - (at - center).length()
+    strength = smoothstep(0, radius, inside)
+    ground.relief *= 1 - strength * 0.3
+    ground.shore = min(max(ground.shore, inside + strength * valley_width), valley_width)
+  })
+}
+
+fn Land.reshape(edit self, center: Vec2, reach: F32, change: fn(Vec2, edit Ground)) {
+  (first, last) = ((center - reach) / cell_size, (center + reach) / cell_size + 1)
+  for row in first.y.to_int_clamped(0, rows)..last.y.to_int_clamped(0, rows) {
+    for column in first.x.to_int_clamped(0, columns)..last.x.to_int_clamped(0, columns) {
+      change(center_of(column, row), edit @cells[row * columns + column])
+    }
+  }
+
+  @version += 1
+}

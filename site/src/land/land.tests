@@ -1,0 +1,34 @@
+test "a river is wet along its line, and dry beyond its banks" {
+  var country = Land.flat()
+  country.dig_river(vec2(400, 100), vec2(400, 500), 20)
+  expect not country.is_dry(vec2(400, 300)) and not country.is_dry(vec2(412, 490))
+  expect country.is_dry(vec2(430, 300)) and country.is_dry(vec2(400, 530))
+}
+
+test "a hill is highest in its middle, until a river cuts through it" {
+  var country = Land.flat()
+  country.raise_hill(vec2(400, 300), 100, 30)
+  expect country.ground(vec2(400, 300)).height() > 15
+  expect 0 < country.ground(vec2(475, 300)).height() < 8
+  expect country.ground(vec2(510, 300)).height() == 0
+
+  country.dig_river(vec2(400, 100), vec2(400, 500), 20)
+  expect country.ground(vec2(400, 300)).height() < 1
+}
+
+test "leveling fills in water and lowers hills, but only under the brush" {
+  var country = Land.shaped_by(_ => 20)
+  country.dig_river(vec2(400, 100), vec2(400, 500), 20)
+  country.level(vec2(400, 300), 60)
+  expect country.is_dry(vec2(400, 300)) and not country.is_dry(vec2(400, 400))
+  expect country.ground(vec2(400, 300)).relief < 15 and country.ground(vec2(400, 400)).relief == 20
+}
+
+test "the brushes can be used anywhere, on the map or off it" (x: i16, y: i16) {
+  var country = Land.flat()
+  at = vec2(F32(x), F32(y))
+  country.raise_hill(at, 80, 500)
+  country.dig_river(at, at, 20)
+  country.level(at, 10)
+  expect 0 <= country.ground(at).height() <= highest
+}
