@@ -68,11 +68,11 @@ pub fn Land.dig_river(edit self, from: Vec2, to: Vec2, radius: F32) {
   })
 }
 
+// Noise draws the hill's foot in here and there, which leaves spurs and hollows.
 pub fn Land.raise_hill(edit self, center: Vec2, radius: F32, rise: F32) {
   @reshape(center, radius, (at, edit ground) => {
-    spurs = 0.55 + noise(at / 110) * 0.6 + noise(at / 41) * 0.15
-    ground.relief =
-      min(ground.relief + rise * spurs * smoothstep(radius, 0, (at - center).length()), highest)
+    foot = radius * (1 - noise(at / 95) * 0.34 - noise(at / 38) * 0.08)
+    ground.relief = min(ground.relief + rise * smoothstep(foot, 0, (at - center).length()), highest)
   })
 }
 

@@ -25,7 +25,7 @@ pub fn generate(seed: Int) -> Land {
 fn add_ridge(edit country: Land, edit rng: Rng, start: Vec2) {
   var at = start, heading = between(edit rng, 0, tau)
   for _ in 0..rng.between(1, 3) {
-    country.raise_hill(at, between(edit rng, 150, 250), between(edit rng, 24, 44))
+    country.raise_hill(at, between(edit rng, 190, 310), between(edit rng, 24, 44))
     heading += between(edit rng, -0.7, 0.7)
     at += direction(heading) * 140
   }

@@ -1,0 +1,60 @@
+// Woods. A tree is planted every few meters all over the map, and the GPU decides which to show.
+import gpu
+import graphics { RenderPass, Texture }
+import shading { Quad, Rgb, Rgba, Vec2, noise, random, sin, smoothstep, srgb, vec2 }
+import ../land/land
+import ./sheet { Sheet, sepia, toward_sun }
+
+const sunlit_leaves: Rgb = srgb(0xb4c27a)
+const shaded_leaves: Rgb = srgb(0x5f8551)
+const leaf_ink: Rgb = srgb(0x33472c)
+
+const columns = 200
+const rows = 125
+
+// `luck` runs from 0 to 1, and makes each tree different.
+pub data Tree { at: Vec2, radius: F32, luck: F32 }
+
+pub fn plant_woods() -> gpu.Buffer<Tree> {
+  gpu.Buffer.filled_by(columns * rows, k => {
+    cell = vec2(F32(k % columns) + random(k *% 4), F32(k / columns) + random(k *% 4 +% 1))
+    at = cell * land.size / vec2(F32(columns), F32(rows))
+    Tree { at, radius: 4.6 + random(k *% 4 +% 2) * 3, luck: random(k *% 4 +% 3) }
+  })
+}
+
+pub fn draw_woods(edit pass: RenderPass, sheet: Sheet, woods: gpu.Buffer<Tree>, terrain: Texture) {
+  pass.draw_quads(
+    woods,
+    :alpha,
+    tree => tree.quad(tree.vigor(terrain.sample(tree.at / land.size))),
+    (pixel, tree) => tree.color_at(sheet, pixel.uv),
+  )
+}
+
+// Trees stand in patches and along the water, and leave the hilltops bare.
+fn Tree.vigor(self, terrain: Rgba) -> F32 {
+  (height, shore) = (terrain.r, terrain.g)
+  patch = noise(@at / 230 + height * 0.04) * 0.75 + noise(@at / 60) * 0.25
+  density = smoothstep(0.58, 0.7, patch) * smoothstep(36, 22, height)
+    + smoothstep(24, 6, shore) * 0.16
+    + 0.006
+  if @luck < density and shore > 4 and land.margin(@at) > 9 { 1 } else { 0 }
+}
+
+// The quad is wider than the crown, to leave room for its shadow.
+const quad_radii: F32 = 1.5
+
+pub fn Tree.quad(self, growth: F32) -> Quad { Quad.square(@at, @radius * quad_radii * growth) }
+
+pub fn Tree.color_at(self, sheet: Sheet, uv: Vec2) -> Rgba {
+  offset = (uv * 2 - 1) * quad_radii
+  lobes = sin(offset.y.atan2(offset.x + 0.0001) * 3.5 + @at.x).abs() * 0.16
+  to_crown = (offset.length() - 0.84 - lobes) * @radius
+  to_shadow = ((offset + toward_sun * 0.4).length() - 0.95) * @radius
+
+  light = smoothstep(-0.9, 1.1, offset.dot(toward_sun) + sin(@at.x * 7) * 0.35)
+  leaves = shaded_leaves.mix(sunlit_leaves, light)
+  crown = leaf_ink.mix(leaves, sheet.fill(to_crown + 0.25))
+  crown.with_alpha(max(sheet.fill(to_crown - 0.15), sheet.fill(to_shadow) * 0.3))
+}
