@@ -60,6 +60,13 @@ fn Land.cell(self, column: Int, row: Int) -> Ground {
 // Whether a place is far enough from the water to build on.
 pub fn Land.is_dry(self, at: Vec2) -> Bool { @ground(at).shore > 5 }
 
+// The direction that leads straight away from the nearest water.
+pub fn Land.inland(self, at: Vec2) -> Vec2 {
+  across = @ground(at + vec2(cell_size, 0)).shore - @ground(at - vec2(cell_size, 0)).shore
+  down = @ground(at + vec2(0, cell_size)).shore - @ground(at - vec2(0, cell_size)).shore
+  vec2(across, down).normalize_or_zero()
+}
+
 pub fn Land.dig_river(edit self, from: Vec2, to: Vec2, radius: F32) {
   reach = (to - from).length() / 2 + radius + valley_width
   @reshape(from.mix(to, 0.5), reach, (at, edit ground) => {
