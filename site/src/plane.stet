@@ -25,7 +25,10 @@ pub fn distance_ahead(at: Vec2, way: Vec2, from: Vec2, to: Vec2) -> F32? {
 // It's positive if the corners run clockwise.
 pub fn area(corners: [Vec2]) -> F32 {
   var doubled: F32 = 0
-  for k in 2..corners.size { doubled += (corners[k - 1] - corners[0]).cross(corners[k] - corners[0]) }
+  for k in 2..corners.size {
+    doubled += (corners[k - 1] - corners[0]).cross(corners[k] - corners[0])
+  }
+
   doubled / 2
 }
 

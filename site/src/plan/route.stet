@@ -28,7 +28,12 @@ pub fn Route.peg_out(country: Land, chord: Segment, bow: F32, rate: Int, joins: 
   count = (chord.span().length() / stretch_length).round().to_int_clamped(1, 100)
   var stretches = List<Segment>(), total: Crowns = 0, has_bridge = false, from = chord.from
   for k in 1..=count {
-    to = if k == count { chord.to } else { Point.nearest(on_curve(chord, bow, F32(k) / F32(count))) }
+    to = if k == count {
+      chord.to
+    } else {
+      Point.nearest(on_curve(chord, bow, F32(k) / F32(count)))
+    }
+
     if k < count and not country.is_dry(to.meters()) { continue }
     quote = try price.quote(country, Segment { from, to }, rate)
     stretches.push(Segment { from, to })
@@ -39,17 +44,25 @@ pub fn Route.peg_out(country: Land, chord: Segment, bow: F32, rate: Int, joins: 
 }
 
 fn on_curve(chord: Segment, bow: F32, share: F32) -> Vec2 {
-  chord.from.meters() + chord.span() * share + chord.span().perpendicular() * (bow * share * (1 - share))
+  chord.from.meters()
+    + chord.span() * share
+    + chord.span().perpendicular() * (bow * share * (1 - share))
 }
 
 // This asks for more than the town's rule does. It keeps out sharp forks and slivers of blocks.
 pub fn Route.has_elbow_room(self, neighbors: [Segment]) -> Bool {
-  @stretches.all(stretch => @has_room_at(stretch.middle(), neighbors) and @has_room_at(stretch.to.meters(), neighbors))
+  @stretches.all(
+    stretch => @has_room_at(stretch.middle(), neighbors)
+      and @has_room_at(stretch.to.meters(), neighbors)
+  )
 }
 
 fn Route.has_room_at(self, at: Vec2, neighbors: [Segment]) -> Bool {
   var to_junction = (at - @chord().from.meters()).length()
-  if @joins { to_junction = min(to_junction, (at - @chord().to.meters()).length()) }
+  if @joins {
+    to_junction = min(to_junction, (at - @chord().to.meters()).length())
+  }
+
   room = min(elbow_room, to_junction * sharpest_fork)
   neighbors.all(line => distance_to_segment(at, line.from.meters(), line.to.meters()) >= room)
 }

@@ -11,11 +11,11 @@ pub const founding_year = 1200
 // each meter over level ground, and `tax_rate` is what a meter of frontage pays each year.
 pub table Era | title: Str | first_year: Int | half_width: HalfWidth | street_price: Int
     | tax_rate: F32 {
-  charter | "Charter lanes"    | 1200 | 24 | 10  | 0.13
-  guild   | "Guild rings"      | 1400 | 30 | 20  | 0.3
-  crown   | "Crown avenues"    | 1570 | 50 | 40  | 0.7
-  iron    | "Iron grid"        | 1730 | 42 | 60  | 1.0
-  garden  | "Garden crescents" | 1900 | 34 | 150 | 1.0
+  charter | "Charter lanes"    | 1200 | 24 | 10 | 0.55
+  guild   | "Guild rings"      | 1400 | 30 | 12 | 0.7
+  crown   | "Crown avenues"    | 1570 | 50 | 15 | 1.0
+  iron    | "Iron grid"        | 1730 | 42 | 11 | 1.6
+  garden  | "Garden crescents" | 1900 | 34 | 14 | 1.4
 }
 
 pub fn year_of(month: Month) -> Int { founding_year + month / 12 }

@@ -1,9 +1,9 @@
 // Shapes and towns for tests, in decimeters.
+import shading { vec2 }
 import ./geometry { Coordinate, Point, Segment }
 import ./polygon { Polygon }
 import ./street { Street }
 import ./town { Town }
-import shading { vec2 }
 
 pub fn point(x: Coordinate, y: Coordinate) -> Point { Point { x, y } }
 
@@ -25,7 +25,8 @@ pub fn lay_lanes(edit town: Town, places: [(F32, F32)]) {
     count = ((to - from).length() / 20).round().to_int_clamped(1, 99)
     pegs = List.filled_by(count + 1, peg => Point.nearest(from.mix(to, F32(peg) / F32(count))))
     for peg in 0..count {
-      lane = Street.along(Segment { from: pegs[peg], to: pegs[peg + 1] }, 0, 0) else panic("too short")
+      lane =
+        Street.along(Segment { from: pegs[peg], to: pegs[peg + 1] }, 0, 0) else panic("too short")
       expect town.build_street(lane) == :built
     }
   }

@@ -1,0 +1,133 @@
+// Crews are hired while there's money to spare, and each builds one route, a stretch at a time.
+part of world
+
+import ../plan/price
+import ../plan/survey { Commission }
+import ../plan/taste
+import ../rules/street { Street }
+
+const months_per_stretch = 7
+const surveys_per_month = 2
+const most_crews = 14
+const lots_to_double_wages = 170
+
+// `done` is how many of the route's stretches are built, and the next can be when it's `due`.
+pub data Crew { bud: Bud, route: Route, due: Month, done: Size = 0 }
+
+pub fn Crew.unbuilt(self) -> [Segment] { @route.stretches[@done..] }
+
+fn World.pegged_lines(self) -> List<Segment> { @crews.flat_map(crew => crew.unbuilt()) }
+
+// Wages rise as the town grows. Otherwise its taxes would compound, and it would crawl for
+// centuries and then cover the map in a moment. A highway is only a dirt road, so it comes cheap.
+fn World.rate_for(self, bud: Bud) -> Int {
+  rate = @era().street_price * (@town.lots.size + lots_to_double_wages) / lots_to_double_wages
+  if bud.purpose == :highway { rate / 2 } else { rate }
+}
+
+// ## Hiring
+
+fn World.find_work(edit self) {
+  for _ in 0..surveys_per_month {
+    promised =
+      @crews.sum(crew => crew.route.price * crew.unbuilt().size / crew.route.stretches.size)
+    if @crews.size >= most_crews or promised > @town.treasury.balance { return }
+    bud = @frontier.take_next(@month) else return
+    if @survey(bud) is some(route) {
+      @hire_or_postpone(bud, route)
+    } else {
+      @frontier.set_aside(bud)
+    }
+  }
+}
+
+fn World.survey(edit self, bud: Bud) -> Route? {
+  (from, heading) = (bud.at.meters(), bud.heading)
+  aims = if bud.purpose == :highway {
+    taste.wander(from, heading, 62, edit @rng)
+  } else {
+    taste.aims(Era.at(@month), @markets[bud.market].layout, from, heading, edit @rng)
+  }
+
+  commission = Commission { from: bud.at, heading, aims, rate: @rate_for(bud), month: @month }
+  route = try survey.best_route(@town, @country, commission)
+  if @markets.any(square => square.is_crossed_by(route)) { none } else { route }
+}
+
+// A route waits if another crew is in its way, or if the town is still too poor for it.
+fn World.hire_or_postpone(edit self, bud: Bud, route: Route) {
+  if not route.has_elbow_room(@pegged_lines()) {
+    @add_bud(Bud { ..bud, ripe: @month + 2 * 12 })
+  } else if route.price > @town.treasury.balance / 3 + 20 * @town.yearly_taxes() {
+    @add_bud(Bud { ..bud, ripe: @month + 20 * 12 })
+  } else {
+    @hire(bud, route)
+  }
+}
+
+fn World.hire(edit self, bud: Bud, route: Route) {
+  @crews.push(Crew { bud, route, due: @month + months_per_stretch })
+}
+
+// ## Building
+
+fn World.work(edit self) {
+  for crew in take replace(edit @crews, []) {
+    if crew.due > @month { @crews.push(crew) } else { @build_next_stretch(crew) }
+  }
+}
+
+// The crew is put back on the list unless its work is over.
+fn World.build_next_stretch(edit self, take crew: Crew) {
+  line = crew.unbuilt()[0]
+  verdict = if @street_for(crew.bud, line) is some(street) {
+    @town.build_street(street)
+  } else {
+    :in_the_way
+  }
+
+  match verdict {
+    :too_dear => @crews.push(Crew { ..crew, due: @month + 12 - @month % 12 })
+    :in_the_way => @add_bud(Bud { ..crew.bud, at: line.from })
+    :built => {
+      for closed in block.just_closed(@town) { @enclose(closed, crew.bud.market) }
+      (crew.done, crew.due) = (crew.done + 1, @month + months_per_stretch)
+      if crew.unbuilt().is_empty() { @branch_out(crew.bud, line) } else { @crews.push(crew) }
+    }
+  }
+}
+
+fn World.street_for(self, bud: Bud, line: Segment) -> Street? {
+  quote = try price.quote(@country, line, @rate_for(bud))
+  Street.along(line, @month, quote.price, road: bud.road, is_bridge: quote.is_bridge)
+}
+
+// ## Branching
+
+fn World.branch_out(edit self, parent: Bud, last: Segment) {
+  square = copy @markets[parent.market]
+  if parent.road == square.road { return @open_highways(square, parent.market) }
+
+  headings = taste.branches(Era.at(@month), square.layout, heading_of(last.span()), edit @rng)
+  @add_bud(@carried_on(parent, last, headings[0]))
+  for heading in headings[1..] {
+    @add_bud(Bud { at: last.to, heading, market: parent.market, road: @new_road() })
+  }
+}
+
+// A highway keeps its bearing, however it has had to swerve. It waits for the first houses, or it
+// would take the purse that they need.
+fn World.carried_on(self, parent: Bud, last: Segment, heading: F32) -> Bud {
+  if parent.purpose != :highway {
+    return Bud { ..parent, at: last.to, heading, purpose: :street }
+  }
+
+  Bud { ..parent, at: last.to, ripe: @month + (if @town.lots.is_empty() { 20 * 12 } else { 0 }) }
+}
+
+fn World.open_highways(edit self, square: Market, index: Size) {
+  for at in square.corners {
+    heading = heading_of(at.meters() - square.center())
+    @add_bud(Bud { at, heading, market: index, road: @new_road(), purpose: :highway })
+  }
+}

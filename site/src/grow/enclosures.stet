@@ -1,0 +1,47 @@
+// What happens to ground once streets have closed around it.
+part of world
+
+import ../plan/plots
+
+// In square meters.
+const largest_block = 9000
+const common_years = 30
+
+// Ground that's too large for one block. Houses around its edge would shut streets out of the
+// middle, so it's left open until it's `due`.
+data Common { block: Block, due: Month }
+
+fn World.enclose(edit self, closed: Block, market_index: Size) {
+  if @is_market_square(closed) { return }
+  if closed.area() <= largest_block { return @divide(closed) }
+
+  @commons.push(Common { block: closed, due: @month + common_years * 12 })
+  for k in 1..closed.sides.size by 3 {
+    line = closed.sides[k].line
+    heading = heading_of(line.span().perpendicular())
+    @add_bud(Bud {
+      at: line.to,
+      heading,
+      market: market_index,
+      road: @new_road(),
+      purpose: :infill,
+    })
+  }
+}
+
+fn World.is_market_square(self, closed: Block) -> Bool {
+  @markets.any(square => closed.sides.all(side => @town.streets[side.street].road == square.road))
+}
+
+// If a common has shrunk, then a street has cut it up, and the parts have been dealt with already.
+fn World.divide_old_commons(edit self) {
+  while @commons.first() is some(oldest) and oldest.due <= @month {
+    common = @commons.remove(0)
+    today = Block.beside(@town, common.block.sides[0])
+    if today.area() == common.block.area() { @divide(today) }
+  }
+}
+
+fn World.divide(edit self, closed: Block) {
+  plots.divide(edit @town, @country, closed, @month, edit @rng)
+}

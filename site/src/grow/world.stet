@@ -1,0 +1,83 @@
+// A landscape and the town on it, which grows a month at a time.
+import random { Rng }
+import shading { Vec2 }
+import ../land/land { Land }
+import ../plan/block { Block }
+import ../plan/route { Route }
+import ../plane { distance_to_segment, heading_of }
+import ../rules/era { Era, Month }
+import ../rules/geometry { Segment }
+import ../rules/town { Town }
+import ./frontier { Bud, Frontier }
+import ./market { Market, Refusal }
+
+part crews
+part enclosures
+
+pub const founding_purse = 25_000
+
+// Each random choice comes from `seed`, so the same steps always give the same town.
+pub type World {
+  pub readonly seed: Int,
+  pub readonly country: Land,
+  pub readonly town: Town = Town(founding_purse),
+  pub readonly month: Month = 0,
+  pub readonly markets: List<Market> = [],
+  pub readonly crews: List<Crew> = [],
+  frontier: Frontier = Frontier(),
+  commons: List<Common> = [],
+  road_count: Int = 0,
+  rng: Rng,
+}
+
+pub fn World.new(seed: Int, country: Land) -> World {
+  World { seed, country, rng: random.new(seed) }
+}
+
+pub fn World.era(self) -> Era { Era.at(@month) }
+
+// The first market founds the town. Later ones are paid for from the same treasury.
+pub fn World.found_market(edit self, center: Vec2) {
+  if @distance_to_streets(center) < 2.5 * market.radius { fail Refusal.crowded }
+
+  var rng = @rng
+  square = Market {
+    ..Market(center, @month, @road_count, edit rng),
+    handicap: @frontier.reach * 0.7,
+  }
+
+  route = square.peg_out(@country)
+  @rng = rng
+  @markets.push(square)
+  @hire(
+    Bud { at: square.corners[0], heading: 0, market: @markets.size - 1, road: @new_road() },
+    route,
+  )
+}
+
+// Streets that are only pegged out count too.
+pub fn World.distance_to_streets(self, at: Vec2) -> F32 {
+  lines = @town.streets.map(street => street.line) + @pegged_lines()
+  lines.map(line => distance_to_segment(at, line.from.meters(), line.to.meters())).min()
+    else land.size.x
+}
+
+// The calendar doesn't start until there's a market.
+pub fn World.pass_month(edit self) {
+  if @markets.is_empty() { return }
+
+  last_era = @era()
+  @month += 1
+  if @era() != last_era { @frontier.begin_era(@markets, Era.at(@month)) }
+  if @month % 12 == 0 { @town.collect_taxes() }
+  @work()
+  @divide_old_commons()
+  @find_work()
+}
+
+fn World.new_road(edit self) -> Int {
+  @road_count += 1
+  @road_count - 1
+}
+
+fn World.add_bud(edit self, bud: Bud) { @frontier.add(bud, @markets, Era.at(@month)) }

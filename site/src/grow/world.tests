@@ -1,0 +1,67 @@
+import shading { vec2 }
+import ../land/landscape
+
+fn pass_years(edit world: World, years: Int) {
+  for _ in 0..years * 12 { world.pass_month() }
+}
+
+// Founds a town on the first good site south of the middle of the map.
+fn founded(seed: Int) -> World {
+  var world = World(seed, landscape.generate(seed))
+  for k in 0..20 {
+    world.found_market(vec2(1000, 560 + F32(k) * 25)) catch _ { continue }
+    break
+  }
+
+  world
+}
+
+test "nothing happens until there's a market" {
+  var world = World(1, Land.flat())
+  pass_years(edit world, 5)
+  expect world.month == 0 and world.town.treasury.balance == 25_000
+}
+
+test "a market becomes a square with no lots in it, and four roads out" {
+  var world = World(1, Land.flat())
+  world.found_market(vec2(1000, 600))
+  pass_years(edit world, 40)
+  expect world.markets[0].corners.all(corner => world.town.streets_at(corner).size >= 3)
+  expect world.town.lots.size > 50
+  expect world.town.lots.all(lot => (lot.front().middle() - vec2(1000, 600)).length() > 18)
+}
+
+test "a second market needs open ground, and a refusal changes nothing" {
+  var world = World(1, Land.flat())
+  world.found_market(vec2(1000, 600))
+  before = copy world
+  expect world.found_market(vec2(1060, 600)) fails Refusal.crowded
+  expect world.markets == before.markets and world.crews == before.crews
+
+  world.found_market(vec2(1400, 600))
+  pass_years(edit world, 100)
+  expect world.town.lots.any(lot => lot.front().middle().x < 1100)
+  expect world.town.lots.any(lot => lot.front().middle().x > 1300)
+}
+
+test "on any landscape, taxes soon pay for more streets than the purse did" {
+  set_time_limit(120s)
+  var world = founded(each(0..20))
+  pass_years(edit world, 150)
+  expect world.town.treasury.construction > 2 * founding_purse
+}
+
+test "every block that's small enough has lots as soon as it's closed" {
+  var world = World(each(1, 2), Land.flat())
+  world.found_market(vec2(1000, 600))
+  pass_years(edit world, 150)
+  for index, street in world.town.streets {
+    closed = Block.beside(world.town, block.Side { street: index, line: street.line })
+    if closed.area() < 600 or closed.area() > 9000 or world.is_market_square(closed) { continue }
+    expect world.town.lots.any(
+      lot => closed.sides.any(
+        side => side.street == lot.street and side.line.span().dot(lot.front().span()) > 0
+      )
+    )
+  }
+}
