@@ -2,17 +2,16 @@
 import browser
 import gpu
 import graphics
-import router
 import shading { vec2 }
 import extra/gestures
+import widgets/toasts
 import ./draw/painter { Painter }
 import ./draw/sheet { Sheet }
-import ./land/landscape
+import ./page/session
 import ./page/camera { Camera }
 
 var screen: HTMLCanvasElement? = none
 var has_gpu: Bool? = none
-var country = landscape.generate(router.query("seed")?.to_int() else Random.below(100_000))
 var lens = Camera {}
 var pointers = gestures.Pointers.new()
 
@@ -34,14 +33,24 @@ task play {
 
   var artist = Painter()
   @lens = Camera.filling(vec2(F32(canvas.client_width), F32(canvas.client_height)))
+  var last_frame = await Window.next_frame()
   loop {
     now = await Window.next_frame()
+
+    // A hidden tab gets no frames, so the gap is limited.
+    session.pass_time(min((now - last_frame) / 1000, 0.25))
+    last_frame = now
     graphics.resize_to_display(canvas)
     view = @lens.view()
     artist.draw(
       canvas,
-      Sheet { view, pixel: view.size.x / F32(canvas.width), seconds: F32(now / 1000) },
-      @country,
+      Sheet {
+        view,
+        pixel: view.size.x / F32(canvas.width),
+        seconds: F32(now / 1000),
+        month: F32(session.shown_month),
+      },
+      session.world,
     )
   }
 }
@@ -54,10 +63,15 @@ view Page() {
       on.mount={@screen = element}
       on.pointerdown={@pointers.press(event)}
       on.pointermove={if @pointers.move(event) is some(motion) { @lens.follow(motion) }}
-      on.pointerup={@pointers.lift(event)}
+      on.pointerup={
+        if @pointers.lift(event) {
+          session.found_market(@lens.place_under(vec2(F32(event.x), F32(event.y))))
+        }
+      }
       on.pointercancel={@pointers.cancel(event)}
       on.wheel.prevent={@lens.follow(gestures.wheel(event, always_zooms: true))}
     ></canvas>
     if @has_gpu == false { <p>"This page needs WebGPU."</p> }
+    <toasts.ToastList/>
   </main>
 }

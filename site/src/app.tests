@@ -28,3 +28,21 @@ test "the landscape has a river, a meadow, a hill and a wood" {
 test "without a GPU, the page says what it needs" {
   expect open_tab("/").is_visible("This page needs WebGPU.")
 }
+
+test "a tap lays out streets around a square" {
+  set_time_limit(120s)
+  tab = open_map()
+  expect not is_paved_near(tab, 300, 150)
+  tab.point_at(css("canvas"), 300, 150)
+  tab.pointer_down()
+  tab.pointer_up()
+  tab.set_gpu_drawing(false)
+  wait(3s)
+  tab.set_gpu_drawing(true)
+  wait(40ms)
+  expect is_paved_near(tab, 300, 150)
+}
+
+fn is_paved_near(tab: BrowserTab, x: Int, y: Int) -> Bool {
+  any offset in 4..11 { tab.color_at(css("canvas"), F64(x + offset), F64(y)).r > 238 }
+}

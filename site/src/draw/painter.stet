@@ -3,12 +3,20 @@
 import browser
 import gpu
 import graphics { Frame, Texture }
-import ../land/land { Land }
+import ../grow/world { World }
+import ../land/land
+import ./layer { Layer }
+import ./streets { StreetMark }
 import ./ground
 import ./sheet { Sheet, paper }
 import ./trees { Tree }
 
-pub type Painter { terrain: Texture, land_version: Int? = none, woods: gpu.Buffer<Tree> }
+pub type Painter {
+  terrain: Texture,
+  land_version: Int? = none,
+  woods: gpu.Buffer<Tree>,
+  streets: Layer<StreetMark> = Layer(),
+}
 
 pub fn Painter.new() -> Painter {
   Painter {
@@ -17,15 +25,29 @@ pub fn Painter.new() -> Painter {
   }
 }
 
-pub fn Painter.draw(edit self, canvas: HTMLCanvasElement, sheet: Sheet, country: Land) {
-  if @land_version != country.version {
-    ground.survey(country, @terrain)
-    @land_version = country.version
-  }
-
+pub fn Painter.draw(edit self, canvas: HTMLCanvasElement, sheet: Sheet, world: World) {
+  @catch_up(world)
   Frame.new(canvas).render_to_screen(paper, (edit pass) => {
     pass.camera = sheet.view
     ground.draw(edit pass, sheet, @terrain)
     trees.draw_woods(edit pass, sheet, @woods, @terrain)
+    streets.draw_pegged(
+      edit pass,
+      sheet,
+      world.crews.flat_map(crew => crew.route.stretches),
+      world.era(),
+    )
+    streets.draw(edit pass, sheet, @streets)
   })
+}
+
+// Sends the GPU whatever has changed since the last frame.
+fn Painter.catch_up(edit self, world: World) {
+  if @land_version != world.country.version {
+    ground.survey(world.country, @terrain)
+    @land_version = world.country.version
+  }
+
+  town = world.town
+  @streets.grow_to(town.streets.size, k => StreetMark(town.streets[k]))
 }

@@ -1,0 +1,17 @@
+// Each era's colors. The page's key reads these too, so it can't disagree with the map.
+import ../rules/era { Era }
+
+// The colors are written as in CSS. A roof is some mix of `roof` and `other_roof`.
+pub data Inks { line: u32, paving: u32, yard: u32, roof: u32, other_roof: u32 }
+
+pub table of(era: Era) -> Inks {
+  :charter => inks(0x5a2014, 0xf8ecd0, 0xe3c79c, 0xc9482f, 0xdd7a4e)
+  :guild   => inks(0x5e4010, 0xfaf0d2, 0xe2d69c, 0xd99a28, 0xecc45c)
+  :crown   => inks(0x134a42, 0xf6f6e2, 0xc5d9b4, 0x2f9483, 0x72bba0)
+  :iron    => inks(0x1e3057, 0xf3f3ee, 0xcfd3cf, 0x55719f, 0x8ea3c0)
+  :garden  => inks(0x642553, 0xfdf1ea, 0xc3d796, 0xb5558f, 0xde93ae)
+}
+
+fn inks(line: u32, paving: u32, yard: u32, roof: u32, other_roof: u32) -> Inks {
+  Inks { line, paving, yard, roof, other_roof }
+}
