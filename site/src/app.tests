@@ -1,48 +1,40 @@
-import test_tabs { BrowserTab, TestColor, css, open_blank_tab, open_tab, wait }
+import shading { Vec2 }
+import test_tabs { css, open_tab, wait }
+import ./helpers {
+  color_at, draw_frame, is_paving, is_red_roof, is_water, open_map, site, tap, town_after,
+}
+import ./rules/lot { Lot }
 
 with test_tabs
 
-// At this size the window shows the whole map, and a pixel is 3.2 meters.
-fn open_map() -> BrowserTab {
-  tab = open_blank_tab()
-  tab.add_gpu()
-  tab.resize(640, 400)
-  tab.visit("/?seed=1")
-  wait(50ms)
-  tab
+// A place that's this many meters into the lot from its door.
+fn inside(lot: Lot, meters: F32) -> Vec2 {
+  lot.front().middle() + lot.front().span().normalize_or_zero().perpendicular() * meters
 }
-
-fn is_water(color: TestColor) -> Bool { color.b > color.r + 30 }
 
 test "the landscape has a river, a meadow, a hill and a wood" {
   set_time_limit(120s)
   tab = open_map()
-  expect is_water(tab.color_at(css("canvas"), 125, 225))
-  meadow = tab.color_at(css("canvas"), 290, 125)
+  draw_frame(tab)
+  expect is_water(color_at(tab, vec2(400, 720)))
+  meadow = color_at(tab, vec2(930, 400))
   expect meadow.g > 200 and meadow.g > meadow.b + 20
-  hilltop = tab.color_at(css("canvas"), 410, 30)
+  hilltop = color_at(tab, vec2(1150, 150))
   expect hilltop.r > hilltop.g + 15
-  expect [0, 3, 6, 9].any(x => tab.color_at(css("canvas"), F64(270 + x), 30).r < 150)
+  expect [0, 10, 20, 30].any(x => color_at(tab, vec2(F32(90 + x), 900)).r < 180)
+}
+
+test "a tap grows streets and houses, just where the town has them" {
+  set_time_limit(120s)
+  (tab, town) = (open_map(), town_after(20).town)
+  tap(tab, site)
+  wait(10s)
+  draw_frame(tab)
+  expect town.streets.size > 40 and town.lots.size > 40
+  expect town.streets[..40].count(street => is_paving(color_at(tab, street.line.middle()))) > 30
+  expect town.lots[..40].count(lot => is_red_roof(color_at(tab, inside(lot, 4)))) > 35
 }
 
 test "without a GPU, the page says what it needs" {
   expect open_tab("/").is_visible("This page needs WebGPU.")
-}
-
-test "a tap lays out streets around a square" {
-  set_time_limit(120s)
-  tab = open_map()
-  expect not is_paved_near(tab, 300, 150)
-  tab.point_at(css("canvas"), 300, 150)
-  tab.pointer_down()
-  tab.pointer_up()
-  tab.set_gpu_drawing(false)
-  wait(3s)
-  tab.set_gpu_drawing(true)
-  wait(40ms)
-  expect is_paved_near(tab, 300, 150)
-}
-
-fn is_paved_near(tab: BrowserTab, x: Int, y: Int) -> Bool {
-  any offset in 4..11 { tab.color_at(css("canvas"), F64(x + offset), F64(y)).r > 238 }
 }

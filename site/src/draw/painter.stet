@@ -8,6 +8,7 @@ import ../land/land
 import ./layer { Layer }
 import ./streets { StreetMark }
 import ./ground
+import ./lots { LotMark }
 import ./sheet { Sheet, paper }
 import ./trees { Tree }
 
@@ -16,6 +17,7 @@ pub type Painter {
   land_version: Int? = none,
   woods: gpu.Buffer<Tree>,
   streets: Layer<StreetMark> = Layer(),
+  lots: Layer<LotMark> = Layer(),
 }
 
 pub fn Painter.new() -> Painter {
@@ -38,6 +40,7 @@ pub fn Painter.draw(edit self, canvas: HTMLCanvasElement, sheet: Sheet, world: W
       world.era(),
     )
     streets.draw(edit pass, sheet, @streets)
+    lots.draw(edit pass, sheet, @lots)
   })
 }
 
@@ -50,4 +53,5 @@ fn Painter.catch_up(edit self, world: World) {
 
   town = world.town
   @streets.grow_to(town.streets.size, k => StreetMark(town.streets[k]))
+  @lots.grow_to(town.lots.size, k => LotMark(town.lots[k], k))
 }

@@ -28,7 +28,7 @@ pub fn draw_woods(edit pass: RenderPass, sheet: Sheet, woods: gpu.Buffer<Tree>, 
     woods,
     :alpha,
     tree => tree.quad(tree.vigor(terrain.sample(tree.at / land.size))),
-    (pixel, tree) => tree.color_at(sheet, pixel.uv),
+    (pixel, tree) => tree.color_at(sheet, (pixel.uv * 2 - 1) * quad_radii),
   )
 }
 
@@ -47,8 +47,8 @@ const quad_radii: F32 = 1.5
 
 pub fn Tree.quad(self, growth: F32) -> Quad { Quad.square(@at, @radius * quad_radii * growth) }
 
-pub fn Tree.color_at(self, sheet: Sheet, uv: Vec2) -> Rgba {
-  offset = (uv * 2 - 1) * quad_radii
+// `offset` is from the trunk, in radii.
+pub fn Tree.color_at(self, sheet: Sheet, offset: Vec2) -> Rgba {
   lobes = sin(offset.y.atan2(offset.x + 0.0001) * 3.5 + @at.x).abs() * 0.16
   to_crown = (offset.length() - 0.84 - lobes) * @radius
   to_shadow = ((offset + toward_sun * 0.4).length() - 0.95) * @radius

@@ -1,0 +1,54 @@
+// Steps for the tests that look at the picture. They grow the same town as the page does, to learn
+// where things should be.
+import shading { Vec2, vec2 }
+import test_tabs { BrowserTab, TestColor, css, open_blank_tab, wait }
+import ./grow/world { World }
+import ./land/landscape
+
+pub const site: Vec2 = vec2(1000, 512)
+
+// The window shows the whole map, at two meters to a pixel.
+pub fn open_map() -> BrowserTab {
+  tab = open_blank_tab()
+  tab.add_gpu()
+  tab.resize(1024, 640)
+  tab.set_frame_rate(4)
+  tab.visit("/?seed=1")
+  tab.set_gpu_drawing(false)
+  wait(500ms)
+  tab
+}
+
+// A GPU in software is slow, so it only draws when a test is about to look.
+pub fn draw_frame(tab: BrowserTab) {
+  tab.set_gpu_drawing(true)
+  wait(250ms)
+  tab.set_gpu_drawing(false)
+}
+
+pub fn point_at(tab: BrowserTab, place: Vec2) {
+  tab.point_at(css("canvas"), place.x / 2, place.y / 2)
+}
+
+pub fn tap(tab: BrowserTab, place: Vec2) {
+  point_at(tab, place)
+  tab.pointer_down()
+  tab.pointer_up()
+}
+
+pub fn color_at(tab: BrowserTab, place: Vec2) -> TestColor {
+  tab.color_at(css("canvas"), place.x / 2, place.y / 2)
+}
+
+pub fn town_after(years: Int) -> World {
+  var twin = World(1, landscape.generate(1))
+  twin.found_market(site)
+  for _ in 0..years * 12 { twin.pass_month() }
+  twin
+}
+
+pub fn is_water(color: TestColor) -> Bool { color.b > color.r + 30 and color.g > color.r + 30 }
+
+pub fn is_paving(color: TestColor) -> Bool { color.r > 240 and color.b > 200 }
+
+pub fn is_red_roof(color: TestColor) -> Bool { color.r > 140 and color.r > color.g + 50 }
