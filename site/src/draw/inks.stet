@@ -5,11 +5,11 @@ import ../rules/era { Era }
 pub data Inks { line: u32, paving: u32, yard: u32, roof: u32, other_roof: u32 }
 
 pub table of(era: Era) -> Inks {
-  :charter => inks(0x5a2014, 0xf8ecd0, 0xe3c79c, 0xc9482f, 0xdd7a4e)
-  :guild   => inks(0x5e4010, 0xfaf0d2, 0xe2d69c, 0xd99a28, 0xecc45c)
-  :crown   => inks(0x134a42, 0xf6f6e2, 0xc5d9b4, 0x2f9483, 0x72bba0)
-  :iron    => inks(0x1e3057, 0xf3f3ee, 0xcfd3cf, 0x55719f, 0x8ea3c0)
-  :garden  => inks(0x642553, 0xfdf1ea, 0xc3d796, 0xb5558f, 0xde93ae)
+  :charter => inks(0x5a2014, 0xf8ecd0, 0xe3c79c, 0xbb4a34, 0xd9855c)
+  :guild   => inks(0x5e4010, 0xfaf0d2, 0xe2d69c, 0xcc9236, 0xe4c06c)
+  :crown   => inks(0x134a42, 0xf6f6e2, 0xc5d9b4, 0x3f8c7e, 0x86b8a0)
+  :iron    => inks(0x1e3057, 0xf5f2e6, 0xd5d5c8, 0x55719f, 0x8ea3c0)
+  :garden  => inks(0x642553, 0xfdf1ea, 0xc3d796, 0xa65a86, 0xd79aab)
 }
 
 fn inks(line: u32, paving: u32, yard: u32, roof: u32, other_roof: u32) -> Inks {

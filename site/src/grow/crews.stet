@@ -49,14 +49,24 @@ fn World.survey(edit self, bud: Bud) -> Route? {
     taste.aims(Era.at(@month), @markets[bud.market].layout, from, heading, edit @rng)
   }
 
-  commission = Commission { from: bud.at, heading, aims, rate: @rate_for(bud), month: @month }
+  commission = Commission {
+    from: bud.at,
+    heading,
+    aims,
+    rate: @rate_for(bud),
+    month: @month,
+    is_highway: bud.purpose == :highway,
+  }
+
   route = try survey.best_route(@town, @country, commission)
   if @markets.any(square => square.is_crossed_by(route)) { none } else { route }
 }
 
-// A route waits if another crew is in its way, or if the town is still too poor for it.
+// A route waits if another crew is in its way, or if the town is still too poor for it. Bridges
+// are built one at a time, since a survey only keeps away from those that stand.
 fn World.hire_or_postpone(edit self, bud: Bud, route: Route) {
-  if not route.has_elbow_room(@pegged_lines()) {
+  is_second_bridge = route.has_bridge and @crews.any(crew => crew.route.has_bridge)
+  if is_second_bridge or not route.has_elbow_room(@pegged_lines()) {
     @add_bud(Bud { ..bud, ripe: @month + 2 * 12 })
   } else if route.price > @town.treasury.balance / 3 + 20 * @town.yearly_taxes() {
     @add_bud(Bud { ..bud, ripe: @month + 20 * 12 })
@@ -109,20 +119,16 @@ fn World.branch_out(edit self, parent: Bud, last: Segment) {
   if parent.road == square.road { return @open_highways(square, parent.market) }
 
   headings = taste.branches(Era.at(@month), square.layout, heading_of(last.span()), edit @rng)
-  @add_bud(@carried_on(parent, last, headings[0]))
+  @add_bud(carried_on(parent, last, headings[0]))
   for heading in headings[1..] {
     @add_bud(Bud { at: last.to, heading, market: parent.market, road: @new_road() })
   }
 }
 
-// A highway keeps its bearing, however it has had to swerve. It waits for the first houses, or it
-// would take the purse that they need.
-fn World.carried_on(self, parent: Bud, last: Segment, heading: F32) -> Bud {
-  if parent.purpose != :highway {
-    return Bud { ..parent, at: last.to, heading, purpose: :street }
-  }
-
-  Bud { ..parent, at: last.to, ripe: @month + (if @town.lots.is_empty() { 20 * 12 } else { 0 }) }
+// A highway keeps its bearing, however it has had to swerve.
+fn carried_on(parent: Bud, last: Segment, heading: F32) -> Bud {
+  if parent.purpose == :highway { return Bud { ..parent, at: last.to } }
+  Bud { ..parent, at: last.to, heading, purpose: :street }
 }
 
 fn World.open_highways(edit self, square: Market, index: Size) {

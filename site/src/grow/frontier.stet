@@ -27,14 +27,16 @@ pub data Bud {
 // That gives each its own quarter, so that the town isn't just rings of color.
 table fashion(era: Era) -> (F32, F32) {
   :charter => (0, 0)
-  :guild   => (0.25, 3)
-  :crown   => (0.55, 0)
+  :guild   => (0.15, 3)
+  :crown   => (0.5, 0)
   :iron    => (0.05, 3)
-  :garden  => (0.3, 1.5)
+  :garden  => (0.4, 1.5)
 }
 
+// It's measured to where the street would go, so cross streets close the town's edge before any
+// more reach out from it.
 fn Bud.remoteness(self, market: Market, era: Era) -> F32 {
-  offset = @at.meters() - market.center()
+  offset = @at.meters() + shading.direction(@heading) * 70 - market.center()
   (strength, side) = fashion(era)
   favor = strength * cos(heading_of(offset) - market.layout.bearing - side)
   (market.handicap + offset.length() * (1 - favor)) * @purpose.distance_weight

@@ -48,3 +48,28 @@ pub fn just_closed(town: Town) -> List<Block> {
   if on_right.sides.has(side.opposite()) { return [] }
   [on_right, Block.beside(town, side.opposite())].filter(block => block.area() > 0)
 }
+
+// The blocks that a new street along these lines would close, among those with few enough sides.
+// The lines have to run from one junction to another.
+pub fn would_close(town: Town, lines: [Segment], most_sides: Size) -> List<Block> {
+  forward = lines.map(line => Side { street: town.streets.size, line })
+  backward = forward.reversed().map(side => side.opposite())
+  [forward, backward]
+    .filter_map(sides => completed(town, sides, most_sides))
+    .filter(block => block.area() > 0)
+}
+
+fn completed(town: Town, take sides: List<Side>, most_sides: Size) -> Block? {
+  while sides.size <= most_sides {
+    last = copy try sides.last()
+    if last.line.to == sides[0].line.from { return Block { sides } }
+    sides.push(next_side(town, last))
+  }
+
+  none
+}
+
+// Whether it's too small or too thin to hold houses back to back.
+pub fn Block.is_sliver(self) -> Bool {
+  F32(@area()) < 8.3 * @sides.sum(side => side.line.span().length())
+}

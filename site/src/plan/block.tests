@@ -24,3 +24,10 @@ test "joining two separate sets of streets closes nothing" {
   lay_lanes(edit town, [(40, 0), (40, 40)])
   expect areas_just_closed(town) == []
 }
+
+test "a street can tell what it would close before it's built" {
+  town = town_with_lanes(square)
+  blocks = would_close(town, [helpers.segment(200, 0, 0, 200)], 30)
+  expect blocks.map(block => (block.area(), block.is_sliver())) == [(200, true), (9800, false)]
+  expect would_close(town, [helpers.segment(200, 0, 0, 200)], 10).size == 1
+}

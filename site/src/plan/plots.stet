@@ -13,9 +13,11 @@ import ../rules/town { Town }
 import ./block { Block, Side }
 import ./carve { carve }
 
+const shallowest_lot: F32 = 8
+
 // The usual width and depth of a lot, in meters.
 table lot_size(era: Era) -> (F32, F32) {
-  :charter => (6.8, 19)
+  :charter => (6.8, 23)
   :guild   => (8, 24)
   :crown   => (11, 26)
   :iron    => (7.4, 26)
@@ -133,7 +135,7 @@ fn depth_for(block: Block, front: Curb, usual: F32) -> F32 {
     )
   )
   nearest = across.min() else return usual
-  shading.clamp((nearest - 4) / 2, 8, usual)
+  shading.clamp((nearest - 4) / 2, shallowest_lot, usual)
 }
 
 // A lot that backs onto water is shortened until it's dry.
@@ -148,6 +150,7 @@ fn ground_behind(front: Curb, depth: F32, country: Land) -> Polygon? {
   }
 
   reach = min(depth, dry - 1)
+  if reach < shallowest_lot { return none }
   Polygon.nearest([
     first.at,
     last.at,

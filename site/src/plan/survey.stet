@@ -7,6 +7,7 @@ import ../rules/era { Month }
 import ../rules/geometry { Point, Segment }
 import ../rules/street { Street }
 import ../rules/town { Town }
+import ./block
 import ./price
 import ./route { Route }
 import ./taste { Aim }
@@ -18,8 +19,16 @@ const shortest_route: F32 = 17
 const quay_setback: F32 = 13
 const bridge_spacing: F32 = 210
 
-// `rate` is the price of a level meter.
-pub data Commission { from: Point, heading: F32, aims: List<Aim>, rate: Int, month: Month }
+// `rate` is the price of a level meter. A highway crosses rivers and leaves the map, where a
+// town's street would turn aside.
+pub data Commission {
+  from: Point,
+  heading: F32,
+  aims: List<Aim>,
+  rate: Int,
+  month: Month,
+  is_highway: Bool = false,
+}
 
 data Candidate { route: Route, cost: F32 }
 
@@ -30,16 +39,20 @@ pub fn best_route(town: Town, country: Land, commission: Commission) -> Route? {
   neighbors = nearby.map(street => street.line)
   may_bridge = not nearby.any(street => street.is_bridge)
 
-  aims = commission.aims.flat_map(aim => fitted_to_land(country, start, aim))
-    + along_bank(country, start, commission.heading)
-  candidates = aims.flat_map(aim => routes_toward(town, country, neighbors, commission, aim))
+  candidates = aims_on(country, commission)
+    .flat_map(aim => routes_toward(town, country, neighbors, commission, aim))
   best = try candidates.sorted_by(candidate => candidate.cost).first_where(candidate => {
     (may_bridge or not candidate.route.has_bridge)
       and candidate.route.has_elbow_room(neighbors)
+      and not leaves_sliver(town, candidate.route)
       and is_allowed(town, candidate.route, commission.month)
   })
 
   best.route
+}
+
+fn leaves_sliver(town: Town, route: Route) -> Bool {
+  route.joins and block.would_close(town, route.stretches, 16).any(closed => closed.is_sliver())
 }
 
 fn is_allowed(town: Town, route: Route, month: Month) -> Bool {
@@ -48,19 +61,38 @@ fn is_allowed(town: Town, route: Route, month: Month) -> Bool {
   )
 }
 
-// Where there's water in the way, a street can stop at the near bank or go on to the far one.
-fn fitted_to_land(country: Land, start: Vec2, aim: Aim) -> List<Aim> {
-  if is_open(country, aim.goal) and not price.crosses_water(country, start, aim.goal) {
-    return [aim]
-  }
+fn aims_on(country: Land, commission: Commission) -> List<Aim> {
+  start = commission.from.meters()
+  fitted = commission.aims.filter_map(aim => fitted_to_land(country, start, aim))
+  if commission.is_highway { return fitted }
+  (fitted + along_bank(country, start, commission.heading)).filter(
+    aim => land.margin(aim.goal) > 25
+  )
+}
+
+// A street stops where the land does. If it's on a bank already, it goes straight across.
+fn fitted_to_land(country: Land, start: Vec2, aim: Aim) -> Aim? {
+  if is_open(country, aim.goal) and not price.crosses_water(country, start, aim.goal) { return aim }
 
   (way, length) = ((aim.goal - start).normalize_or_zero(), (aim.goal - start).length())
-  var near: F32 = 0, far = length
-  while near < length and is_open(country, start + way * (near + 2)) { near += 2 }
-  while far < length + price.longest_bridge and not is_open(country, start + way * far) { far += 2 }
-  [near, far]
-    .filter(reach => reach >= shortest_route)
-    .map(reach => Aim { goal: start + way * reach, distaste: aim.distaste })
+  var reach: F32 = 0
+  while reach < length and is_open(country, start + way * (reach + 2)) { reach += 2 }
+  goal = if reach >= shortest_route {
+    start + way * reach
+  } else {
+    try far_bank(country, start, way)
+  }
+
+  Aim { goal, distaste: aim.distaste }
+}
+
+fn far_bank(country: Land, start: Vec2, way: Vec2) -> Vec2? {
+  across = -country.inland(start)
+  if across.dot(way) < 0.4 { return none }
+
+  slant = (across * 2 + way).normalize_or_zero()
+  landings = List.filled_by(50, k => start + slant * (country.ground(start).shore + F32(2 * k)))
+  landings.first_where(at => is_open(country, at))
 }
 
 fn is_open(country: Land, at: Vec2) -> Bool {

@@ -63,3 +63,8 @@ test "there's no bridge beside another" {
   expect town.build_street(bridge) == :built
   expect route_to(town, river_at(326), [vec2(330, 300)]) is none
 }
+
+test "a street that would cut off a sliver isn't built" {
+  town = town_with_lanes([(300, 300), (300, 320), (340, 320), (340, 300)])
+  expect route_to(town, Land.flat(), [vec2(340, 300)]) is none
+}

@@ -13,9 +13,9 @@ pub table Era | title: Str | first_year: Int | half_width: HalfWidth | street_pr
     | tax_rate: F32 {
   charter | "Charter lanes"    | 1200 | 24 | 10 | 0.55
   guild   | "Guild rings"      | 1400 | 30 | 12 | 0.7
-  crown   | "Crown avenues"    | 1570 | 50 | 15 | 1.0
-  iron    | "Iron grid"        | 1730 | 42 | 11 | 1.6
-  garden  | "Garden crescents" | 1900 | 34 | 14 | 1.4
+  crown   | "Crown avenues"    | 1570 | 50 | 21 | 1.0
+  iron    | "Iron grid"        | 1730 | 42 | 8  | 1.6
+  garden  | "Garden crescents" | 1900 | 34 | 11 | 1.4
 }
 
 pub fn year_of(month: Month) -> Int { founding_year + month / 12 }
