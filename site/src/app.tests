@@ -1,7 +1,7 @@
 import shading { Vec2 }
 import test_tabs { css, open_tab, wait }
 import ./helpers {
-  color_at, draw_frame, is_paving, is_red_roof, is_water, open_map, site, tap, town_after,
+  color_at, draw_frame, is_leaf, is_paving, is_red_roof, is_water, open_map, site, tap, town_after,
 }
 import ./rules/lot { Lot }
 
@@ -33,6 +33,23 @@ test "a tap grows streets and houses, just where the town has them" {
   expect town.streets.size > 40 and town.lots.size > 40
   expect town.streets[..40].count(street => is_paving(color_at(tab, street.line.middle()))) > 30
   expect town.lots[..40].count(lot => is_red_roof(color_at(tab, inside(lot, 4)))) > 35
+}
+
+test "streets bring fields to the meadows, and clear the woods" {
+  set_time_limit(120s)
+  tab = open_map()
+  wood = List.filled_by(8, k => vec2(1900 + F32(k) * 4, 400))
+  meadow = List.filled_by(24, k => site + shading.direction(3.2 + F32(k) * 0.13) * 190)
+  draw_frame(tab)
+  untouched = meadow.map(at => color_at(tab, at))
+  expect wood.count(at => is_leaf(color_at(tab, at))) > 4
+
+  tap(tab, site)
+  tap(tab, vec2(1914, 400))
+  wait(20s)
+  draw_frame(tab)
+  expect not wood.any(at => is_leaf(color_at(tab, at)))
+  expect meadow.count(at => not untouched.has(color_at(tab, at))) > 10
 }
 
 test "without a GPU, the page says what it needs" {

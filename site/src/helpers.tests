@@ -52,3 +52,7 @@ pub fn is_water(color: TestColor) -> Bool { color.b > color.r + 30 and color.g >
 pub fn is_paving(color: TestColor) -> Bool { color.r > 240 and color.b > 200 }
 
 pub fn is_red_roof(color: TestColor) -> Bool { color.r > 140 and color.r > color.g + 50 }
+
+pub fn is_leaf(color: TestColor) -> Bool {
+  color.r < 180 and color.g > color.r and color.g > color.b + 20
+}

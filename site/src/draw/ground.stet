@@ -2,6 +2,7 @@
 import gpu
 import graphics { RenderPass, Sampler, Texture }
 import shading { Rgb, Vec2, fract, noise, rgb, rgba, sin, smoothstep, srgb, vec2 }
+import ./fields
 import ../land/land { Land }
 import ./sheet { Sheet, paper, sepia, toward_sun }
 
@@ -28,11 +29,12 @@ pub fn survey(country: Land, terrain: Texture) {
   })
 }
 
-pub fn draw(edit pass: RenderPass, sheet: Sheet, terrain: Texture) {
+pub fn draw(edit pass: RenderPass, sheet: Sheet, terrain: Texture, settlement: Texture) {
   pass.fill(pixel => {
     at = pixel.position_2d()
     here = terrain.sample(at / land.size)
-    dry = with_relief(sheet, grass(at, here.r, here.g), here.r, here.ba())
+    cover = fields.over(grass(at, here.r, here.g), sheet, at, terrain, settlement)
+    dry = with_relief(sheet, cover, here.r, here.ba())
     framed(sheet, with_water(sheet, dry, at, here.g), at) * grain(at, vec2(pixel.x, pixel.y))
   })
 }

@@ -3,6 +3,7 @@
 import browser
 import gpu
 import graphics { Frame, Texture }
+import ./settled
 import ../grow/world { World }
 import ../land/land
 import ./layer { Layer }
@@ -29,10 +30,12 @@ pub fn Painter.new() -> Painter {
 
 pub fn Painter.draw(edit self, canvas: HTMLCanvasElement, sheet: Sheet, world: World) {
   @catch_up(world)
-  Frame.new(canvas).render_to_screen(paper, (edit pass) => {
+  var frame = Frame.new(canvas)
+  settlement = settled.render(edit frame, sheet, @streets)
+  frame.render_to_screen(paper, (edit pass) => {
     pass.camera = sheet.view
-    ground.draw(edit pass, sheet, @terrain)
-    trees.draw_woods(edit pass, sheet, @woods, @terrain)
+    ground.draw(edit pass, sheet, @terrain, settlement)
+    trees.draw_woods(edit pass, sheet, @woods, @terrain, settlement)
     streets.draw_pegged(
       edit pass,
       sheet,

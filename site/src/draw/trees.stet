@@ -2,6 +2,7 @@
 import gpu
 import graphics { RenderPass, Texture }
 import shading { Quad, Rgb, Rgba, Vec2, noise, random, sin, smoothstep, srgb, vec2 }
+import ./settled
 import ../land/land
 import ./sheet { Sheet, sepia, toward_sun }
 
@@ -23,23 +24,34 @@ pub fn plant_woods() -> gpu.Buffer<Tree> {
   })
 }
 
-pub fn draw_woods(edit pass: RenderPass, sheet: Sheet, woods: gpu.Buffer<Tree>, terrain: Texture) {
+pub fn draw_woods(
+  edit pass: RenderPass,
+  sheet: Sheet,
+  woods: gpu.Buffer<Tree>,
+  terrain: Texture,
+  settlement: Texture,
+) {
   pass.draw_quads(
     woods,
     :alpha,
-    tree => tree.quad(tree.vigor(terrain.sample(tree.at / land.size))),
+    tree => tree.quad(tree.growth(terrain, settlement)),
     (pixel, tree) => tree.color_at(sheet, (pixel.uv * 2 - 1) * quad_radii),
   )
 }
 
-// Trees stand in patches and along the water, and leave the hilltops bare.
-fn Tree.vigor(self, terrain: Rgba) -> F32 {
-  (height, shore) = (terrain.r, terrain.g)
-  patch = noise(@at / 230 + height * 0.04) * 0.75 + noise(@at / 60) * 0.25
-  density = smoothstep(0.58, 0.7, patch) * smoothstep(36, 22, height)
-    + smoothstep(24, 6, shore) * 0.16
-    + 0.006
-  if @luck < density and shore > 4 and land.margin(@at) > 9 { 1 } else { 0 }
+// How thickly wooded a place is, from 0 to 1. Woods come in patches, and leave the hilltops bare.
+pub fn woodland(at: Vec2, height: F32) -> F32 {
+  patch = noise(at / 230 + height * 0.04) * 0.75 + noise(at / 60) * 0.25
+  smoothstep(0.58, 0.7, patch) * smoothstep(36, 22, height)
+}
+
+// A few trees also stand alone, or by the water. Any of them is felled when a street comes near.
+fn Tree.growth(self, terrain: Texture, settlement: Texture) -> F32 {
+  ground = terrain.sample(@at / land.size)
+  (height, shore) = (ground.r, ground.g)
+  density = woodland(@at, height) + smoothstep(24, 6, shore) * 0.16 + 0.008
+  if @luck > density or shore < 4 or land.margin(@at) < 9 { return 0 }
+  smoothstep(26, 18, settled.at(settlement, @at).cleared)
 }
 
 // The quad is wider than the crown, to leave room for its shadow.
