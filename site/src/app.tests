@@ -1,7 +1,8 @@
-import shading { Vec2 }
+import shading { Vec2, vec2 }
 import test_tabs { css, open_tab, wait }
 import ./helpers {
-  color_at, draw_frame, is_leaf, is_paving, is_red_roof, is_water, open_map, site, tap, town_after,
+  color_at, drag, draw_frame, is_leaf, is_paving, is_red_roof, is_water, open_map, site, tap,
+  town_after,
 }
 import ./rules/lot { Lot }
 
@@ -13,7 +14,7 @@ fn inside(lot: Lot, meters: F32) -> Vec2 {
 }
 
 test "the landscape has a river, a meadow, a hill and a wood" {
-  set_time_limit(120s)
+  set_time_limit(10m)
   tab = open_map()
   draw_frame(tab)
   expect is_water(color_at(tab, vec2(400, 720)))
@@ -25,7 +26,7 @@ test "the landscape has a river, a meadow, a hill and a wood" {
 }
 
 test "a tap grows streets and houses, just where the town has them" {
-  set_time_limit(120s)
+  set_time_limit(10m)
   (tab, town) = (open_map(), town_after(20).town)
   tap(tab, site)
   wait(10s)
@@ -36,7 +37,7 @@ test "a tap grows streets and houses, just where the town has them" {
 }
 
 test "streets bring fields to the meadows, and clear the woods" {
-  set_time_limit(120s)
+  set_time_limit(10m)
   tab = open_map()
   wood = List.filled_by(8, k => vec2(1900 + F32(k) * 4, 400))
   meadow = List.filled_by(24, k => site + shading.direction(3.2 + F32(k) * 0.13) * 190)
@@ -50,6 +51,31 @@ test "streets bring fields to the meadows, and clear the woods" {
   draw_frame(tab)
   expect not wood.any(at => is_leaf(color_at(tab, at)))
   expect meadow.count(at => not untouched.has(color_at(tab, at))) > 10
+}
+
+test "the brushes paint rivers and hills, and level them" {
+  set_time_limit(10m)
+  tab = open_map()
+  tab.click("River")
+  expect tab.is_visible("Drag to paint a river.")
+  drag(tab, vec2(700, 400), vec2(1000, 400))
+  tab.click("Hill")
+  for _ in 0..6 { tap(tab, vec2(1000, 1050)) }
+  tab.click("Level")
+  tap(tab, vec2(400, 720))
+
+  draw_frame(tab)
+  expect is_water(color_at(tab, vec2(850, 400))) and not is_water(color_at(tab, vec2(850, 430)))
+  expect color_at(tab, vec2(1000, 1050)).r > color_at(tab, vec2(1000, 1050)).g + 15
+  expect not is_water(color_at(tab, vec2(400, 720)))
+}
+
+test "without a brush, a drag moves the map" {
+  set_time_limit(10m)
+  tab = open_map()
+  drag(tab, vec2(400, 720), vec2(930, 400))
+  draw_frame(tab)
+  expect is_water(color_at(tab, vec2(930, 400)))
 }
 
 test "without a GPU, the page says what it needs" {

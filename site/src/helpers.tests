@@ -19,8 +19,10 @@ pub fn open_map() -> BrowserTab {
   tab
 }
 
-// A GPU in software is slow, so it only draws when a test is about to look.
+// A GPU in software is slow, so it only draws when a test is about to look. The pointer is moved
+// aside first, or its ring would be in the picture.
 pub fn draw_frame(tab: BrowserTab) {
+  tab.hover("Market")
   tab.set_gpu_drawing(true)
   wait(250ms)
   tab.set_gpu_drawing(false)
@@ -55,4 +57,11 @@ pub fn is_red_roof(color: TestColor) -> Bool { color.r > 140 and color.r > color
 
 pub fn is_leaf(color: TestColor) -> Bool {
   color.r < 180 and color.g > color.r and color.g > color.b + 20
+}
+
+pub fn drag(tab: BrowserTab, from: Vec2, to: Vec2) {
+  point_at(tab, from)
+  tab.pointer_down()
+  point_at(tab, to)
+  tab.pointer_up()
 }

@@ -3,6 +3,7 @@
 import browser
 import gpu
 import graphics { Frame, Texture }
+import ./pointer { Ring }
 import ./settled
 import ../grow/world { World }
 import ../land/land
@@ -28,7 +29,7 @@ pub fn Painter.new() -> Painter {
   }
 }
 
-pub fn Painter.draw(edit self, canvas: HTMLCanvasElement, sheet: Sheet, world: World) {
+pub fn Painter.draw(edit self, canvas: HTMLCanvasElement, sheet: Sheet, world: World, ring: Ring?) {
   @catch_up(world)
   var frame = Frame.new(canvas)
   settlement = settled.render(edit frame, sheet, @streets)
@@ -44,6 +45,7 @@ pub fn Painter.draw(edit self, canvas: HTMLCanvasElement, sheet: Sheet, world: W
     )
     streets.draw(edit pass, sheet, @streets)
     lots.draw(edit pass, sheet, @lots)
+    if ring is some(marked) { pointer.draw(edit pass, sheet, marked) }
   })
 }
 

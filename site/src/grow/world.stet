@@ -11,6 +11,7 @@ import ../rules/town { Town }
 import ./frontier { Bud, Frontier }
 import ./market { Market, Refusal }
 
+part brushes
 part crews
 part enclosures
 

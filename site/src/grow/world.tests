@@ -65,3 +65,21 @@ test "every block that's small enough has lots as soon as it's closed" {
     )
   }
 }
+
+test "no stroke floods a street or a lot, or takes the river from under a bridge" {
+  var world = founded(4)
+  pass_years(edit world, 120)
+  brush = each(Brush.river, Brush.level)
+  for k in 0..30 {
+    world.paint(brush, vec2(600, 200 + F32(k) * 30), vec2(1400, 200 + F32(k) * 30))
+  }
+
+  expect world.country.version > founded(4).country.version + 100
+
+  (town, country) = (world.town, world.country)
+  expect town.streets.any(street => street.is_bridge)
+  expect town.streets.all(
+    street => price.quote(country, street.line, 1)?.is_bridge == street.is_bridge
+  )
+  expect town.lots.all(lot => lot.outline.meters().all(at => country.ground(at).shore > 0))
+}

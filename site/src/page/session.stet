@@ -2,7 +2,7 @@
 import router
 import shading { Vec2 }
 import widgets/toasts
-import ../grow/world { World }
+import ../grow/world { Brush, World }
 import ../land/landscape
 
 const months_per_second = 36.0
@@ -29,3 +29,5 @@ pub fn pass_time(seconds: F64) {
 pub fn found_market(at: Vec2) {
   @world.found_market(at) catch refusal { toasts.show(refusal.reason) }
 }
+
+pub fn paint(brush: Brush, from: Vec2, to: Vec2) { @world.paint(brush, from, to) }

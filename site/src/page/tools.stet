@@ -1,0 +1,65 @@
+// The tool that's in hand, and what the pointer does with it.
+import shading { Vec2, vec2 }
+import extra/gestures { Motion }
+import ../grow/world { Brush }
+import ./lens
+import ./session
+
+pub table Tool | label: Str | brush: Brush? | hint: Str {
+  market       | "Market"   | none          | "Tap open ground to lay out a market square."
+  river        | "River"    | :river        | "Drag to paint a river."
+  hill         | "Hill"     | :hill         | "Tap or drag to raise hills."
+  level        | "Level"    | :level        | "Drag to fill in water and wear down hills."
+}
+
+pub var in_hand = Tool.market
+
+// Where a mouse is over the map, in the window's pixels.
+pub var hover: Vec2? = none
+
+var pointers = gestures.Pointers.new()
+
+// Only one finger or the main button uses a tool. Anything else moves the map, until all are
+// lifted.
+var is_using_tool = false
+
+pub fn pick(tool: Tool) { @in_hand = tool }
+
+pub fn press(event: PointerEvent) {
+  @pointers.press(event)
+  @is_using_tool = event.button == 0 and @pointers.count() == 1
+}
+
+pub fn move(event: PointerEvent) {
+  @hover = if event.touch { none } else { pixel_at(event.x, event.y) }
+  motion = @pointers.move(event) else return
+  if @is_using_tool and @in_hand.brush is some(brush) {
+    session.paint(
+      brush,
+      place_at(motion.x - motion.dx, motion.y - motion.dy),
+      place_at(motion.x, motion.y),
+    )
+  } else {
+    lens.move(motion)
+  }
+}
+
+pub fn lift(event: PointerEvent) {
+  if @pointers.lift(event) and @is_using_tool { use_at(place_at(event.x, event.y)) }
+}
+
+pub fn cancel(event: PointerEvent) { @pointers.cancel(event) }
+
+pub fn leave() { @hover = none }
+
+pub fn use_at(place: Vec2) {
+  if @in_hand.brush is some(brush) {
+    session.paint(brush, place, place)
+  } else {
+    session.found_market(place)
+  }
+}
+
+fn pixel_at(x: F64, y: F64) -> Vec2 { vec2(F32(x), F32(y)) }
+
+fn place_at(x: F64, y: F64) -> Vec2 { lens.camera.place_under(pixel_at(x, y)) }
