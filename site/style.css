@@ -52,5 +52,21 @@ main {
   pointer-events: none;
 }
 
+.timeline {
+  grid-area: timeline;
+  display: flex;
+  align-items: center;
+  gap: 0.6rem;
+  width: min(100%, 64rem);
+  padding: 0.4rem 0.7rem;
+}
+
+.speeds { display: flex; }
+.years { flex: 1; min-width: 0; }
+.years input { display: block; width: 100%; height: 1.2rem; min-height: 0; margin: 0; accent-color: var(--ink); }
+.years ol { display: flex; gap: 2px; margin: 0; padding: 0 0.5rem; list-style: none; }
+.years li { flex-basis: 0; min-width: 0; border-top: 6px solid; font-size: 0.75rem; line-height: 1.3; text-align: center; }
+.years li:not(.current) { color: #7a654d; }
+
 .toasts { --toasts-inset: auto 1rem 6rem auto; }
 .toast, dialog { color: var(--ink); background: var(--paper); }

@@ -1,6 +1,8 @@
 // The page: a map that fills the window, with a few panels laid over it.
 import widgets/toasts
 import ./page/map { TownMap }
+import ./page/session
+import ./page/timeline { Timeline }
 import ./page/toolbar { Toolbar }
 import ./page/tools
 
@@ -8,6 +10,7 @@ view Page() {
   <main class="light">
     <TownMap/>
     <Toolbar/>
+    if session.is_founded { <Timeline/> }
     <p class="hint" role="status">
       if map.has_gpu == false { "This page needs WebGPU." } else { {tools.in_hand.hint} }
     </p>

@@ -78,6 +78,25 @@ test "without a brush, a drag moves the map" {
   expect is_water(color_at(tab, vec2(930, 400)))
 }
 
+test "time can be paused, hurried, and turned back to an earlier map" {
+  set_time_limit(10m)
+  tab = open_map()
+  tap(tab, site)
+  wait(2s)
+  tab.click("4×")
+  wait(4s)
+  tab.click("Pause")
+  wait(2s)
+  expect tab.value("Year") == "1254"
+
+  late_lots = town_after(48).town.lots.filter(lot => lot.built > 20 * 12)
+  draw_frame(tab)
+  expect late_lots[..10].count(lot => is_red_roof(color_at(tab, inside(lot, 4)))) > 7
+  tab.type("Year", "1220")
+  draw_frame(tab)
+  expect late_lots[..10].count(lot => is_red_roof(color_at(tab, inside(lot, 4)))) == 0
+}
+
 test "without a GPU, the page says what it needs" {
   expect open_tab("/").is_visible("This page needs WebGPU.")
 }

@@ -37,12 +37,11 @@ pub fn Painter.draw(edit self, canvas: HTMLCanvasElement, sheet: Sheet, world: W
     pass.camera = sheet.view
     ground.draw(edit pass, sheet, @terrain, settlement)
     trees.draw_woods(edit pass, sheet, @woods, @terrain, settlement)
-    streets.draw_pegged(
-      edit pass,
-      sheet,
-      world.crews.flat_map(crew => crew.route.stretches),
-      world.era(),
-    )
+    if sheet.month >= F32(world.month) {
+      routes = world.crews.flat_map(crew => crew.route.stretches)
+      streets.draw_pegged(edit pass, sheet, routes, world.era())
+    }
+
     streets.draw(edit pass, sheet, @streets)
     lots.draw(edit pass, sheet, @lots)
     if ring is some(marked) { pointer.draw(edit pass, sheet, marked) }

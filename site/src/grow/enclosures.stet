@@ -35,7 +35,7 @@ fn World.is_market_square(self, closed: Block) -> Bool {
 
 // If a common has shrunk, then a street has cut it up, and the parts have been dealt with already.
 fn World.divide_old_commons(edit self) {
-  while @commons.first() is some(oldest) and oldest.due <= @month {
+  while @commons.first() is some(oldest) and (oldest.due <= @month or @is_winding_up()) {
     common = @commons.remove(0)
     today = Block.beside(@town, common.block.sides[0])
     if today.area() == common.block.area() { @divide(today) }

@@ -16,6 +16,7 @@ pub table Refusal | reason: Str {
   wet             | "That's too near the water for a market."
   steep           | "That's too steep for a market."
   crowded         | "A new market needs open ground."
+  too_late        | "This town's story is over, so it's too late for a new market."
 }
 
 // `road` is the one that runs around it. `handicap` is added to the distance of everything that

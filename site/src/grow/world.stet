@@ -39,6 +39,7 @@ pub fn World.era(self) -> Era { Era.at(@month) }
 
 // The first market founds the town. Later ones are paid for from the same treasury.
 pub fn World.found_market(edit self, center: Vec2) {
+  if @is_winding_up() { fail Refusal.too_late }
   if @distance_to_streets(center) < 2.5 * market.radius { fail Refusal.crowded }
 
   var rng = @rng
@@ -73,8 +74,11 @@ pub fn World.pass_month(edit self) {
   if @month % 12 == 0 { @town.collect_taxes() }
   @work()
   @divide_old_commons()
-  @find_work()
+  if not @is_winding_up() { @find_work() }
 }
+
+// Nothing is begun in the last years, so that the finished map has nothing half built.
+fn World.is_winding_up(self) -> Bool { @month >= era.last_month - 12 * 12 }
 
 fn World.new_road(edit self) -> Int {
   @road_count += 1

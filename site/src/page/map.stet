@@ -51,7 +51,7 @@ fn sheet_for(canvas: HTMLCanvasElement, milliseconds: F64) -> Sheet {
     view,
     pixel: view.size.x / F32(canvas.width),
     seconds: F32(milliseconds / 1000),
-    month: F32(session.shown_month),
+    month: F32(session.exact_month),
   }
 }
 

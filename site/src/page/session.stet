@@ -4,30 +4,47 @@ import shading { Vec2 }
 import widgets/toasts
 import ../grow/world { Brush, World }
 import ../land/landscape
-
-const months_per_second = 36.0
+import ../rules/era { Month, last_month }
+import ./playhead { Playhead, Speed }
 
 pub var world = world_from(router.query("seed")?.to_int() else Random.below(100_000))
+pub var time = Playhead {}
 
-// How much of the next month has passed, from 0 to 1.
-var month_share = 0.0
+pub live is_founded = not @world.markets.is_empty()
 
-pub live shown_month = F64(@world.month) + @month_share
+// The moment that the map shows. The fraction makes its drawing smooth.
+pub live exact_month = min(@time.wanted, F64(@world.month) + 0.99)
+pub live month: Month = @exact_month.floor().to_int_clamped(0, last_month)
+pub live year = era.year_of(@month)
 
 fn world_from(seed: Int) -> World { World(seed, landscape.generate(seed)) }
 
-pub fn pass_time(seconds: F64) {
-  if @world.markets.is_empty() { return }
+// ## Time
 
-  @month_share += seconds * months_per_second
-  while @month_share >= 1 {
-    @world.pass_month()
-    @month_share -= 1
-  }
+pub fn pass_time(seconds: F64) {
+  if not @is_founded { return }
+
+  @time.advance(seconds)
+  for _ in 0..@time.months_to_grow(@world.month) { @world.pass_month() }
 }
 
-pub fn found_market(at: Vec2) {
-  @world.found_market(at) catch refusal { toasts.show(refusal.reason) }
+pub fn play_or_pause() { @time.toggle() }
+
+pub fn set_speed(speed: Speed) { @time.speed = speed }
+
+pub fn go_to(wanted_year: Int) { @time.go_to(wanted_year) }
+
+// ## Changing the world
+
+// The past can't be changed, so this comes back to the present. Returns false if it's refused.
+pub fn found_market(at: Vec2) -> Bool {
+  @world.found_market(at) catch refusal {
+    toasts.show(refusal.reason)
+    return false
+  }
+
+  @time = Playhead { wanted: F64(@world.month), speed: @time.speed }
+  true
 }
 
 pub fn paint(brush: Brush, from: Vec2, to: Vec2) { @world.paint(brush, from, to) }

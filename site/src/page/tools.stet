@@ -56,7 +56,7 @@ pub fn use_at(place: Vec2) {
   if @in_hand.brush is some(brush) {
     session.paint(brush, place, place)
   } else {
-    session.found_market(place)
+    _ = session.found_market(place)
   }
 }
 

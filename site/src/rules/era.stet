@@ -6,6 +6,8 @@ pub type Month = Int where it >= 0
 pub type HalfWidth = Int where 0 < it <= 100
 
 pub const founding_year = 1200
+pub const last_year = 2000
+pub const last_month = (last_year - founding_year) * 12
 
 // `half_width` is from the middle of a street to its curb, in decimeters. `street_price` is for
 // each meter over level ground, and `tax_rate` is what a meter of frontage pays each year.
@@ -24,5 +26,10 @@ pub fn Era.at(month: Month) -> Era {
   Era.all.last_where(era => era.first_year <= year_of(month)) else :charter
 }
 
+pub fn Era.years(self) -> Int {
+  (Era.all.get(Int(self) + 1)?.first_year else last_year) - @first_year
+}
+
+expect Era.charter.years() == 200 and Era.garden.years() == 100
 expect Era.at(0) == :charter and Era.at(200 * 12 - 1) == :charter and Era.at(200 * 12) == :guild
 expect Era.at(5000 * 12) == :garden

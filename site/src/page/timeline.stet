@@ -1,0 +1,54 @@
+// The bar along the bottom, which moves through time and is also the key to the eras' inks.
+import icons { Icon }
+import ../draw/inks
+import ../rules/era { Era }
+import ./playhead { Speed }
+import ./session
+
+pub view Timeline() {
+  <div class="panel timeline">
+    <button
+      class="primary icon"
+      aria-label={if session.time.is_playing { "Pause" } else { "Play" }}
+      on.click={session.play_or_pause()}
+    >
+      <Icon name={if session.time.is_playing { icons.pause } else { icons.play }}/>
+    </button>
+    <div class="speeds" role="group" aria-label="Speed">
+      for speed in Speed.all {
+        <button
+          class="ghost small"
+          aria-pressed={session.time.speed == speed}
+          on.click={session.set_speed(speed)}
+        >
+          "{speed.factor}×"
+        </button>
+      }
+    </div>
+    <div class="years">
+      <input
+        type="range"
+        aria-label="Year"
+        min={era.founding_year}
+        max={era.last_year}
+        value={session.year}
+        on.input={session.go_to(value)}
+      />
+      <ol>
+        for age in Era.all { <Band age={age}/> }
+      </ol>
+    </div>
+  </div>
+}
+
+view Band(age: Era) {
+  color = inks.of(age).roof
+
+  <li
+    style.flex-grow="{age.years()}"
+    style.border-color="rgb({color >> 16} {(color >> 8) & 255} {color & 255})"
+    class.current={Era.at(session.month) == age}
+  >
+    {age.title}
+  </li>
+}
