@@ -52,6 +52,21 @@ main {
   pointer-events: none;
 }
 
+.cartouche { grid-area: cartouche; width: 100%; max-height: 100%; padding: 0.6rem 0.9rem; overflow: auto; }
+.cartouche h1 { display: flex; justify-content: space-between; font-size: 1.35rem; font-variant: small-caps; }
+.cartouche h1 span { color: var(--primary-text); font-variant-numeric: lining-nums tabular-nums; }
+.subtitle { margin: 0.1rem 0 0; font-style: italic; }
+
+.ledger { display: block; margin: 0.5rem 0; font-size: 0.9rem; font-variant-numeric: lining-nums tabular-nums; }
+.ledger div { display: flex; justify-content: space-between; }
+.ledger div:last-child { border-top: 1px solid; font-weight: bold; }
+.ledger dt, .ledger dd { margin: 0; color: inherit; font: inherit; }
+
+.chronicle { padding: 0; border: 0; font-size: 0.82rem; }
+.chronicle summary { min-height: 0; padding: 0.1rem 0; font-variant: small-caps; }
+.chronicle ol { max-height: 7.5rem; margin: 0; padding: 0; overflow: auto; }
+.chronicle li { display: flex; gap: 0.5rem; margin: 0.2rem 0; line-height: 1.3; }
+
 .timeline {
   grid-area: timeline;
   display: flex;

@@ -1,5 +1,6 @@
 // The page: a map that fills the window, with a few panels laid over it.
 import widgets/toasts
+import ./page/cartouche { Cartouche }
 import ./page/map { TownMap }
 import ./page/session
 import ./page/timeline { Timeline }
@@ -9,6 +10,7 @@ import ./page/tools
 view Page() {
   <main class="light">
     <TownMap/>
+    <Cartouche/>
     <Toolbar/>
     if session.is_founded { <Timeline/> }
     <p class="hint" role="status">

@@ -1,10 +1,12 @@
 import shading { Vec2, vec2 }
-import test_tabs { css, open_tab, wait }
+import test_tabs { BrowserTab, css, open_tab, wait }
 import ./helpers {
   color_at, drag, draw_frame, is_leaf, is_paving, is_red_roof, is_water, open_map, site, tap,
   town_after,
 }
 import ./rules/lot { Lot }
+
+import ./story/names
 
 with test_tabs
 
@@ -95,6 +97,43 @@ test "time can be paused, hurried, and turned back to an earlier map" {
   tab.type("Year", "1220")
   draw_frame(tab)
   expect late_lots[..10].count(lot => is_red_roof(color_at(tab, inside(lot, 4)))) == 0
+}
+
+fn expect_accounts(tab: BrowserTab, years: Int) {
+  town = town_after(years).town
+  (taxes, spent) = (town.treasury.taxes, town.streets.sum(street => street.price))
+  expect tab.texts(css(".subtitle")) == ["Charter lanes · {town.lots.size} lots"]
+  expect tab.texts(css(".ledger div")) == [
+    "Founding purse 25,000",
+    "+ Taxes {taxes.with_commas()}",
+    "− Construction {spent.with_commas()}",
+    "Treasury {(25_000 + taxes - spent).with_commas()}",
+  ]
+}
+
+test "the ledger and the chronicle are those of the year that's shown" {
+  set_time_limit(10m)
+  tab = open_map()
+  tap(tab, site)
+  tab.type("Year", "1260")
+  wait(5s)
+  expect_accounts(tab, 60)
+  expect tab.has_text(css(".chronicle"), "The first block is closed")
+  tab.type("Year", "1231")
+  expect_accounts(tab, 31)
+
+  tab.type("Year", "1200")
+  name = names.of_market(1, 0)
+  expect tab.texts(css("h1")) == ["{name} 1200"]
+  expect tab.texts(css(".chronicle li")) == ["1200 A market is chartered at {name}."]
+}
+
+test "a market in the river is refused, with the reason" {
+  set_time_limit(10m)
+  tab = open_map()
+  tap(tab, vec2(400, 720))
+  expect tab.is_visible("That's too near the water for a market.")
+  expect tab.texts(css("h1")) == ["Town From a Crossroads"]
 }
 
 test "without a GPU, the page says what it needs" {

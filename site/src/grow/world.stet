@@ -8,6 +8,7 @@ import ../plane { distance_to_segment, heading_of }
 import ../rules/era { Era, Month }
 import ../rules/geometry { Segment }
 import ../rules/town { Town }
+import ../rules/treasury { Treasury }
 import ./frontier { Bud, Frontier }
 import ./market { Market, Refusal }
 
@@ -27,6 +28,7 @@ pub type World {
   pub readonly crews: List<Crew> = [],
   frontier: Frontier = Frontier(),
   commons: List<Common> = [],
+  past_treasuries: List<Treasury> = [],
   road_count: Int = 0,
   rng: Rng,
 }
@@ -36,6 +38,10 @@ pub fn World.new(seed: Int, country: Land) -> World {
 }
 
 pub fn World.era(self) -> Era { Era.at(@month) }
+
+pub fn World.treasury_in(self, month: Month) -> Treasury {
+  @past_treasuries.get(month) else @town.treasury
+}
 
 // The first market founds the town. Later ones are paid for from the same treasury.
 pub fn World.found_market(edit self, center: Vec2) {
@@ -69,6 +75,7 @@ pub fn World.pass_month(edit self) {
   if @markets.is_empty() { return }
 
   last_era = @era()
+  @past_treasuries.push(@town.treasury)
   @month += 1
   if @era() != last_era { @frontier.begin_era(@markets, Era.at(@month)) }
   if @month % 12 == 0 { @town.collect_taxes() }

@@ -17,6 +17,8 @@ pub live exact_month = min(@time.wanted, F64(@world.month) + 0.99)
 pub live month: Month = @exact_month.floor().to_int_clamped(0, last_month)
 pub live year = era.year_of(@month)
 
+pub live lot_count = @world.town.lots.partition_point(lot => lot.built <= @month)
+
 fn world_from(seed: Int) -> World { World(seed, landscape.generate(seed)) }
 
 // ## Time

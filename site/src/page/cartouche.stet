@@ -1,0 +1,52 @@
+// The map's title, with the town's accounts and chronicle as they stood in the year that's shown.
+import ../rules/era { Era }
+import ../story/chronicle
+import ../story/names
+import ./session
+
+pub view Cartouche() {
+  <section class="panel cartouche">
+    if session.is_founded {
+      <h1>{names.of_market(session.world.seed, 0)} " " <span>"{session.year}"</span></h1>
+      <p class="subtitle">
+        "{Era.at(session.month).title} · {session.lot_count.with_noun("lot", "lots")}"
+      </p>
+      <Ledger/>
+      <Chronicle/>
+    } else {
+      <h1>"Town From a Crossroads"</h1>
+      <p class="subtitle">
+        "Paint rivers and hills if you like. Then tap a market onto the land, and watch eight centuries go by."
+      </p>
+    }
+  </section>
+}
+
+view Ledger() {
+  treasury = session.world.treasury_in(session.month)
+
+  <dl class="ledger">
+    <Sum label="Founding purse" crowns={treasury.purse}/>
+    <Sum label="+ Taxes" crowns={treasury.taxes}/>
+    <Sum label="− Construction" crowns={treasury.construction}/>
+    <Sum label="Treasury" crowns={treasury.balance}/>
+  </dl>
+}
+
+view Sum(label: Str, crowns: Int) {
+  <div><dt>{label}</dt><dd>{crowns.with_commas()}</dd></div>
+}
+
+view Chronicle() {
+  live entries = chronicle.of(session.world)
+
+  <details class="chronicle" open>
+    <summary>"Chronicle"</summary>
+    <ol tabindex="0">
+      for k, entry in reverse @entries key k {
+        if entry.month > session.month { continue }
+        <li><b>"{era.year_of(entry.month)}"</b>" "<span>{entry.text}</span></li>
+      }
+    </ol>
+  </details>
+}

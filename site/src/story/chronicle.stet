@@ -1,0 +1,54 @@
+// The town's past in words. It's read off the map, so it can't tell of anything that isn't there.
+import ../grow/world { World }
+import ../rules/era { Era, Month }
+import ./names
+
+pub data Entry { month: Month, text: Text }
+
+const milestones: List<(Size, Text)> = [
+  (1, "The first block is closed, and its lots begin to pay."),
+  (250, "With 250 households, it's a village no longer."),
+  (1000, "The thousandth hearth is lit."),
+  (2500, "With 2,500 households, it's proclaimed a city."),
+  (5000, "The census finds 5,000 households."),
+]
+
+table debut(era: Era) -> Str {
+  :charter => "is trodden around the square"
+  :guild   => "is paved by the guilds, who like rings and spokes"
+  :crown   => "is ruled by the Crown's architect, who likes stars"
+  :iron    => "begins the mill owners' grid"
+  :garden  => "curves away from the smoke"
+}
+
+// The entries are in order of time.
+pub fn of(world: World) -> List<Entry> {
+  lots = world.town.lots
+  counts =
+    milestones.filter_map(((count, text)) => Entry { month: (try lots.get(count - 1)).built, text })
+  (markets(world) + eras(world) + bridges(world) + counts).sorted_by(entry => entry.month)
+}
+
+fn markets(world: World) -> List<Entry> {
+  List.filled_by(world.markets.size, k => Entry {
+    month: world.markets[k].founded,
+    text: "A market is chartered at {names.of_market(world.seed, k)}.",
+  })
+}
+
+fn eras(world: World) -> List<Entry> {
+  Era.all.filter_map(age => {
+    first = try world.town.streets.first_where(
+      street => era.year_of(street.built) >= age.first_year and not street.is_bridge
+    )
+    if Era.at(first.built) != age { return none }
+    Entry { month: first.built, text: "{names.of_street(world.seed, first)} {debut(age)}." }
+  })
+}
+
+fn bridges(world: World) -> List<Entry> {
+  world.town.streets.filter(street => street.is_bridge).map(bridge => Entry {
+    month: bridge.built,
+    text: "{names.of_street(world.seed, bridge)} opens, for {bridge.price.with_commas()} crowns.",
+  })
+}

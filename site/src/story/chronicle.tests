@@ -1,0 +1,15 @@
+import ../helpers { town_after }
+
+test "the chronicle tells of the founding, each era, each bridge and each milestone, in order" {
+  world = town_after(260)
+  entries = of(world)
+  expect entries[0] == Entry { month: 0, text: "A market is chartered at {names.of_market(1, 0)}." }
+  expect entries.map(entry => entry.month) == entries.map(entry => entry.month).sorted()
+  expect entries.count(entry => entry.text.contains("Bridge"))
+    == world.town.streets.count(street => street.is_bridge)
+    > 0
+  expect entries.first_where(entry => entry.text.contains("250 households"))?.month
+    == world.town.lots[249].built
+  expect entries.any(entry => entry.text.contains("guilds") and entry.month >= 200 * 12)
+  expect not entries.any(entry => entry.text.contains("Crown's") or entry.text.contains("city"))
+}
