@@ -136,6 +136,19 @@ test "a market in the river is refused, with the reason" {
   expect tab.texts(css("h1")) == ["Town From a Crossroads"]
 }
 
+test "the wall and the bridges are drawn" {
+  set_time_limit(10m)
+  (tab, town) = (open_map(), town_after(230).town)
+  tap(tab, site)
+  tab.type("Year", "1435")
+  wait(20s)
+  draw_frame(tab)
+  expect town.walls.size > 40
+  for k in 1..20 by 2 { expect color_at(tab, town.walls[k].line.middle()).g < 170 }
+  bridge = town.streets.first_where(street => street.is_bridge) else panic("there's no bridge")
+  expect not is_water(color_at(tab, bridge.line.middle()))
+}
+
 test "without a GPU, the page says what it needs" {
   expect open_tab("/").is_visible("This page needs WebGPU.")
 }

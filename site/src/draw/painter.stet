@@ -3,6 +3,7 @@
 import browser
 import gpu
 import graphics { Frame, Texture }
+import ./walls { WallMark }
 import ./pointer { Ring }
 import ./settled
 import ../grow/world { World }
@@ -20,6 +21,7 @@ pub type Painter {
   woods: gpu.Buffer<Tree>,
   streets: Layer<StreetMark> = Layer(),
   lots: Layer<LotMark> = Layer(),
+  walls: Layer<WallMark> = Layer(),
 }
 
 pub fn Painter.new() -> Painter {
@@ -42,6 +44,7 @@ pub fn Painter.draw(edit self, canvas: HTMLCanvasElement, sheet: Sheet, world: W
       streets.draw_pegged(edit pass, sheet, routes, world.era())
     }
 
+    walls.draw(edit pass, sheet, @walls)
     streets.draw(edit pass, sheet, @streets)
     lots.draw(edit pass, sheet, @lots)
     if ring is some(marked) { pointer.draw(edit pass, sheet, marked) }
@@ -57,5 +60,6 @@ fn Painter.catch_up(edit self, world: World) {
 
   town = world.town
   @streets.grow_to(town.streets.size, k => StreetMark(town.streets[k]))
+  @walls.grow_to(town.walls.size, k => WallMark(town.walls[k], k))
   @lots.grow_to(town.lots.size, k => LotMark(town.lots[k], k))
 }

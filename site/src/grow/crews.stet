@@ -19,10 +19,14 @@ pub fn Crew.unbuilt(self) -> [Segment] { @route.stretches[@done..] }
 fn World.pegged_lines(self) -> List<Segment> { @crews.flat_map(crew => crew.unbuilt()) }
 
 // Wages rise as the town grows. Otherwise its taxes would compound, and it would crawl for
-// centuries and then cover the map in a moment. A highway is only a dirt road, so it comes cheap.
+// centuries and then cover the map in a moment.
+fn World.street_rate(self) -> Int {
+  @era().street_price * (@town.lots.size + lots_to_double_wages) / lots_to_double_wages
+}
+
+// A highway is only a dirt road, so it comes cheap.
 fn World.rate_for(self, bud: Bud) -> Int {
-  rate = @era().street_price * (@town.lots.size + lots_to_double_wages) / lots_to_double_wages
-  if bud.purpose == :highway { rate / 2 } else { rate }
+  if bud.purpose == :highway { @street_rate() / 2 } else { @street_rate() }
 }
 
 // ## Hiring

@@ -43,5 +43,6 @@ fn World.divide_old_commons(edit self) {
 }
 
 fn World.divide(edit self, closed: Block) {
-  plots.divide(edit @town, @country, closed, @month, edit @rng)
+  footings = (@town.walls + @wall_plan).map(wall => wall.footing)
+  plots.divide(edit @town, @country, closed, @month, edit @rng, reserved: footings)
 }

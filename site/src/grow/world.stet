@@ -9,12 +9,14 @@ import ../rules/era { Era, Month }
 import ../rules/geometry { Segment }
 import ../rules/town { Town }
 import ../rules/treasury { Treasury }
+import ../rules/wall { Wall }
 import ./frontier { Bud, Frontier }
 import ./market { Market, Refusal }
 
 part brushes
 part crews
 part enclosures
+part masons
 
 pub const founding_purse = 25_000
 
@@ -29,6 +31,7 @@ pub type World {
   frontier: Frontier = Frontier(),
   commons: List<Common> = [],
   past_treasuries: List<Treasury> = [],
+  wall_plan: List<Wall> = [],
   road_count: Int = 0,
   rng: Rng,
 }
@@ -79,6 +82,7 @@ pub fn World.pass_month(edit self) {
   @month += 1
   if @era() != last_era { @frontier.begin_era(@markets, Era.at(@month)) }
   if @month % 12 == 0 { @town.collect_taxes() }
+  @raise_walls()
   @work()
   @divide_old_commons()
   if not @is_winding_up() { @find_work() }

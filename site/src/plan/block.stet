@@ -1,4 +1,5 @@
 // Finds the blocks that streets enclose.
+import shading { Vec2 }
 import ../plane { heading_of, turn_between }
 import ../rules/geometry { Segment, per_meter, turn }
 import ../rules/town { Town }
@@ -31,6 +32,25 @@ fn next_side(town: Town, side: Side) -> Side {
 }
 
 pub fn Side.opposite(self) -> Side { Side { street: @street, line: @line.reversed() } }
+
+// The direction from the street into the block.
+pub fn Side.inward(self) -> Vec2 { @line.span().normalize_or_zero().perpendicular() }
+
+// Every block, and the outline of every separate set of streets.
+pub fn all(town: Town) -> List<Block> {
+  var blocks = List<Block>(), seen = Set<Side>()
+  for index, street in town.streets {
+    right = Side { street: index, line: street.line }
+    for first in [right, right.opposite()] {
+      if seen.has(first) { continue }
+      block = Block.beside(town, first)
+      for side in block.sides { seen.add(side) }
+      blocks.push(block)
+    }
+  }
+
+  blocks
+}
 
 // In square meters. A walk around the outside of the town goes the other way, so it's negative.
 pub fn Block.area(self) -> Int {

@@ -36,14 +36,21 @@ fn Curb.piece(self, from: F32, to: F32) -> Curb { Curb { first: @stake(from), la
 
 fn Curb.length(self) -> F32 { (@last.at - @first.at).length() }
 
-// The longest sides go first, and so get the corners.
-pub fn divide(edit town: Town, country: Land, block: Block, month: Month, edit rng: Rng) {
+// The longest sides go first, and so get the corners. Lots keep off any ground that's `reserved`.
+pub fn divide(
+  edit town: Town,
+  country: Land,
+  block: Block,
+  month: Month,
+  edit rng: Rng,
+  reserved: [Polygon] = [],
+) {
   (width, depth) = lot_size(Era.at(month))
   order =
     List.filled_by(block.sides.size, k => k).sorted_by(k => -block.sides[k].line.span().length())
   for k in order {
     side = block.sides[k]
-    obstacles = obstacles_near(town, side)
+    obstacles = obstacles_near(town, side) + reserved
     curb = free_part(curb_of(town, block, k), obstacles) else continue
     for front in fronts_along(curb, width, edit rng) {
       proposed = ground_behind(front, depth_for(block, front, depth), country) else continue
@@ -91,8 +98,7 @@ fn curb_of(town: Town, block: Block, k: Size) -> Curb {
 
 // At a gentle bend, the boundary halves the angle, so that lots fan out along a curve.
 fn inward_between(side: Side, neighbor: Side) -> Vec2 {
-  own = side.line.span().normalize_or_zero().perpendicular()
-  other = neighbor.line.span().normalize_or_zero().perpendicular()
+  (own, other) = (side.inward(), neighbor.inward())
   if own.dot(other) > 0.8 { (own + other) / (1 + own.dot(other)) } else { own }
 }
 

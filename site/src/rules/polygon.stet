@@ -1,6 +1,6 @@
 // Convex polygons, which are the shapes of lots and roadways.
 import shading { Vec2 }
-import ./geometry { Coordinate, Point, turn }
+import ./geometry { Coordinate, Point, Segment, turn }
 
 part lemmas/polygon
 
@@ -26,6 +26,13 @@ pub fn Polygon.convex(corners: List<Point>) -> Polygon? {
 }
 
 pub fn Polygon.nearest(meters: [Vec2]) -> Polygon? { Polygon.convex(meters.map(Point.nearest)) }
+
+// The rectangle that reaches this many meters to each side of a line.
+pub fn Polygon.band(line: Segment, half_width: F32) -> Polygon? {
+  (from, to) = (line.from.meters(), line.to.meters())
+  right = line.span().normalize_or_zero().perpendicular() * half_width
+  Polygon.nearest([from - right, to - right, to + right, from + right])
+}
 
 pub fn Polygon.meters(self) -> List<Vec2> { @corners.map(corner => corner.meters()) }
 

@@ -30,9 +30,7 @@ pub fn Street.along(
   if distance_squared(line.from, line.to) < clearance * clearance { return none }
 
   half_width = Era.at(built).half_width
-  (from, to) = (line.from.meters(), line.to.meters())
-  right = line.span().normalize_or_zero().perpendicular() * (F32(half_width) / per_meter)
-  roadway = try Polygon.nearest([from - right, to - right, to + right, from + right])
+  roadway = try Polygon.band(line, F32(half_width) / per_meter)
   Street { line, half_width, roadway, built, price, road, is_bridge }
 }
 

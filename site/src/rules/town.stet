@@ -5,6 +5,7 @@ import ./lot { Lot }
 import ./polygon { are_apart }
 import ./street { Street, join_or_keep_clear }
 import ./treasury { Crowns, Treasury }
+import ./wall { Wall }
 
 pub type Verdict = built | in_the_way | too_dear
 
@@ -13,10 +14,12 @@ pub type Town {
   pub readonly treasury: Treasury,
   pub readonly streets: List<Street> = [],
   pub readonly lots: List<Lot> = [],
+  pub readonly walls: List<Wall> = [],
   junctions: Map<Point, List<Size>> = Map(),
 }
   // What has been spent on construction is exactly the price of what stands.
-  claim @treasury.construction == @streets.sum(street => street.price)
+  claim @treasury.construction
+    == @streets.sum(street => street.price) + @walls.sum(wall => wall.price)
   // No street ends just short of another, or crosses it without a junction.
   claim every later in 0..@streets.size {
     every earlier in 0..later {
@@ -34,6 +37,10 @@ pub type Town {
   // No street runs over a lot.
   claim every lot in @lots {
     every street in @streets { are_apart(lot.outline, street.roadway) }
+  }
+  // Nor does a wall.
+  claim every lot in @lots {
+    every wall in @walls { are_apart(lot.outline, wall.footing) }
   }
 
 pub fn Town.new(purse: Crowns) -> Town {
@@ -69,11 +76,22 @@ pub fn Town.build_street(edit self, street: Street) -> Verdict {
   :built
 }
 
+pub fn Town.build_wall(edit self, wall: Wall) -> Verdict {
+  claim if result == :built { @walls == old @walls + [wall] } else { @walls == old @walls }
+  claim @treasury.purse == old @treasury.purse and @treasury.taxes == old @treasury.taxes
+
+  if not @lots.all(lot => are_apart(lot.outline, wall.footing)) { return :in_the_way }
+  if not @treasury.spend(wall.price) { return :too_dear }
+  @walls.push(wall)
+  :built
+}
+
 pub fn Town.has_room_for_lot(self, lot: Lot) -> Bool {
   lot.street < @streets.size
     and lot.fronts(@streets[lot.street])
     and @lots.all(other => are_apart(other.outline, lot.outline))
     and @streets.all(street => are_apart(lot.outline, street.roadway))
+    and @walls.all(wall => are_apart(lot.outline, wall.footing))
 }
 
 // Returns false, and changes nothing, if the lot would break a rule.

@@ -26,7 +26,9 @@ pub fn of(world: World) -> List<Entry> {
   lots = world.town.lots
   counts =
     milestones.filter_map(((count, text)) => Entry { month: (try lots.get(count - 1)).built, text })
-  (markets(world) + eras(world) + bridges(world) + counts).sorted_by(entry => entry.month)
+  (markets(world) + eras(world) + bridges(world) + wall(world) + counts).sorted_by(
+    entry => entry.month
+  )
 }
 
 fn markets(world: World) -> List<Entry> {
@@ -51,4 +53,9 @@ fn bridges(world: World) -> List<Entry> {
     month: bridge.built,
     text: "{names.of_street(world.seed, bridge)} opens, for {bridge.price.with_commas()} crowns.",
   })
+}
+
+fn wall(world: World) -> List<Entry> {
+  first = world.town.walls.first() else return []
+  [Entry { month: first.built, text: "Raiders are rumored, and the masons begin a wall." }]
 }
