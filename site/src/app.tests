@@ -36,6 +36,12 @@ test "a tap grows streets and houses, just where the town has them" {
   expect town.streets.size > 40 and town.lots.size > 40
   expect town.streets[..40].count(street => is_paving(color_at(tab, street.line.middle()))) > 30
   expect town.lots[..40].count(lot => is_red_roof(color_at(tab, inside(lot, 4)))) > 35
+
+  // The square has a well in its middle, and the church has a lead roof.
+  expect is_water(color_at(tab, site))
+  church = town.lots.first_where(lot => lot.is_church) else panic("there's no church")
+  lead = color_at(tab, inside(church, 20))
+  expect lead.r < lead.b < 150
 }
 
 test "streets bring fields to the meadows, and clear the woods" {

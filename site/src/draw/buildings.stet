@@ -58,3 +58,13 @@ pub fn house(era: Era, lot_width: F32, lot_depth: F32, edit rng: Rng) -> Buildin
 
   Building { main, wing: if has_wing { wing } else { main }, is_hipped: fashion.is_hipped }
 }
+
+// A nave and a transept make a cross.
+pub fn church(yard: Range) -> Building {
+  middle = vec2(yard.center.x / 2, yard.center.y)
+  Building {
+    main: Range { center: middle, half_size: vec2(5, yard.half_size.y - 3) },
+    wing: Range { center: middle + vec2(0, 5), half_size: vec2(9.6, 4) },
+    is_hipped: true,
+  }
+}

@@ -12,6 +12,9 @@ pub table of(era: Era) -> Inks {
   :garden  => inks(0x642553, 0xfdf1ea, 0xc3d796, 0xa65a86, 0xd79aab)
 }
 
+// Churches are roofed in lead in every era, so that they stand out as landmarks.
+pub const church = inks(0x24222b, 0xf8ecd0, 0xb4cc88, 0x5d5968, 0x6d6a78)
+
 fn inks(line: u32, paving: u32, yard: u32, roof: u32, other_roof: u32) -> Inks {
   Inks { line, paving, yard, roof, other_roof }
 }

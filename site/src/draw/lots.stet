@@ -37,29 +37,37 @@ pub fn LotMark.new(lot: Lot, seed: Int) -> LotMark {
   var rng = random.new(seed)
   (door, along) = (lot.front().middle(), lot.front().span().normalize_or_zero())
   corners = lot.outline.meters().map(corner => turned_back(corner - door, along))
-  (bounds, colors) = (bounds_of(corners), inks.of(Era.at(lot.built)))
+  (bounds, age) = (bounds_of(corners), Era.at(lot.built))
+  colors = if lot.is_church { inks.church } else { inks.of(age) }
   (width, depth) = (lot.front().span().length(), bounds.half_size.y * 2)
   LotMark {
     door,
     along,
     bounds,
     fences: fences_around(corners),
-    building: buildings.house(Era.at(lot.built), width, depth, edit rng),
-    tree: Tree {
-      at: door + vec2(between(edit rng, -0.2, 0.2) * width, depth - 3.2).rotate(along),
-      radius: if depth > 17 and rng.chance(F64(width) / 20) {
-        between(edit rng, 2.2, 3.4)
-      } else {
-        0
-      },
-      luck: 0,
+    building: if lot.is_church {
+      buildings.church(bounds)
+    } else {
+      buildings.house(age, width, depth, edit rng)
     },
+    tree: yard_tree(lot, depth, edit rng),
     laid_out: F32(lot.built) + between(edit rng, 4, 14),
     raised: F32(lot.built) + between(edit rng, 22, 60),
     ink: srgb(colors.line),
     yard: srgb(colors.yard).mix(garden_green, between(edit rng, 0, 0.75).powi(2)),
     roof: srgb(colors.roof).mix(srgb(colors.other_roof), between(edit rng, 0, 1)),
   }
+}
+
+// The wider a lot is, the likelier it is to have a tree at the back. One with no radius isn't
+// drawn.
+fn yard_tree(lot: Lot, depth: F32, edit rng: random.Rng) -> Tree {
+  span = lot.front().span()
+  has_tree = depth > 17 and not lot.is_church and rng.chance(F64(span.length()) / 20)
+  at = lot.front().middle()
+    + span * between(edit rng, -0.2, 0.2)
+    + span.normalize_or_zero().perpendicular() * (depth - 3.2)
+  Tree { at, radius: if has_tree { between(edit rng, 2.2, 3.4) } else { 0 } }
 }
 
 fn turned_back(offset: Vec2, along: Vec2) -> Vec2 { vec2(along.dot(offset), along.cross(offset)) }

@@ -3,6 +3,7 @@
 import browser
 import gpu
 import graphics { Frame, Texture }
+import ./squares { SquareMark }
 import ./walls { WallMark }
 import ./pointer { Ring }
 import ./settled
@@ -21,6 +22,7 @@ pub type Painter {
   woods: gpu.Buffer<Tree>,
   streets: Layer<StreetMark> = Layer(),
   lots: Layer<LotMark> = Layer(),
+  squares: Layer<SquareMark> = Layer(),
   walls: Layer<WallMark> = Layer(),
 }
 
@@ -46,6 +48,7 @@ pub fn Painter.draw(edit self, canvas: HTMLCanvasElement, sheet: Sheet, world: W
 
     walls.draw(edit pass, sheet, @walls)
     streets.draw(edit pass, sheet, @streets)
+    squares.draw(edit pass, sheet, @squares)
     lots.draw(edit pass, sheet, @lots)
     if ring is some(marked) { pointer.draw(edit pass, sheet, marked) }
   })
@@ -61,5 +64,6 @@ fn Painter.catch_up(edit self, world: World) {
   town = world.town
   @streets.grow_to(town.streets.size, k => StreetMark(town.streets[k]))
   @walls.grow_to(town.walls.size, k => WallMark(town.walls[k], k))
+  @squares.grow_to(world.markets.size, k => SquareMark(world.markets[k]))
   @lots.grow_to(town.lots.size, k => LotMark(town.lots[k], k))
 }

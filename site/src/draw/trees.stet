@@ -13,14 +13,14 @@ const leaf_ink: Rgb = srgb(0x33472c)
 const columns = 200
 const rows = 125
 
-// `luck` runs from 0 to 1, and makes each tree different.
-pub data Tree { at: Vec2, radius: F32, luck: F32 }
+// A wild tree only grows where the woods are at least as dense as it `needs`, from 0 to 1.
+pub data Tree { at: Vec2, radius: F32, needs: F32 = 0 }
 
 pub fn plant_woods() -> gpu.Buffer<Tree> {
   gpu.Buffer.filled_by(columns * rows, k => {
     cell = vec2(F32(k % columns) + random(k *% 4), F32(k / columns) + random(k *% 4 +% 1))
     at = cell * land.size / vec2(F32(columns), F32(rows))
-    Tree { at, radius: 4.6 + random(k *% 4 +% 2) * 3, luck: random(k *% 4 +% 3) }
+    Tree { at, radius: 4.6 + random(k *% 4 +% 2) * 3, needs: random(k *% 4 +% 3) }
   })
 }
 
@@ -50,7 +50,7 @@ fn Tree.growth(self, terrain: Texture, settlement: Texture) -> F32 {
   ground = terrain.sample(@at / land.size)
   (height, shore) = (ground.r, ground.g)
   density = woodland(@at, height) + smoothstep(24, 6, shore) * 0.16 + 0.008
-  if @luck > density or shore < 4 or land.margin(@at) < 9 { return 0 }
+  if @needs > density or shore < 4 or land.margin(@at) < 9 { return 0 }
   smoothstep(26, 18, settled.at(settlement, @at).cleared)
 }
 

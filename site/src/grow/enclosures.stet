@@ -7,6 +7,9 @@ import ../plan/plots
 const largest_block = 9000
 const common_years = 30
 
+// There is a church for each this many lots.
+const parish_size = 330
+
 // Ground that's too large for one block. Houses around its edge would shut streets out of the
 // middle, so it's left open until it's `due`.
 data Common { block: Block, due: Month }
@@ -43,6 +46,11 @@ fn World.divide_old_commons(edit self) {
 }
 
 fn World.divide(edit self, closed: Block) {
+  churches = @town.lots.count(lot => lot.is_church)
+  if churches * parish_size <= @town.lots.size {
+    plots.found_church(edit @town, @country, closed, @month)
+  }
+
   footings = (@town.walls + @wall_plan).map(wall => wall.footing)
   plots.divide(edit @town, @country, closed, @month, edit @rng, reserved: footings)
 }

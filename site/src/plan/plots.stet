@@ -14,6 +14,8 @@ import ./block { Block, Side }
 import ./carve { carve }
 
 const shallowest_lot: F32 = 8
+const churchyard_depth: F32 = 38
+const smallest_churchyard: F32 = 760
 
 // The usual width and depth of a lot, in meters.
 table lot_size(era: Era) -> (F32, F32) {
@@ -61,6 +63,21 @@ pub fn divide(
         built: month,
         tax: tax_on(outline, month),
       })
+    }
+  }
+}
+
+// A church takes the whole of one side, if any has room, and pays no tax.
+pub fn found_church(edit town: Town, country: Land, block: Block, month: Month) {
+  for k, side in block.sides {
+    curb = curb_of(town, block, k)
+    outline = ground_behind(curb, churchyard_depth, country) else continue
+    if plane.area(outline.meters()) < smallest_churchyard or curb.length() > churchyard_depth {
+      continue
+    }
+
+    if town.add_lot(Lot { outline, street: side.street, built: month, tax: 0, is_church: true }) {
+      return
     }
   }
 }

@@ -11,7 +11,7 @@ const curb_slack = 10
 
 // The outline's first edge is the lot's front. `street` is a position in the town's list of
 // streets, and `tax` is paid each year.
-pub data Lot { outline: Polygon, street: Size, built: Month, tax: Crowns }
+pub data Lot { outline: Polygon, street: Size, built: Month, tax: Crowns, is_church: Bool = false }
 
 pub fn Lot.front(self) -> Segment {
   Segment { from: @outline.corners[0], to: @outline.corners[1] }

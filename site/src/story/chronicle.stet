@@ -26,9 +26,9 @@ pub fn of(world: World) -> List<Entry> {
   lots = world.town.lots
   counts =
     milestones.filter_map(((count, text)) => Entry { month: (try lots.get(count - 1)).built, text })
-  (markets(world) + eras(world) + bridges(world) + wall(world) + counts).sorted_by(
-    entry => entry.month
-  )
+  (
+    markets(world) + eras(world) + bridges(world) + wall(world) + churches(world) + counts
+  ).sorted_by(entry => entry.month)
 }
 
 fn markets(world: World) -> List<Entry> {
@@ -58,4 +58,18 @@ fn bridges(world: World) -> List<Entry> {
 fn wall(world: World) -> List<Entry> {
   first = world.town.walls.first() else return []
   [Entry { month: first.built, text: "Raiders are rumored, and the masons begin a wall." }]
+}
+
+fn churches(world: World) -> List<Entry> {
+  var entries = List<Entry>()
+  for k, lot in world.town.lots {
+    if not lot.is_church { continue }
+    street = names.of_street(world.seed, world.town.streets[lot.street])
+    entries.push(Entry {
+      month: lot.built,
+      text: "{names.of_church(world.seed, k)} is founded on {street}.",
+    })
+  }
+
+  entries
 }

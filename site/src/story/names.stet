@@ -9,6 +9,10 @@ const town_stems = """
   """
 const town_endings = "bury by combe cross den ford gate ham leigh minster stead stow ton wick worth"
 
+const saints = """
+  Agnes Alban Botolph Bride Clement Cuthbert Dunstan Edith Faith Giles Hilda Jude Mildred Olave
+  Oswald Pancras Swithin Ursula Winifred
+  """
 const surnames = """
   Abbot Ashdown Blythe Carrow Crake Dunnock Fairweather Garland Hale Harbottle Ives Kestrel Larkin
   Marsh Nettle Oakes Pell Quill Rook Sallow Tarn Underhill Vane Wren Yarrow
@@ -48,6 +52,11 @@ pub fn pick(words: Str, edit rng: random.Rng) -> Text {
 }
 
 pub fn surname(edit rng: random.Rng) -> Text { pick(surnames, edit rng) }
+
+pub fn of_church(seed: Int, lot: Size) -> Text {
+  var rng = random.stream(seed, lot)
+  "St {pick(saints, edit rng)}'s"
+}
 
 // The first market gives the town its name.
 pub fn of_market(seed: Int, market: Size) -> Text {
