@@ -67,6 +67,12 @@ main {
 .chronicle ol { max-height: 7.5rem; margin: 0; padding: 0; overflow: auto; }
 .chronicle li { display: flex; gap: 0.5rem; margin: 0.2rem 0; line-height: 1.3; }
 
+.place { grid-area: card; width: 100%; padding: 0.6rem 0.9rem; }
+.place button { float: right; margin: -0.2rem -0.5rem 0 0; }
+.place h2 { font-size: 1.1rem; }
+.place p { margin: 0.3rem 0 0; font-size: 0.9rem; }
+.place .address { margin: 0; color: var(--primary-text); font-variant: small-caps; }
+
 .timeline {
   grid-area: timeline;
   display: flex;

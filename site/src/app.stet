@@ -1,5 +1,6 @@
 // The page: a map that fills the window, with a few panels laid over it.
 import widgets/toasts
+import ./page/card { Card }
 import ./page/cartouche { Cartouche }
 import ./page/map { TownMap }
 import ./page/session
@@ -12,6 +13,7 @@ view Page() {
     <TownMap/>
     <Cartouche/>
     <Toolbar/>
+    <Card/>
     if session.is_founded { <Timeline/> }
     <p class="hint" role="status">
       if map.has_gpu == false { "This page needs WebGPU." } else { {tools.in_hand.hint} }

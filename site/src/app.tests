@@ -4,16 +4,10 @@ import ./helpers {
   color_at, drag, draw_frame, is_leaf, is_paving, is_red_roof, is_water, open_map, site, tap,
   town_after,
 }
-import ./rules/lot { Lot }
 
 import ./story/names
 
 with test_tabs
-
-// A place that's this many meters into the lot from its door.
-fn inside(lot: Lot, meters: F32) -> Vec2 {
-  lot.front().middle() + lot.front().span().normalize_or_zero().perpendicular() * meters
-}
 
 test "the landscape has a river, a meadow, a hill and a wood" {
   set_time_limit(10m)
@@ -35,12 +29,12 @@ test "a tap grows streets and houses, just where the town has them" {
   draw_frame(tab)
   expect town.streets.size > 40 and town.lots.size > 40
   expect town.streets[..40].count(street => is_paving(color_at(tab, street.line.middle()))) > 30
-  expect town.lots[..40].count(lot => is_red_roof(color_at(tab, inside(lot, 4)))) > 35
+  expect town.lots[..40].count(lot => is_red_roof(color_at(tab, lot.behind_door(4)))) > 35
 
   // The square has a well in its middle, and the church has a lead roof.
   expect is_water(color_at(tab, site))
   church = town.lots.first_where(lot => lot.is_church) else panic("there's no church")
-  lead = color_at(tab, inside(church, 20))
+  lead = color_at(tab, church.behind_door(20))
   expect lead.r < lead.b < 150
 }
 
@@ -54,6 +48,7 @@ test "streets bring fields to the meadows, and clear the woods" {
   expect wood.count(at => is_leaf(color_at(tab, at))) > 4
 
   tap(tab, site)
+  tab.click("Market")
   tap(tab, vec2(1914, 400))
   wait(20s)
   draw_frame(tab)
@@ -99,10 +94,10 @@ test "time can be paused, hurried, and turned back to an earlier map" {
 
   late_lots = town_after(48).town.lots.filter(lot => lot.built > 20 * 12)
   draw_frame(tab)
-  expect late_lots[..10].count(lot => is_red_roof(color_at(tab, inside(lot, 4)))) > 7
+  expect late_lots[..10].count(lot => is_red_roof(color_at(tab, lot.behind_door(4)))) > 7
   tab.type("Year", "1220")
   draw_frame(tab)
-  expect late_lots[..10].count(lot => is_red_roof(color_at(tab, inside(lot, 4)))) == 0
+  expect late_lots[..10].count(lot => is_red_roof(color_at(tab, lot.behind_door(4)))) == 0
 }
 
 fn expect_accounts(tab: BrowserTab, years: Int) {
@@ -153,6 +148,29 @@ test "the wall and the bridges are drawn" {
   for k in 1..20 by 2 { expect color_at(tab, town.walls[k].line.middle()).g < 170 }
   bridge = town.streets.first_where(street => street.is_bridge) else panic("there's no bridge")
   expect not is_water(color_at(tab, bridge.line.middle()))
+}
+
+test "a tap on a house or a street tells its past, but not before it was built" {
+  set_time_limit(10m)
+  (tab, town) = (open_map(), town_after(30).town)
+  tap(tab, site)
+  tab.type("Year", "1230")
+  wait(3s)
+
+  lot = town.lots[20]
+  street = town.streets[lot.street]
+  tap(tab, street.line.middle())
+  expect tab.texts(css(".place h2")) == [names.of_street(1, street)]
+  expect tab.has_text(
+    css(".place"),
+    "built in {1200 + street.built / 12}, for {street.price} crowns.",
+  )
+  tap(tab, lot.behind_door(4))
+  expect tab.texts(css(".address")) == [names.of_street(1, street)]
+  expect tab.is_visible("Laid out in {1200 + lot.built / 12}. It pays {lot.tax} crowns a year.")
+
+  tab.type("Year", "1201")
+  expect tab.count(css(".place")) == 0
 }
 
 test "without a GPU, the page says what it needs" {

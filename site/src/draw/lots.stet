@@ -64,9 +64,7 @@ pub fn LotMark.new(lot: Lot, seed: Int) -> LotMark {
 fn yard_tree(lot: Lot, depth: F32, edit rng: random.Rng) -> Tree {
   span = lot.front().span()
   has_tree = depth > 17 and not lot.is_church and rng.chance(F64(span.length()) / 20)
-  at = lot.front().middle()
-    + span * between(edit rng, -0.2, 0.2)
-    + span.normalize_or_zero().perpendicular() * (depth - 3.2)
+  at = lot.behind_door(depth - 3.2) + span * between(edit rng, -0.2, 0.2)
   Tree { at, radius: if has_tree { between(edit rng, 2.2, 3.4) } else { 0 } }
 }
 

@@ -56,6 +56,10 @@ fn sheet_for(canvas: HTMLCanvasElement, milliseconds: F64) -> Sheet {
 }
 
 fn tool_ring() -> Ring? {
+  if tools.in_hand == :look {
+    return Ring { center: (try session.chosen_place).center(session.world), radius: 10 }
+  }
+
   center = lens.camera.place_under(try tools.hover)
   radius = tools.in_hand.brush.map(brush => session.world.brush_radius(brush, center))
   Ring { center, radius: radius else market.radius }

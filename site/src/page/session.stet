@@ -5,10 +5,12 @@ import widgets/toasts
 import ../grow/world { Brush, World }
 import ../land/landscape
 import ../rules/era { Month, last_month }
+import ../story/gazetteer { Place }
 import ./playhead { Playhead, Speed }
 
 pub var world = world_from(router.query("seed")?.to_int() else Random.below(100_000))
 pub var time = Playhead {}
+var tapped_place: Place? = none
 
 pub live is_founded = not @world.markets.is_empty()
 
@@ -18,6 +20,13 @@ pub live month: Month = @exact_month.floor().to_int_clamped(0, last_month)
 pub live year = era.year_of(@month)
 
 pub live lot_count = @world.town.lots.partition_point(lot => lot.built <= @month)
+
+// A place drops out of sight in the years before it was built.
+pub live chosen_place = if @tapped_place is some(place) and place.built(@world) <= @month {
+  @tapped_place
+} else {
+  none
+}
 
 fn world_from(seed: Int) -> World { World(seed, landscape.generate(seed)) }
 
@@ -35,6 +44,12 @@ pub fn play_or_pause() { @time.toggle() }
 pub fn set_speed(speed: Speed) { @time.speed = speed }
 
 pub fn go_to(wanted_year: Int) { @time.go_to(wanted_year) }
+
+// ## Looking
+
+pub fn look_at(at: Vec2) { @tapped_place = gazetteer.place_at(@world, at, @month) }
+
+pub fn look_away() { @tapped_place = none }
 
 // ## Changing the world
 

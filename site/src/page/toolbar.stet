@@ -7,6 +7,7 @@ table icon_for(tool: Tool) -> icons.Drawing {
   :river  => icons.droplets
   :hill   => icons.mountain
   :level  => icons.shovel
+  :look   => icons.search
 }
 
 pub view Toolbar() {

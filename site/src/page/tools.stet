@@ -10,6 +10,7 @@ pub table Tool | label: Str | brush: Brush? | hint: Str {
   river        | "River"    | :river        | "Drag to paint a river."
   hill         | "Hill"     | :hill         | "Tap or drag to raise hills."
   level        | "Level"    | :level        | "Drag to fill in water and wear down hills."
+  look         | "Look"     | none          | "Tap a house or a street to learn its past."
 }
 
 pub var in_hand = Tool.market
@@ -55,8 +56,10 @@ pub fn leave() { @hover = none }
 pub fn use_at(place: Vec2) {
   if @in_hand.brush is some(brush) {
     session.paint(brush, place, place)
-  } else {
-    _ = session.found_market(place)
+  } else if @in_hand == :look {
+    session.look_at(place)
+  } else if session.found_market(place) {
+    @in_hand = :look
   }
 }
 

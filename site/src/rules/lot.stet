@@ -1,4 +1,5 @@
 // House lots, and what it means for one to front a street.
+import shading { Vec2 }
 import ./era { Month }
 import ./geometry { Segment, distance_squared }
 import ./polygon { Polygon }
@@ -15,6 +16,11 @@ pub data Lot { outline: Polygon, street: Size, built: Month, tax: Crowns, is_chu
 
 pub fn Lot.front(self) -> Segment {
   Segment { from: @outline.corners[0], to: @outline.corners[1] }
+}
+
+// The place that's this many meters in from the middle of the front.
+pub fn Lot.behind_door(self, meters: F32) -> Vec2 {
+  @front().middle() + @front().span().normalize_or_zero().perpendicular() * meters
 }
 
 pub fn Lot.fronts(self, street: Street) -> Bool {

@@ -1,0 +1,18 @@
+// The card that tells of the house or the street that was tapped.
+import icons { Icon }
+import ./session
+
+pub view Card() {
+  place = session.chosen_place else return
+  about = place.article(session.world)
+
+  <aside class="panel place" aria-live="polite">
+    <button class="ghost icon small" aria-label="Close" on.click={session.look_away()}>
+      <Icon name={icons.x}/>
+    </button>
+    <h2>{about.title}</h2>
+    <p class="address">{about.address}</p>
+    <p>{about.facts}</p>
+    if about.rumor is some(rumor) { <p><i>{rumor}</i></p> }
+  </aside>
+}
