@@ -1,8 +1,8 @@
 import shading { Vec2, vec2 }
 import test_tabs { BrowserTab, css, open_tab, wait }
 import ./helpers {
-  color_at, drag, draw_frame, is_leaf, is_paving, is_red_roof, is_water, open_map, site, tap,
-  town_after,
+  color_at, drag, draw_frame, found_market, is_leaf, is_paving, is_red_roof, is_water, open_map,
+  site, tap, town_after,
 }
 
 import ./story/names
@@ -24,7 +24,7 @@ test "the landscape has a river, a meadow, a hill and a wood" {
 test "a tap grows streets and houses, just where the town has them" {
   set_time_limit(10m)
   (tab, town) = (open_map(), town_after(20).town)
-  tap(tab, site)
+  found_market(tab)
   wait(10s)
   draw_frame(tab)
   expect town.streets.size > 40 and town.lots.size > 40
@@ -47,9 +47,8 @@ test "streets bring fields to the meadows, and clear the woods" {
   untouched = meadow.map(at => color_at(tab, at))
   expect wood.count(at => is_leaf(color_at(tab, at))) > 4
 
-  tap(tab, site)
-  tab.click("Market")
-  tap(tab, vec2(1914, 400))
+  found_market(tab)
+  found_market(tab, vec2(1914, 400))
   wait(20s)
   draw_frame(tab)
   expect not wood.any(at => is_leaf(color_at(tab, at)))
@@ -84,7 +83,7 @@ test "without a brush, a drag moves the map" {
 test "time can be paused, hurried, and turned back to an earlier map" {
   set_time_limit(10m)
   tab = open_map()
-  tap(tab, site)
+  found_market(tab)
   wait(2s)
   tab.click("4×")
   wait(4s)
@@ -115,7 +114,7 @@ fn expect_accounts(tab: BrowserTab, years: Int) {
 test "the ledger and the chronicle are those of the year that's shown" {
   set_time_limit(10m)
   tab = open_map()
-  tap(tab, site)
+  found_market(tab)
   tab.type("Year", "1260")
   wait(5s)
   expect_accounts(tab, 60)
@@ -140,7 +139,7 @@ test "a market in the river is refused, with the reason" {
 test "the wall and the bridges are drawn" {
   set_time_limit(10m)
   (tab, town) = (open_map(), town_after(230).town)
-  tap(tab, site)
+  found_market(tab)
   tab.type("Year", "1435")
   wait(20s)
   draw_frame(tab)
@@ -153,7 +152,7 @@ test "the wall and the bridges are drawn" {
 test "a tap on a house or a street tells its past, but not before it was built" {
   set_time_limit(10m)
   (tab, town) = (open_map(), town_after(30).town)
-  tap(tab, site)
+  found_market(tab)
   tab.type("Year", "1230")
   wait(3s)
 
@@ -171,6 +170,23 @@ test "a tap on a house or a street tells its past, but not before it was built" 
 
   tab.type("Year", "1201")
   expect tab.count(css(".place")) == 0
+}
+
+test "the camera closes in on a new market, and shows its stalls" {
+  set_time_limit(10m)
+  tab = open_map()
+  tap(tab, site)
+  tab.type("Year", "1201")
+  wait(10s)
+  draw_frame(tab)
+
+  // A meter is now 2.27 pixels, and the first stall is 11 meters east of the well.
+  expect is_water(tab.color_at(css("canvas"), 512, 320))
+  expect [319, 320, 321].any(y => is_red_roof(tab.color_at(css("canvas"), 537, F64(y))))
+
+  // Most of the square is only pegged out so far.
+  peg = vec2(512, 320) + (town_after(1).markets[0].corners[2].meters() - site) * 2.33
+  expect tab.color_at(css("canvas"), peg.x, peg.y).g < 150
 }
 
 test "without a GPU, the page says what it needs" {

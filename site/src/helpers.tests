@@ -38,6 +38,13 @@ pub fn tap(tab: BrowserTab, place: Vec2) {
   tab.pointer_up()
 }
 
+// This also stops the camera from following the town, so that places stay where they are.
+pub fn found_market(tab: BrowserTab, place: Vec2 = site) {
+  tab.click("Market")
+  tap(tab, place)
+  tab.click("Follow")
+}
+
 pub fn color_at(tab: BrowserTab, place: Vec2) -> TestColor {
   tab.color_at(css("canvas"), place.x / 2, place.y / 2)
 }

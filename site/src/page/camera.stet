@@ -4,6 +4,7 @@ import extra/gestures { Motion }
 import ../land/land
 
 const closest_zoom: F32 = 9
+const elbow_room: F32 = 120
 
 // `window` is in CSS pixels, and `zoom` is how many of those a meter takes.
 pub data Camera { center: Vec2 = land.size / 2, zoom: F32 = 1, window: Vec2 = vec2(1280, 800) }
@@ -26,4 +27,19 @@ pub fn Camera.follow(edit self, motion: Motion) {
   farthest_zoom = 0.8 / (land.size / @window).max_abs_component()
   @zoom = clamp(@zoom * F32(motion.scale), farthest_zoom, closest_zoom)
   @center = (@center + held - @place_under(pixel)).max(Vec2.zero()).min(land.size)
+}
+
+// Eases toward a view that has all of these places in it, with room around them for the panels. It
+// stops short of showing anything beyond the map.
+pub fn Camera.glide(edit self, places: [Vec2], seconds: F32) {
+  var low = places.first() else return, high = low
+  for place in places { (low, high) = (low.min(place), high.max(place)) }
+
+  snug_zoom = 0.85 / ((high - low + elbow_room * 2) / @window).max_abs_component()
+  zoom = max(snug_zoom, Camera.filling(@window).zoom)
+  half_view = @window / zoom / 2
+  center = low.mix(high, 0.5).max(half_view).min(land.size - half_view)
+
+  share = 1 - shading.exp(-seconds * 0.9)
+  (@center, @zoom) = (@center.mix(center, share), 1 / shading.mix(1 / @zoom, 1 / zoom, share))
 }

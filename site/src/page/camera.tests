@@ -12,3 +12,11 @@ test "no gesture loses the map" (dx: i16, dy: i16, scale: u8) {
 }
 
 expect Camera.filling(vec2(400, 640)).view().size == vec2(800, 1280)
+
+test "a glide closes in on a hamlet, and shows nothing beyond the map" {
+  var camera = Camera.filling(vec2(1280, 800))
+  camera.glide([vec2(900, 500), vec2(1000, 600)], 60)
+  expect (camera.center - vec2(950, 550)).length() < 0.1 and camera.zoom > 1.9
+  camera.glide([vec2(90, 90)], 60)
+  expect camera.view().top_left.length() < 0.1
+}

@@ -40,7 +40,8 @@ task play {
     last_frame = now
     session.pass_time(seconds)
     graphics.resize_to_display(canvas)
-    lens.resize(vec2(F32(max(canvas.client_width, 1)), F32(max(canvas.client_height, 1))))
+    window_size = vec2(F32(max(canvas.client_width, 1)), F32(max(canvas.client_height, 1)))
+    lens.update(window_size, F32(seconds))
     artist.draw(canvas, sheet_for(canvas, now), session.world, tool_ring())
   }
 }

@@ -2,6 +2,7 @@
 import icons { Icon }
 import ../draw/inks
 import ../rules/era { Era }
+import ./lens
 import ./playhead { Speed }
 import ./session
 
@@ -38,6 +39,13 @@ pub view Timeline() {
         for age in Era.all { <Band age={age}/> }
       </ol>
     </div>
+    <button
+      class="ghost small"
+      aria-pressed={lens.mode == :following}
+      on.click={lens.toggle_following()}
+    >
+      <Icon name={icons.focus}/>"Follow"
+    </button>
   </div>
 }
 

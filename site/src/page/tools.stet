@@ -60,6 +60,7 @@ pub fn use_at(place: Vec2) {
     session.look_at(place)
   } else if session.found_market(place) {
     @in_hand = :look
+    lens.set_mode(:following)
   }
 }
 
