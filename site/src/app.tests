@@ -5,6 +5,7 @@ import ./helpers {
   site, tap, town_after,
 }
 
+import ./draw/traffic
 import ./story/names
 
 with test_tabs
@@ -187,6 +188,35 @@ test "the camera closes in on a new market, and shows its stalls" {
   // Most of the square is only pegged out so far.
   peg = vec2(512, 320) + (town_after(1).markets[0].corners[2].meters() - site) * 2.33
   expect tab.color_at(css("canvas"), peg.x, peg.y).g < 150
+}
+
+test "carts and boats move while the town stands still" {
+  set_time_limit(10m)
+  (tab, twin) = (open_map(), town_after(150))
+  found_market(tab)
+  tab.type("Year", "1350")
+  wait(12s)
+
+  lanes = twin.town.streets[8..68].map(street => street.line.middle())
+  moorings = traffic.scatter_moorings()
+    .items()
+    .filter(at => -13 < twin.country.ground(at).shore < -7 and twin.distance_to_streets(at) < 80)
+  draw_frame(tab)
+  before = lanes.map(at => color_at(tab, at))
+  wait(3s)
+  draw_frame(tab)
+  expect lanes.map(at => color_at(tab, at)) != before
+
+  var has_seen_boat = false
+  for _ in 0..12 {
+    has_seen_boat =
+      moorings.any(at => not is_water(color_at(tab, at)) and twin.distance_to_streets(at) > 12)
+    if has_seen_boat { break }
+    wait(3s)
+    draw_frame(tab)
+  }
+
+  expect has_seen_boat
 }
 
 test "without a GPU, the page says what it needs" {

@@ -3,6 +3,8 @@
 import browser
 import gpu
 import graphics { Frame, Texture }
+import shading { Vec2 }
+import ./traffic
 import ./squares { SquareMark }
 import ./walls { WallMark }
 import ./pointer { Ring }
@@ -20,6 +22,7 @@ pub type Painter {
   terrain: Texture,
   land_version: Int? = none,
   woods: gpu.Buffer<Tree>,
+  moorings: gpu.Buffer<Vec2>,
   streets: Layer<StreetMark> = Layer(),
   lots: Layer<LotMark> = Layer(),
   squares: Layer<SquareMark> = Layer(),
@@ -30,6 +33,7 @@ pub fn Painter.new() -> Painter {
   Painter {
     terrain: graphics.create_writable_texture(land.columns, land.rows),
     woods: trees.plant_woods(),
+    moorings: traffic.scatter_moorings(),
   }
 }
 
@@ -40,6 +44,7 @@ pub fn Painter.draw(edit self, canvas: HTMLCanvasElement, sheet: Sheet, world: W
   frame.render_to_screen(paper, (edit pass) => {
     pass.camera = sheet.view
     ground.draw(edit pass, sheet, @terrain, settlement)
+    traffic.draw_boats(edit pass, sheet, @moorings, @terrain, settlement)
     trees.draw_woods(edit pass, sheet, @woods, @terrain, settlement)
     if sheet.month >= F32(world.month) {
       routes = world.crews.flat_map(crew => crew.route.stretches)
@@ -49,6 +54,7 @@ pub fn Painter.draw(edit self, canvas: HTMLCanvasElement, sheet: Sheet, world: W
     walls.draw(edit pass, sheet, @walls)
     streets.draw(edit pass, sheet, @streets)
     squares.draw(edit pass, sheet, @squares)
+    traffic.draw_carts(edit pass, sheet, @streets)
     lots.draw(edit pass, sheet, @lots)
     if ring is some(marked) { pointer.draw(edit pass, sheet, marked) }
   })
