@@ -12,7 +12,7 @@
 }
 
 html, body { height: 100%; overflow: hidden; background: #f3e7c8; }
-canvas { position: fixed; inset: 0; width: 100%; height: 100%; touch-action: none; cursor: crosshair; }
+canvas { position: fixed; inset: 0; width: 100%; height: 100%; touch-action: none; cursor: crosshair; outline-offset: -3px; }
 
 /* The panels sit in a grid over the canvas, which shows between them. */
 main {
@@ -39,6 +39,8 @@ main {
 .panel button[aria-pressed="true"] { color: var(--paper); background: var(--ink); }
 .panel button svg { color: inherit; }
 .tools { grid-area: tools; display: flex; }
+
+.actions { grid-area: actions; display: flex; justify-self: end; }
 
 .hint {
   grid-area: hint;
@@ -91,3 +93,30 @@ main {
 
 .toasts { --toasts-inset: auto 1rem 6rem auto; }
 .toast, dialog { color: var(--ink); background: var(--paper); }
+
+dialog footer { display: flex; align-items: center; justify-content: space-between; }
+
+@media (max-width: 62rem) {
+  main {
+    grid-template:
+      "cartouche actions" auto
+      "card      card" 1fr
+      "hint      hint" auto
+      "tools     tools" auto
+      "timeline  timeline" auto / minmax(0, 17rem) 1fr;
+    gap: 0.35rem;
+    padding: 0.4rem;
+  }
+
+  .cartouche { padding: 0.3rem 0.6rem; font-size: 0.85rem; }
+  .cartouche h1 { font-size: 1.15rem; }
+  .ledger { margin: 0.2rem 0; font-size: 0.8rem; line-height: 1.3; }
+  .chronicle ol { max-height: 2.4rem; }
+  .actions { flex-direction: column; }
+  .place { align-self: end; max-width: 24rem; }
+  .hint { font-size: 0.85rem; }
+  .tools button { flex-direction: column; gap: 0; height: auto; padding: 0.3rem 0.8rem; font-size: 0.8rem; }
+  .timeline { flex-wrap: wrap; justify-content: space-between; gap: 0.2rem; }
+  .years { order: 1; flex-basis: 100%; }
+  .years li { font-size: 0.62rem; }
+}

@@ -1,5 +1,7 @@
 // The page: a map that fills the window, with a few panels laid over it.
 import widgets/toasts
+import widgets/tooltips
+import ./page/commands
 import ./page/card { Card }
 import ./page/cartouche { Cartouche }
 import ./page/map { TownMap }
@@ -9,7 +11,7 @@ import ./page/toolbar { Toolbar }
 import ./page/tools
 
 view Page() {
-  <main class="light">
+  <main class="light" on.keydown={commands.press(event)}>
     <TownMap/>
     <Cartouche/>
     <Toolbar/>
@@ -19,5 +21,6 @@ view Page() {
       if map.has_gpu == false { "This page needs WebGPU." } else { {tools.in_hand.hint} }
     </p>
     <toasts.ToastList/>
+    <tooltips.Tooltips/>
   </main>
 }

@@ -219,6 +219,50 @@ test "carts and boats move while the town stands still" {
   expect has_seen_boat
 }
 
+test "razing leaves bare land, and the town survives both an undo and the loss of the GPU" {
+  set_time_limit(10m)
+  tab = open_map()
+  found_market(tab)
+  wait(3s)
+  tab.click("Raze the town")
+  wait(1s)
+  draw_frame(tab)
+  expect tab.is_visible("Town From a Crossroads") and not is_water(color_at(tab, site))
+
+  tab.click("Undo")
+  tab.lose_gpu(missing_for: 1s)
+  wait(5s)
+  draw_frame(tab)
+  expect is_water(color_at(tab, site))
+}
+
+test "the keys found a town and save its picture" {
+  set_time_limit(10m)
+  tab = open_map()
+  tab.press_in(css("canvas"), "up")
+  tab.press("x")
+  tab.press("p")
+  tab.set_gpu_drawing(true)
+  wait(250ms)
+  tab.press("s")
+  expect test_tabs.becomes_true(5s, () => tab.downloads().size == 1)
+  picture = tab.downloads()[0]
+  expect picture.name == "{names.of_market(1, 0)} 1200.png" and picture.body.size > 200_000
+}
+
+test "on a phone, the panels fit and leave the middle of the map clear" {
+  set_time_limit(10m)
+  tab = open_map()
+  found_market(tab)
+  tab.resize(375, 700)
+  wait(20s)
+  middle = test_tabs.BoundingBox { x: 0, y: 260, width: 375, height: 230 }
+  for panel in tab.bounding_boxes(css(".panel")) {
+    expect panel.x >= 0 and panel.x + panel.width <= 375 and panel.y + panel.height <= 700
+    expect not panel.overlaps(middle)
+  }
+}
+
 test "without a GPU, the page says what it needs" {
   expect open_tab("/").is_visible("This page needs WebGPU.")
 }

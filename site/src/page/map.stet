@@ -4,10 +4,12 @@ import gpu
 import graphics
 import shading { vec2 }
 import extra/gestures
+import widgets/toasts
 import ../draw/painter { Painter }
 import ../draw/pointer { Ring }
 import ../draw/sheet { Sheet }
 import ../grow/market
+import ../story/names
 import ./lens
 import ./session
 import ./tools
@@ -30,6 +32,7 @@ task find_gpu {
 
 task play {
   run while @has_gpu == true and @screen is some(canvas)
+  restart on session.edition
 
   var artist = Painter(), last_frame = await Window.next_frame()
   loop {
@@ -44,6 +47,23 @@ task play {
     lens.update(window_size, F32(seconds))
     artist.draw(canvas, sheet_for(canvas, now), session.world, tool_ring())
   }
+}
+
+pub action save_picture() {
+  skip if running
+
+  canvas = @screen else return
+  name = "{names.of_market(session.world.seed, 0)} {session.year}.png"
+  match await canvas.blob("image/png") {
+    some(picture) => Files.download(File([picture], name))
+    none => toasts.show("The picture couldn't be saved.", kind: :error)
+  }
+}
+
+fn steer(event: KeyEvent) {
+  motion = gestures.key(event, lens.camera.window.x, lens.camera.window.y) else return
+  event.prevent_default()
+  lens.move(motion)
 }
 
 fn sheet_for(canvas: HTMLCanvasElement, milliseconds: F64) -> Sheet {
@@ -70,7 +90,9 @@ pub view TownMap() {
   <canvas
     role="img"
     aria-label="A map of the town and the country around it"
+    tabindex="0"
     on.mount={@screen = element}
+    on.keydown={steer(event)}
     on.pointerdown={tools.press(event)}
     on.pointermove={tools.move(event)}
     on.pointerup={tools.lift(event)}

@@ -8,9 +8,17 @@ import ../rules/era { Month, last_month }
 import ../story/gazetteer { Place }
 import ./playhead { Playhead, Speed }
 
-pub var world = world_from(router.query("seed")?.to_int() else Random.below(100_000))
+pub var world = if router.query("seed")?.to_int() is some(seed) {
+  world_from(seed)
+} else {
+  any_world()
+}
+
 pub var time = Playhead {}
 var tapped_place: Place? = none
+
+// This goes up whenever one world is swapped for another.
+pub var edition = 0
 
 pub live is_founded = not @world.markets.is_empty()
 
@@ -29,6 +37,8 @@ pub live chosen_place = if @tapped_place is some(place) and place.built(@world) 
 }
 
 fn world_from(seed: Int) -> World { World(seed, landscape.generate(seed)) }
+
+pub fn any_world() -> World { world_from(Random.below(100_000)) }
 
 // ## Time
 
@@ -65,3 +75,9 @@ pub fn found_market(at: Vec2) -> Bool {
 }
 
 pub fn paint(brush: Brush, from: Vec2, to: Vec2) { @world.paint(brush, from, to) }
+
+pub fn replace_world(take other: World) {
+  @time = Playhead { wanted: F64(other.month) }
+  (@world, @tapped_place) = (other, none)
+  @edition += 1
+}

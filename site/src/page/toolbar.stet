@@ -1,5 +1,9 @@
 // The buttons along the top of the map.
 import icons { Icon }
+import widgets/dialog
+import widgets/shortcuts
+import ./commands { Order }
+import ./session
 import ./tools { Tool }
 
 table icon_for(tool: Tool) -> icons.Drawing {
@@ -18,4 +22,38 @@ pub view Toolbar() {
       </button>
     }
   </div>
+  <div class="panel actions">
+    if session.is_founded {
+      <OrderButton order={:raze} icon={icons.flame} label="Raze the town"/>
+    }
+    <OrderButton order={:new_land} icon={icons.dices} label="New land"/>
+    <OrderButton order={:save} icon={icons.image_down} label="Save a picture"/>
+    <OrderButton order={:help} icon={icons.info} label="Help"/>
+  </div>
+  if commands.shows_help { <Help/> }
+}
+
+view OrderButton(order: Order, icon: icons.Drawing, label: Str) {
+  <button class="ghost icon" aria-label={label} data-tip={label} on.click={commands.obey(order)}>
+    <Icon name={icon}/>
+  </button>
+}
+
+view Help() {
+  <dialog.Dialog aria-label="How it works" on.close={commands.obey(:help)}>
+    <h2>"How it works"</h2>
+    <p>
+      "Streets are paid for from the treasury, and cost more on slopes and over water. Each block "
+      "that they close is divided into lots, whose taxes pay for more."
+    </p>
+    <p>
+      "Drag to move the map, and scroll or pinch to zoom. With a brush in hand, move it with two "
+      "fingers or the right button. While the map has the focus, the arrow keys, + and − work too."
+    </p>
+    <shortcuts.Sheet commands={commands.all}/>
+    <footer>
+      <a href="?seed={session.world.seed}" target="_blank">"A link to this land"</a>
+      <button class="primary" on.click={commands.obey(:help)}>"Done"</button>
+    </footer>
+  </dialog.Dialog>
 }
