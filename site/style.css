@@ -54,6 +54,10 @@ main {
   pointer-events: none;
 }
 
+/* Once there's a town to look at, a hint gets out of the way. */
+.hint.brief { animation: fade 1s 7s forwards; }
+@keyframes fade { to { opacity: 0; } }
+
 .cartouche { grid-area: cartouche; width: 100%; max-height: 100%; padding: 0.6rem 0.9rem; overflow: auto; }
 .cartouche h1 { display: flex; justify-content: space-between; font-size: 1.35rem; font-variant: small-caps; }
 .cartouche h1 span { color: var(--primary-text); font-variant-numeric: lining-nums tabular-nums; }
@@ -70,8 +74,8 @@ main {
 .chronicle li { display: flex; gap: 0.5rem; margin: 0.2rem 0; line-height: 1.3; }
 
 .place { grid-area: card; width: 100%; padding: 0.6rem 0.9rem; }
-.place button { float: right; margin: -0.2rem -0.5rem 0 0; }
-.place h2 { font-size: 1.1rem; }
+.place button { position: absolute; top: 0.3rem; right: 0.3rem; }
+.place h2 { margin: 0 1.5rem 0 0; font-size: 1.1rem; }
 .place p { margin: 0.3rem 0 0; font-size: 0.9rem; }
 .place .address { margin: 0; color: var(--primary-text); font-variant: small-caps; }
 

@@ -17,7 +17,12 @@ view Page() {
     <Toolbar/>
     <Card/>
     if session.is_founded { <Timeline/> }
-    <p class="hint" role="status">
+    <p
+      class="hint"
+      class.brief={session.is_founded and map.has_gpu == true}
+      role="status"
+      key={tools.in_hand}
+    >
       if map.has_gpu == false { "This page needs WebGPU." } else { {tools.in_hand.hint} }
     </p>
     <toasts.ToastList/>

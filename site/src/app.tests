@@ -19,7 +19,7 @@ test "the landscape has a river, a meadow, a hill and a wood" {
   expect meadow.g > 200 and meadow.g > meadow.b + 20
   hilltop = color_at(tab, vec2(1150, 150))
   expect hilltop.r > hilltop.g + 15
-  expect [0, 10, 20, 30].any(x => color_at(tab, vec2(F32(90 + x), 900)).r < 180)
+  expect [0, 10, 20, 30].any(x => is_leaf(color_at(tab, vec2(F32(380 + x), 900))))
 }
 
 test "a tap grows streets and houses, just where the town has them" {
@@ -43,9 +43,9 @@ test "streets bring fields to the meadows, and clear the woods" {
   set_time_limit(10m)
   tab = open_map()
   wood = List.filled_by(8, k => vec2(1900 + F32(k) * 4, 400))
-  meadow = List.filled_by(24, k => site + shading.direction(3.2 + F32(k) * 0.13) * 190)
+  meadow = List.filled_by(24, k => vec2(1150, 520 + F32(k) * 6))
   draw_frame(tab)
-  untouched = meadow.map(at => color_at(tab, at))
+  expect not meadow.any(at => helpers.is_crop(color_at(tab, at)))
   expect wood.count(at => is_leaf(color_at(tab, at))) > 4
 
   found_market(tab)
@@ -53,7 +53,7 @@ test "streets bring fields to the meadows, and clear the woods" {
   wait(20s)
   draw_frame(tab)
   expect not wood.any(at => is_leaf(color_at(tab, at)))
-  expect meadow.count(at => not untouched.has(color_at(tab, at))) > 10
+  expect meadow.count(at => helpers.is_crop(color_at(tab, at))) > 10
 }
 
 test "the brushes paint rivers and hills, and level them" {

@@ -72,3 +72,5 @@ pub fn drag(tab: BrowserTab, from: Vec2, to: Vec2) {
   point_at(tab, to)
   tab.pointer_up()
 }
+
+pub fn is_crop(color: TestColor) -> Bool { color.r > 185 and color.g > 190 and color.b < 152 }

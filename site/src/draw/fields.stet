@@ -20,20 +20,18 @@ pub fn over(meadow: Rgb, sheet: Sheet, at: Vec2, terrain: Texture, settlement: T
   field = field_at(at)
   ground = terrain.sample(field.center / land.size)
   (height, shore, slope) = (ground.r, ground.g, ground.ba().length())
-  is_arable =
-    shore > 25 and height < 24 and slope < 0.12 and trees.woodland(field.center, height) < 0.1
+  is_arable = shore > 25
+    and height < 24
+    and slope < 0.12
+    and trees.woodland(sheet, field.center, height) < 0.1
   farmed = settled.at(settlement, field.center).farmed - fract(field.luck * 31) * 70
   plowed: F32 = if is_arable { smoothstep(1, 8, farmed) } else { 0 }
 
   // Fields stop short of the water, and give way to verges and greens beside the streets.
   inland = sheet.fill(10 - terrain.sample(at / land.size).g)
-  verge = smoothstep(20, 34, settled.at(settlement, at).cleared)
-  meadow
-    .mix(
-      field.color_at(sheet, at),
-      plowed * inland * sheet.fill(sheet.pixel / 2 - field.to_hedge) * 0.85,
-    )
-    .mix(town_green, verge * 0.6)
+  verge = smoothstep(22, 40, settled.at(settlement, at).cleared)
+  cover = plowed * inland * (1 - verge) * sheet.fill(-field.to_hedge)
+  meadow.mix(town_green, verge * 0.6).mix(field.color_at(sheet, at), cover * 0.85)
 }
 
 fn Field.color_at(self, sheet: Sheet, at: Vec2) -> Rgb {
@@ -42,7 +40,10 @@ fn Field.color_at(self, sheet: Sheet, at: Vec2) -> Rgb {
   crop = wheat
     .mix(clover, @luck)
     .mix(furrow_ink, sheet.stroke(to_furrow, 0.6) * smoothstep(0.85, 0.7, @luck) * 0.45)
-  crop.mix(hedge_green, sheet.stroke(@to_hedge, sheet.pixel + shading.noise(at / 2.5) * 1.8) * 0.85)
+  crop.mix(
+    hedge_green,
+    sheet.fill(@to_hedge - sheet.pixel * 0.5 - shading.noise(at / 2.5) * 1.1) * 0.9,
+  )
 }
 
 // Each square of a grid has one field's center in it, and a place belongs to the nearest. Distance

@@ -8,8 +8,9 @@ pub const sepia: Rgb = srgb(0x3d2c1e)
 pub const toward_sun: Vec2 = vec2(-0.6, -0.8)
 
 // `pixel` is the size of one in meters, and `seconds` drives whatever moves by itself. The map
-// shows the town as it was in `month`.
-pub data Sheet { view: Camera2d, pixel: F32, seconds: F32, month: F32 }
+// shows the town as it was in `month`. `variety` is a number that differs from one land to the
+// next.
+pub data Sheet { view: Camera2d, pixel: F32, seconds: F32, month: F32, variety: F32 }
 
 // Goes from 0 to 1 over the months that follow `start`.
 pub fn Sheet.progress(self, start: F32, months: F32) -> F32 { saturate((@month - start) / months) }

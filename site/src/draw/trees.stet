@@ -34,24 +34,24 @@ pub fn draw_woods(
   pass.draw_quads(
     woods,
     :alpha,
-    tree => tree.quad(tree.growth(terrain, settlement)),
+    tree => tree.quad(tree.growth(sheet, terrain, settlement)),
     (pixel, tree) => tree.color_at(sheet, (pixel.uv * 2 - 1) * quad_radii),
   )
 }
 
 // How thickly wooded a place is, from 0 to 1. Woods come in patches, and leave the hilltops bare.
-pub fn woodland(at: Vec2, height: F32) -> F32 {
-  patch = noise(at / 230 + height * 0.04) * 0.75 + noise(at / 60) * 0.25
+pub fn woodland(sheet: Sheet, at: Vec2, height: F32) -> F32 {
+  patch = noise(at / 230 + height * 0.04 + sheet.variety * 5) * 0.75 + noise(at / 60) * 0.25
   smoothstep(0.58, 0.7, patch) * smoothstep(36, 22, height)
 }
 
 // A few trees also stand alone, or by the water. Any of them is felled when a street comes near.
-fn Tree.growth(self, terrain: Texture, settlement: Texture) -> F32 {
+fn Tree.growth(self, sheet: Sheet, terrain: Texture, settlement: Texture) -> F32 {
   ground = terrain.sample(@at / land.size)
   (height, shore) = (ground.r, ground.g)
-  density = woodland(@at, height) + smoothstep(24, 6, shore) * 0.16 + 0.008
+  density = woodland(sheet, @at, height) + smoothstep(24, 6, shore) * 0.16 + 0.008
   if @needs > density or shore < 4 or land.margin(@at) < 9 { return 0 }
-  smoothstep(26, 18, settled.at(settlement, @at).cleared)
+  smoothstep(23, 21, settled.at(settlement, @at).cleared)
 }
 
 // The quad is wider than the crown, to leave room for its shadow.

@@ -73,6 +73,7 @@ fn sheet_for(canvas: HTMLCanvasElement, milliseconds: F64) -> Sheet {
     pixel: view.size.x / F32(canvas.width),
     seconds: F32(milliseconds / 1000),
     month: F32(session.exact_month),
+    variety: F32(session.world.seed.floor_mod(199)),
   }
 }
 

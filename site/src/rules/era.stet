@@ -14,8 +14,8 @@ pub const last_month = (last_year - founding_year) * 12
 pub table Era | title: Str | first_year: Int | half_width: HalfWidth | street_price: Int
     | tax_rate: F32 {
   charter | "Charter lanes"    | 1200 | 24 | 10 | 0.55
-  guild   | "Guild rings"      | 1400 | 30 | 13 | 0.7
-  crown   | "Crown avenues"    | 1570 | 50 | 16 | 1.0
+  guild   | "Guild rings"      | 1400 | 30 | 11 | 0.7
+  crown   | "Crown avenues"    | 1570 | 50 | 17 | 1.0
   iron    | "Iron grid"        | 1730 | 42 | 8  | 1.6
   garden  | "Garden crescents" | 1900 | 34 | 11 | 1.4
 }
