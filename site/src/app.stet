@@ -17,15 +17,22 @@ view Page() {
     <Toolbar/>
     <Card/>
     if session.is_founded { <Timeline/> }
-    <p
-      class="hint"
-      class.brief={session.is_founded and map.has_gpu == true}
-      role="status"
-      key={tools.in_hand}
-    >
-      if map.has_gpu == false { "This page needs WebGPU." } else { {tools.in_hand.hint} }
-    </p>
+    <Hint/>
     <toasts.ToastList/>
     <tooltips.Tooltips/>
   </main>
+}
+
+view Hint() {
+  if map.has_gpu == false {
+    <p class="hint" role="alert">"This page needs WebGPU."</p>
+  } else if session.world.is_stranded() {
+    <p class="hint" role="alert">
+      "No block could be closed here. Raze the town, and try flatter, wider ground."
+    </p>
+  } else {
+    <p class="hint" class.brief={session.is_founded} role="status" key={tools.in_hand}>
+      {tools.in_hand.hint}
+    </p>
+  }
 }

@@ -263,6 +263,22 @@ test "on a phone, the panels fit and leave the middle of the map clear" {
   }
 }
 
+test "a town that's stranded on an islet says so" {
+  set_time_limit(10m)
+  tab = open_map()
+  tab.click("River")
+  islet = vec2(1000, 800)
+  for radius in 68..=188 by 24 {
+    corners = List.filled_by(9, k => islet + shading.direction(F32(k) * 0.79) * F32(radius))
+    for k in 0..8 { drag(tab, corners[k], corners[k + 1]) }
+  }
+
+  found_market(tab, islet)
+  tab.type("Year", "1250")
+  wait(5s)
+  expect tab.has_text(css(".hint"), "No block could be closed here.")
+}
+
 test "without a GPU, the page says what it needs" {
   expect open_tab("/").is_visible("This page needs WebGPU.")
 }

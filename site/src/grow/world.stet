@@ -49,7 +49,7 @@ pub fn World.treasury_in(self, month: Month) -> Treasury {
 // The first market founds the town. Later ones are paid for from the same treasury.
 pub fn World.found_market(edit self, center: Vec2) {
   if @is_winding_up() { fail Refusal.too_late }
-  if @distance_to_streets(center) < 2.5 * market.radius { fail Refusal.crowded }
+  if @distance_to_streets(center) < 3 * market.radius { fail Refusal.crowded }
 
   var rng = @rng
   square = Market {
@@ -65,6 +65,9 @@ pub fn World.found_market(edit self, center: Vec2) {
     route,
   )
 }
+
+// On a hillside or an islet, the purse or the room may run out before any lot can pay a tax.
+pub fn World.is_stranded(self) -> Bool { @town.lots.is_empty() and @month >= 40 * 12 }
 
 // Streets that are only pegged out count too.
 pub fn World.distance_to_streets(self, at: Vec2) -> F32 {
