@@ -1,5 +1,6 @@
 import shading { vec2 }
 import ../land/landscape
+import ../plan/carve
 
 fn pass_years(edit world: World, years: Int) {
   for _ in 0..years * 12 { world.pass_month() }
@@ -82,4 +83,73 @@ test "no stroke floods a street or a lot, or takes the river from under a bridge
     street => price.quote(country, street.line, 1)?.is_bridge == street.is_bridge
   )
   expect town.lots.all(lot => lot.outline.meters().all(at => country.ground(at).shore > 0))
+}
+
+// The next tests measure the rules in meters, with none of the code that keeps them.
+fn distance_to(street: Street, at: Vec2) -> F32 {
+  distance_to_segment(at, street.line.from.meters(), street.line.to.meters())
+}
+
+fn expect_sound(world: World) {
+  town = world.town
+  taxes = town.lots.sum(lot => lot.tax * (world.month / 12 - lot.built / 12))
+  spent = town.streets.sum(street => street.price) + town.walls.sum(wall => wall.price)
+  expect town.treasury.balance == 25_000 + taxes - spent
+
+  for street in town.streets {
+    end = street.line.to
+    expect town.streets.all(
+      other => other.line.has_end(end) or distance_to(other, end.meters()) > 11.99
+    )
+  }
+
+  for lot in town.lots {
+    street = town.streets[lot.street]
+    expect 0 < distance_to(street, lot.behind_door(0)) - F32(street.half_width) / 10 < 1
+    expect distance_to(street, lot.behind_door(1)) > distance_to(street, lot.behind_door(0))
+    expect lot.outline.meters().all(at => world.country.ground(at).shore > 0)
+    expect lot.outline.corners.size <= carve.most_corners
+  }
+}
+
+test "eight centuries make a sound town, with a quarter from every era" {
+  set_time_limit(5m)
+  var world = founded(each(1, 2, 3))
+  pass_years(edit world, 800)
+  expect_sound(world)
+  for age in Era.all {
+    expect world.town.lots.count(lot => Era.at(lot.built) == age) > 200
+  }
+
+  // Most of the grid is square to the market, and few of the first lanes are.
+  expect share_on_grid(world, :iron) > 0.5 and share_on_grid(world, :charter) < 0.2
+  expect world.found_market(vec2(100, 100)) fails Refusal.too_late
+}
+
+fn share_on_grid(world: World, age: Era) -> F64 {
+  streets = world.town.streets.filter(street => Era.at(street.built) == age)
+  bearing = world.markets[0].layout.bearing
+  on_grid =
+    streets.count(street => ((heading_of(street.line.span()) - bearing) * 2).sin().abs() < 0.05)
+  F64(on_grid) / F64(streets.size)
+}
+
+type Move = found(u8, u8) | paint(Brush, u8, u8, u8, u8) | wait(u8)
+
+// These reach a little beyond each edge of the map.
+fn place(x: u8, y: u8) -> Vec2 { (vec2(F32(x), F32(y)) / 235 - 0.04) * land.size }
+
+test "whatever a person paints or founds, the town stays sound" (moves: [Move; 8]) {
+  set_time_limit(5m)
+  var world = World(1, Land.flat())
+  world.found_market(vec2(1000, 600))
+  for move in moves {
+    match move {
+      :found(x, y) => world.found_market(place(x, y)) catch _ { continue }
+      :paint(brush, x, y, to_x, to_y) => world.paint(brush, place(x, y), place(to_x, to_y))
+      :wait(quarters) => pass_years(edit world, quarters / 4)
+    }
+  }
+
+  expect_sound(world)
 }
