@@ -5,9 +5,12 @@ import shading { Vec2, vec2 }
 part lemmas/geometry
 
 pub const per_meter = 10
-const farthest = 25_000
 
-pub type Coordinate = Int where -farthest <= it <= farthest
+// These leave room around the map, and keep every product below from overflowing.
+const lowest = -5000
+const highest = 25_000
+
+pub type Coordinate = Int where lowest <= it <= highest
 pub type Distance = Int where 0 <= it <= 1000
 
 pub data Point { x: Coordinate, y: Coordinate }
@@ -17,7 +20,7 @@ pub fn Point.nearest(meters: Vec2) -> Point {
 }
 
 fn to_coordinate(meters: F32) -> Coordinate {
-  (meters * per_meter).round().to_int_clamped(-farthest, farthest)
+  (meters * per_meter).round().to_int_clamped(lowest, highest)
 }
 
 pub fn Point.meters(self) -> Vec2 { vec2(F32(@x), F32(@y)) / per_meter }

@@ -24,6 +24,8 @@ pub fn Lot.behind_door(self, meters: F32) -> Vec2 {
 }
 
 pub fn Lot.fronts(self, street: Street) -> Bool {
+  claim never panics
+
   (front, reach) = (@front(), street.half_width + curb_slack)
   distance_squared(front.from, front.to) >= narrowest_front * narrowest_front
     and street.line.is_within(reach, front.from)

@@ -20,6 +20,8 @@ pub type Polygon { pub readonly corners: List<Point>, bounds: Bounds } where cor
 
 // Returns none unless the corners run clockwise around a convex shape.
 pub fn Polygon.convex(corners: List<Point>) -> Polygon? {
+  claim if result is some(shape) { shape.corners == corners and shape.is_convex() }
+
   if corners.size < 3 { return none }
   polygon = Polygon { corners, bounds: bounds_of(corners) }
   if polygon.is_convex() { polygon } else { none }
@@ -77,6 +79,8 @@ pub fn Polygon.contains(self, point: Point) -> Bool {
 
 // Whether a straight line can be drawn between the two. They may touch.
 pub fn are_apart(a: Polygon, b: Polygon) -> Bool {
+  claim never panics
+
   a.bounds.misses(b.bounds) or a.fences_out(b) or b.fences_out(a)
 }
 

@@ -41,6 +41,8 @@ pub fn stops_short(end: Point, line: Segment) -> Bool {
 
 // Two streets either meet end to end, or keep well clear of each other.
 pub fn join_or_keep_clear(a: Segment, b: Segment) -> Bool {
+  claim never panics
+
   is_double = a.has_end(b.from) and a.has_end(b.to)
   is_near_miss =
     stops_short(a.from, b) or stops_short(a.to, b) or stops_short(b.from, a) or stops_short(b.to, a)

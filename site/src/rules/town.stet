@@ -1,5 +1,5 @@
 // Everything that has been built, and the money that paid for it. Other modules can only propose a
-// street or a lot, so the claims here hold however those are planned.
+// street, a lot or a wall, so the claims here hold however those are planned.
 import ./geometry { Point }
 import ./lot { Lot }
 import ./polygon { are_apart }
@@ -9,7 +9,7 @@ import ./wall { Wall }
 
 pub type Verdict = built | in_the_way | too_dear
 
-// Streets and lots are only ever added, so each list is in order of age.
+// Things are only ever added, so each list is in order of age.
 pub type Town {
   pub readonly treasury: Treasury,
   pub readonly streets: List<Street> = [],
@@ -53,6 +53,8 @@ pub fn Town.new(purse: Crowns) -> Town {
 pub fn Town.streets_at(self, point: Point) -> List<Size> { @junctions.get(point) else [] }
 
 pub fn Town.has_room_for_street(self, street: Street) -> Bool {
+  claim never panics
+
   @streets.all(other => join_or_keep_clear(other.line, street.line))
     and @lots.all(lot => are_apart(lot.outline, street.roadway))
 }
@@ -87,6 +89,8 @@ pub fn Town.build_wall(edit self, wall: Wall) -> Verdict {
 }
 
 pub fn Town.has_room_for_lot(self, lot: Lot) -> Bool {
+  claim never panics
+
   lot.street < @streets.size
     and lot.fronts(@streets[lot.street])
     and @lots.all(other => are_apart(other.outline, lot.outline))

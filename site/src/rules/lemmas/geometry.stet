@@ -30,6 +30,27 @@ pub proof fn out_of_reach_all_along(
   }
 }
 
+// Nor does it say yes without cause: this place on the segment really is within reach.
+pub proof fn in_reach_somewhere(line: Segment, reach: Distance, point: Point) {
+  require line.is_within(reach, point) and distance_squared(line.from, line.to) > 0
+
+  spec whole = distance_squared(line.from, line.to)
+  spec share = min(max(advance(line.from, line.to, point), 0), whole)
+  spec dx = blend(line.from.x - point.x, line.to.x - point.x, share, whole)
+  spec dy = blend(line.from.y - point.y, line.to.y - point.y, share, whole)
+  claim square(dx, dy) < reach * reach * whole * whole
+
+  (ax, ay) = (line.from.x - point.x, line.from.y - point.y)
+  (bx, by) = (line.to.x - point.x, line.to.y - point.y)
+  if share == 0 {
+    near_when_scaled(ax, ay, reach, whole)
+  } else if share == whole {
+    near_when_scaled(bx, by, reach, whole)
+  } else {
+    near_at_foot(ax, ay, bx - ax, by - ay, reach, share, whole)
+  }
+}
+
 // `crosses` misses nothing. If two segments aren't parallel, and meet anywhere between their ends,
 // it says yes.
 pub proof fn meeting_is_crossing(a: Segment, b: Segment, on_a: Int, on_b: Int, whole: Int) {
@@ -64,7 +85,7 @@ proof fn larger_square(large: Int, small: Int) {
   claim if small >= 0 and (large >= small or -large >= small) { large * large >= small * small }
 }
 
-// In these two, the segment starts at (x, y) and runs along (u, v), and the point is at (0, 0).
+// In these three, the segment starts at (x, y) and runs along (u, v), and the point is at (0, 0).
 proof fn nearest_at_start(x: Int, y: Int, u: Int, v: Int, reach: Int, share: Int, whole: Int) {
   require share >= 0 and whole >= 0 and x * u + y * v >= 0 and square(x, y) >= reach * reach
   claim square(x * whole + u * share, y * whole + v * share) >= reach * reach * whole * whole
@@ -85,6 +106,25 @@ proof fn nearest_on_line(x: Int, y: Int, u: Int, v: Int, reach: Int, share: Int,
   larger_square(dx * u + dy * v, 0)
   product_of_positives(whole * whole, aside * aside - reach * reach * square(u, v))
   positive_factor(square(u, v), square(dx, dy) - reach * reach * whole * whole)
+}
+
+proof fn near_at_foot(x: Int, y: Int, u: Int, v: Int, reach: Int, share: Int, whole: Int) {
+  spec aside = x * v - y * u
+
+  require whole == square(u, v) and whole > 0 and share == -(x * u + y * v)
+  require aside * aside < reach * reach * whole
+
+  claim square(x * whole + u * share, y * whole + v * share) < reach * reach * whole * whole
+
+  prove square(x * whole + u * share, y * whole + v * share) == aside * aside * whole
+  product_of_positives(whole, reach * reach * whole - aside * aside - 1)
+}
+
+proof fn near_when_scaled(x: Int, y: Int, reach: Int, whole: Int) {
+  require whole > 0 and square(x, y) < reach * reach
+  claim square(x * whole, y * whole) < reach * reach * whole * whole
+
+  product_of_positives(whole * whole, reach * reach - square(x, y) - 1)
 }
 
 proof fn product_of_positives(a: Int, b: Int) {
