@@ -16,7 +16,9 @@ const highest: F32 = 110
 pub data Ground { relief: F32, shore: F32 = valley_width }
 pub Ground is vector
 
-pub fn Ground.height(self) -> F32 { @relief * smoothstep(-20, valley_width, @shore) }
+pub fn Ground.height(self) -> F32 { @relief * valley_side(@shore) }
+
+fn valley_side(shore: F32) -> F32 { smoothstep(-20, valley_width, shore) }
 
 // `version` goes up at each change, so that a picture of the land can tell when it's stale.
 pub type Land { cells: List<Ground>, pub readonly version: Int = 0 }
@@ -83,13 +85,15 @@ pub fn Land.raise_hill(edit self, center: Vec2, radius: F32, rise: F32) {
   })
 }
 
-// Fills in any water, and wears hills down a little at each call.
+// Fills in any water, and wears hills down a little at each call. The relief is lowered to match,
+// or the ground that a valley had cut away would spring back as a mound.
 pub fn Land.level(edit self, center: Vec2, radius: F32) {
   @reshape(center, radius + valley_width, (at, edit ground) => {
     inside = radius - (at - center).length()
     strength = smoothstep(0, radius, inside)
-    ground.relief *= 1 - strength * 0.3
+    height = ground.height() * (1 - strength * 0.3)
     ground.shore = min(max(ground.shore, inside + strength * valley_width), valley_width)
+    ground.relief = height / max(valley_side(ground.shore), 0.001)
   })
 }
 

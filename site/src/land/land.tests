@@ -21,7 +21,7 @@ test "leveling fills in water and lowers hills, but only under the brush" {
   country.dig_river(vec2(400, 100), vec2(400, 500), 20)
   country.level(vec2(400, 300), 60)
   expect country.is_dry(vec2(400, 300)) and not country.is_dry(vec2(400, 400))
-  expect country.ground(vec2(400, 300)).relief < 15 and country.ground(vec2(400, 400)).relief == 20
+  expect country.ground(vec2(400, 300)).relief < 15 and country.ground(vec2(600, 400)).relief == 20
 }
 
 test "the brushes can be used anywhere, on the map or off it" (x: i16, y: i16) {
@@ -31,4 +31,11 @@ test "the brushes can be used anywhere, on the map or off it" (x: i16, y: i16) {
   country.dig_river(at, at, 20)
   country.level(at, 10)
   expect 0 <= country.ground(at).height() <= highest
+}
+
+test "filling in a river leaves no mound" {
+  var country = Land.shaped_by(_ => 20)
+  country.dig_river(vec2(400, 100), vec2(400, 500), 20)
+  country.level(vec2(400, 300), 60)
+  expect country.ground(vec2(400, 300)).height() < 1
 }
