@@ -7,7 +7,10 @@ import ../plan/taste
 import ../rules/street { Street }
 
 const months_per_stretch = 7
-const surveys_per_month = 2
+
+// A new era tries hundreds of old buds again, and few of them lead anywhere.
+const surveys_per_month = 10
+
 const most_crews = 14
 const lots_to_double_wages = 170
 
@@ -39,10 +42,20 @@ fn World.find_work(edit self) {
     bud = @frontier.take_next(@month) else return
     if @survey(bud) is some(route) {
       @hire_or_postpone(bud, route)
-    } else {
+    } else if @faces_open_ground(bud) {
       @frontier.set_aside(bud)
     }
   }
+}
+
+// One that points at a house, or along a street, will never come to anything.
+fn World.faces_open_ground(self, bud: Bud) -> Bool {
+  stub = Segment {
+    from: bud.at,
+    to: Point.nearest(bud.at.meters() + shading.direction(bud.heading) * 20),
+  }
+
+  Street.along(stub, @month, 0) is some(street) and @town.has_room_for_street(street)
 }
 
 fn World.survey(edit self, bud: Bud) -> Route? {

@@ -6,7 +6,7 @@ import ../plan/block { Block }
 import ../plan/route { Route }
 import ../plane { distance_to_segment, heading_of }
 import ../rules/era { Era, Month }
-import ../rules/geometry { Segment }
+import ../rules/geometry { Point, Segment }
 import ../rules/town { Town }
 import ../rules/treasury { Treasury }
 import ../rules/wall { Wall }

@@ -121,6 +121,10 @@ test "eight centuries make a sound town, with a quarter from every era" {
     expect world.town.lots.count(lot => Era.at(lot.built) == age) > 200
   }
 
+  // Nobody has to watch an idle town for long.
+  streets = world.town.streets
+  for k in 1..streets.size { expect streets[k].built - streets[k - 1].built < 15 * 12 }
+
   // Most of the grid is square to the market, and few of the first lanes are.
   expect share_on_grid(world, :iron) > 0.5 and share_on_grid(world, :charter) < 0.2
   expect world.found_market(vec2(100, 100)) fails Refusal.too_late
