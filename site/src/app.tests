@@ -27,9 +27,15 @@ test "a tap grows streets and houses, just where the town has them" {
   (tab, town) = (open_map(), town_after(20).town)
   found_market(tab)
   wait(10s)
+  tab.resize(1024, 640, pixel_ratio: 2)
   draw_frame(tab)
   expect town.streets.size > 40 and town.lots.size > 40
-  expect town.streets[..40].count(street => is_paving(color_at(tab, street.line.middle()))) > 30
+  for street in town.streets[..40] {
+    // A cart may be on either of these places, but not on both.
+    places = [street.line.middle(), street.line.middle() + street.line.span() * 0.3]
+    expect places.any(at => is_paving(color_at(tab, at)))
+  }
+
   expect town.lots[..40].count(lot => is_red_roof(color_at(tab, lot.behind_door(4)))) > 35
 
   // The square has a well in its middle, and the church has a lead roof.

@@ -29,7 +29,7 @@ fn World.street_rate(self) -> Int {
 
 // A highway is only a dirt road, so it comes cheap.
 fn World.rate_for(self, bud: Bud) -> Int {
-  if bud.purpose == :highway { @street_rate() / 2 } else { @street_rate() }
+  if bud.purpose == :highway { @street_rate() / 3 } else { @street_rate() }
 }
 
 // ## Hiring

@@ -10,7 +10,7 @@ import ./market { Market }
 pub table Purpose | distance_weight: F32 {
   street          | 1
   infill          | 0.6
-  highway         | 0.28
+  highway         | 0.36
 }
 
 // It isn't tried before the month that it's `ripe`.

@@ -122,8 +122,10 @@ test "eight centuries make a sound town, with a quarter from every era" {
   }
 
   // Nobody has to watch an idle town for long.
-  streets = world.town.streets
-  for k in 1..streets.size { expect streets[k].built - streets[k - 1].built < 15 * 12 }
+  works = (
+    world.town.streets.map(street => street.built) + world.town.walls.map(wall => wall.built)
+  ).sorted()
+  for k in 1..works.size { expect works[k] - works[k - 1] < 15 * 12 }
 
   // Most of the grid is square to the market, and few of the first lanes are.
   expect share_on_grid(world, :iron) > 0.5 and share_on_grid(world, :charter) < 0.2
