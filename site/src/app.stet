@@ -1,9 +1,9 @@
 // The page: a map that fills the window, with a few panels laid over it.
 import widgets/toasts
 import widgets/tooltips
-import ./page/commands
 import ./page/card { Card }
 import ./page/cartouche { Cartouche }
+import ./page/commands
 import ./page/map { TownMap }
 import ./page/session
 import ./page/timeline { Timeline }

@@ -1,4 +1,4 @@
-import shading { Vec2, vec2 }
+import shading { vec2 }
 import test_tabs { BrowserTab, css, open_tab, wait }
 import ./helpers {
   color_at, drag, draw_frame, found_market, is_leaf, is_paving, is_red_roof, is_water, open_map,

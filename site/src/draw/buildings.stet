@@ -1,8 +1,9 @@
 // Decides what stands on a lot. A house is a main range along the street, and often a wing behind.
 import random { Rng }
-import shading { Vec2, vec2 }
+import shading { Vec2, fract, smoothstep, vec2 }
 import ../dice { between }
 import ../rules/era { Era }
+import ./sheet { Sheet }
 
 // A rectangle with a roof. It's measured from the middle of the lot's front, with x along the
 // street and y away from it.
@@ -67,4 +68,25 @@ pub fn church(yard: Range) -> Building {
     wing: Range { center: middle + vec2(0, 5), half_size: vec2(9.6, 4) },
     is_hipped: true,
   }
+}
+
+pub fn Range.distance_to(self, local: Vec2) -> F32 {
+  outside = (local - @center).abs() - @half_size
+  max(outside.x, outside.y)
+}
+
+// A hipped roof slopes down to whichever wall is nearest. A gabled one has its ridge along the
+// street, unless the range is much deeper than it's wide.
+pub fn Range.roof_light(self, is_hipped: Bool, local: Vec2, sun: Vec2, sheet: Sheet) -> F32 {
+  offset = local - @center
+  to_walls = @half_size - offset.abs()
+  is_end_on = @half_size.y > @half_size.x * 1.35
+  sideways = if is_hipped { sheet.fill(to_walls.x - to_walls.y) } else if is_end_on { 1 } else { 0 }
+  facing =
+    vec2((1 - 2 * sheet.fill(offset.x)) * sideways, (1 - 2 * sheet.fill(offset.y)) * (1 - sideways))
+
+  // Courses of tiles only show from close up.
+  tiles = (fract(shading.mix(to_walls.y, to_walls.x, sideways) / 0.8) - 0.5)
+    * smoothstep(0.3, 0.12, sheet.pixel)
+  0.95 + facing.dot(sun) * 0.36 - tiles * 0.14
 }

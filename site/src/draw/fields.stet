@@ -1,6 +1,6 @@
 // A patchwork of hedged fields, which are plowed one by one as streets come near.
 import graphics { Texture }
-import shading { Rgb, Vec2, direction, floor, fract, random, sin, smoothstep, srgb, vec2 }
+import shading { Rgb, Vec2, direction, floor, fract, random, smoothstep, srgb, vec2 }
 import ../land/land
 import ./settled
 import ./sheet { Sheet }

@@ -1,9 +1,9 @@
 // The land, drawn as a wash of color on paper, with contour lines and inked banks.
 import gpu
-import graphics { RenderPass, Sampler, Texture }
-import shading { Rgb, Vec2, fract, noise, rgb, rgba, sin, smoothstep, srgb, vec2 }
-import ./fields
+import graphics { RenderPass, Texture }
+import shading { Rgb, Vec2, fract, noise, rgb, rgba, smoothstep, srgb, vec2 }
 import ../land/land { Land }
+import ./fields
 import ./sheet { Sheet, paper, sepia, toward_sun }
 
 const desk: Rgb = srgb(0x3a2f27)

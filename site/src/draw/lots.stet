@@ -1,7 +1,7 @@
 // Lots, each with its yard, its house and perhaps a tree.
 import graphics { RenderPass }
 import random
-import shading { Quad, Rgb, Rgba, Vec2, fract, smoothstep, srgb, vec2 }
+import shading { Quad, Rgb, Rgba, Vec2, smoothstep, srgb, vec2 }
 import ../dice { between }
 import ../plan/carve { most_corners }
 import ../rules/era { Era }
@@ -148,37 +148,16 @@ fn LotMark.house_at(self, sheet: Sheet, at: Vec2) -> Rgba {
     return leaves.rgb().with_alpha(max(leaves.a, shadow * 0.4) * growth)
   }
 
-  range = if distance_to(@building.main, local) < 0 { @building.main } else { @building.wing }
-  to_eaves = max(distance_to(range, local), to_wall)
-  roof = @roof * roof_light(range, @building.is_hipped, local, sun, sheet)
+  range = if @building.main.distance_to(local) < 0 { @building.main } else { @building.wing }
+  to_eaves = max(range.distance_to(local), to_wall)
+  roof = @roof * range.roof_light(@building.is_hipped, local, sun, sheet)
   @ink.mix(roof, 1 - sheet.stroke(max(-to_eaves, 0), 0.5 + sheet.pixel * 0.4))
     .with_alpha(max(sheet.fill(to_wall), shadow * 0.4) * growth)
 }
 
 fn LotMark.distance_to_house(self, local: Vec2) -> F32 {
   max(
-    min(distance_to(@building.main, local), distance_to(@building.wing, local)),
+    min(@building.main.distance_to(local), @building.wing.distance_to(local)),
     @distance_to_fence(local),
   )
-}
-
-fn distance_to(range: Range, local: Vec2) -> F32 {
-  outside = (local - range.center).abs() - range.half_size
-  max(outside.x, outside.y)
-}
-
-// A hipped roof slopes down to whichever wall is nearest. A gabled one has its ridge along the
-// street, unless the range is much deeper than it's wide.
-fn roof_light(range: Range, is_hipped: Bool, local: Vec2, sun: Vec2, sheet: Sheet) -> F32 {
-  offset = local - range.center
-  to_walls = range.half_size - offset.abs()
-  is_end_on = range.half_size.y > range.half_size.x * 1.35
-  sideways = if is_hipped { sheet.fill(to_walls.x - to_walls.y) } else if is_end_on { 1 } else { 0 }
-  facing =
-    vec2((1 - 2 * sheet.fill(offset.x)) * sideways, (1 - 2 * sheet.fill(offset.y)) * (1 - sideways))
-
-  // Courses of tiles only show from close up.
-  tiles = (fract(shading.mix(to_walls.y, to_walls.x, sideways) / 0.8) - 0.5)
-    * smoothstep(0.3, 0.12, sheet.pixel)
-  0.95 + facing.dot(sun) * 0.36 - tiles * 0.14
 }

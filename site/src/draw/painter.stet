@@ -4,19 +4,19 @@ import browser
 import gpu
 import graphics { Frame, Texture }
 import shading { Vec2 }
-import ./traffic
-import ./squares { SquareMark }
-import ./walls { WallMark }
-import ./pointer { Ring }
-import ./settled
 import ../grow/world { World }
 import ../land/land
-import ./layer { Layer }
-import ./streets { StreetMark }
 import ./ground
+import ./layer { Layer }
 import ./lots { LotMark }
+import ./pointer { Ring }
+import ./settled
 import ./sheet { Sheet, paper }
+import ./squares { SquareMark }
+import ./streets { StreetMark }
+import ./traffic
 import ./trees { Tree }
+import ./walls { WallMark }
 
 pub type Painter {
   terrain: Texture,

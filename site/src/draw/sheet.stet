@@ -1,5 +1,5 @@
 // What every shader knows about the picture, and the pen strokes that they share.
-import shading { Camera2d, Rgb, Rgba, Vec2, saturate, srgb, vec2 }
+import shading { Camera2d, Rgb, Vec2, saturate, srgb, vec2 }
 
 pub const paper: Rgb = srgb(0xf3e7c8)
 pub const sepia: Rgb = srgb(0x3d2c1e)

@@ -1,7 +1,7 @@
 // Streets and bridges, and the dashed lines where more are pegged out.
 import gpu
 import graphics { RenderPass }
-import shading { Quad, Rgb, Rgba, Vec2, fract, saturate, srgb }
+import shading { Quad, Rgb, Rgba, Vec2, fract, srgb }
 import ../plane { distance_to_segment }
 import ../rules/era { Era }
 import ../rules/geometry { Segment, per_meter }

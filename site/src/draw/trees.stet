@@ -2,9 +2,9 @@
 import gpu
 import graphics { RenderPass, Texture }
 import shading { Quad, Rgb, Rgba, Vec2, noise, random, sin, smoothstep, srgb, vec2 }
-import ./settled
 import ../land/land
-import ./sheet { Sheet, sepia, toward_sun }
+import ./settled
+import ./sheet { Sheet, toward_sun }
 
 const sunlit_leaves: Rgb = srgb(0xb4c27a)
 const shaded_leaves: Rgb = srgb(0x5f8551)

@@ -13,7 +13,7 @@ pub table Purpose | distance_weight: F32 {
   highway         | 0.36
 }
 
-// It isn't tried before the month that it's `ripe`.
+// A bud is a junction and a heading from it. It isn't tried before the month that it's `ripe`.
 pub data Bud {
   at: Point,
   heading: F32,
@@ -49,8 +49,6 @@ data Ranked { bud: Bud, remoteness: F32 }
 pub type Frontier { buds: List<Ranked> = [], dormant: List<Bud> = [], pub readonly reach: F32 = 0 }
 
 pub fn Frontier.new() -> Frontier { Frontier {} }
-
-pub fn Frontier.is_empty(self) -> Bool { @buds.is_empty() }
 
 pub fn Frontier.add(edit self, bud: Bud, markets: [Market], era: Era) {
   @buds.push(Ranked { bud, remoteness: bud.remoteness(markets[bud.market], era) })

@@ -23,7 +23,7 @@ test "the nearest ripe bud comes first, though a highway jumps the queue" {
 test "a bud that's set aside is tried again in the next era" {
   var frontier = Frontier()
   frontier.set_aside(bud_at(50))
-  expect frontier.is_empty()
+  expect frontier.take_next(0) is none
   frontier.begin_era(markets(), :guild)
   expect frontier.take_next(0) == bud_at(50)
 }

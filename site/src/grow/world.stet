@@ -16,6 +16,7 @@ import ./market { Market, Refusal }
 part brushes
 part crews
 part enclosures
+part hiring
 part masons
 
 pub const founding_purse = 25_000

@@ -1,6 +1,6 @@
 // The tool that's in hand, and what the pointer does with it.
 import shading { Vec2, vec2 }
-import extra/gestures { Motion }
+import extra/gestures
 import ../grow/world { Brush }
 import ./lens
 import ./session

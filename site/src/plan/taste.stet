@@ -1,7 +1,7 @@
 // Each era's taste in angles: where it would like a street to go, and how streets branch.
 import math { pi }
 import random { Rng }
-import shading { Vec2, direction, floor, noise, round }
+import shading { Vec2, direction, noise, round }
 import ../dice { between }
 import ../plane { heading_of, turn_between }
 import ../rules/era { Era }
