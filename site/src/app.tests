@@ -6,6 +6,8 @@ import ./helpers {
 }
 
 import ./draw/traffic
+import ./rules/era { Era }
+import ./rules/geometry { Point }
 import ./story/names
 
 with test_tabs
@@ -283,6 +285,37 @@ test "a town that's stranded on an islet says so" {
   tab.type("Year", "1250")
   wait(5s)
   expect tab.has_text(css(".hint"), "No block could be closed here.")
+}
+
+// Tells the eras' roofs apart by hue, whether they're in sun or in shade.
+fn era_of_roof(color: test_tabs.TestColor) -> Era {
+  (r, g, b) = (color.r, color.g, color.b)
+  if r < g {
+    return if b > g { :iron } else { :crown }
+  }
+
+  if b > g { :garden } else if r - g > g - b + 15 { :charter } else { :guild }
+}
+
+test "the finished map shows each era in its own ink, as the key does" {
+  set_time_limit(10m)
+  (tab, town) = (open_map(), town_after(790).town)
+  found_market(tab)
+  tab.type("Year", "2000")
+  wait(52s)
+  draw_frame(tab)
+  for age in Era.all {
+    houses = town.lots.filter(
+      lot => Era.at(lot.built) == age and lot.outline.contains(Point.nearest(lot.behind_door(18)))
+    )
+    roofs =
+      houses[..12].map(lot => color_at(tab, lot.behind_door(if age == :garden { 10 } else { 5 })))
+    expect roofs.count(roof => era_of_roof(roof) == age) >= 10
+  }
+
+  expect tab.texts(css(".years li"))
+    == ["Charter lanes", "Guild rings", "Crown avenues", "Iron grid", "Garden crescents"]
+  expect tab.attribute(css(".years .current"), "style")?.contains("166, 90, 134") == true
 }
 
 test "without a GPU, the page says what it needs" {
