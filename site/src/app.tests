@@ -45,6 +45,11 @@ test "a tap grows streets and houses, just where the town has them" {
   church = town.lots.first_where(lot => lot.is_church) else panic("there's no church")
   lead = color_at(tab, church.behind_door(20))
   expect lead.r < lead.b < 150
+
+  // Its yard is a deeper green than the open ground, on the side that's out of its shadow.
+  aside = church.front().span() * 0.38
+  lawns = [aside, -aside].map(offset => color_at(tab, church.behind_door(9) + offset))
+  expect lawns.any(lawn => lawn.g > 190 and lawn.r < 185 and lawn.b < 140)
 }
 
 test "streets bring fields to the meadows, and clear the woods" {
