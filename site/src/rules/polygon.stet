@@ -44,9 +44,7 @@ fn bounds_of(corners: [Point]) -> Bounds {
 
   first = corners[0]
   var bounds = Bounds { left: first.x, top: first.y, right: first.x, bottom: first.y }
-  for done, corner in corners {
-    invariant every k in 0..done { bounds.holds(corners[k]) }
-
+  for corner in corners {
     bounds = Bounds {
       left: min(bounds.left, corner.x),
       top: min(bounds.top, corner.y),

@@ -75,9 +75,6 @@ proof fn far_on_one_axis(a: Int, b: Int, other: Int, reach: Int, share: Int, who
     square(blend(a, b, share, whole), other) >= reach * reach * whole * whole
   }
 
-  prove if min(a, b) >= reach { blend(a, b, share, whole) >= reach * whole }
-  prove if max(a, b) <= -reach { -blend(a, b, share, whole) >= reach * whole }
-
   larger_square(blend(a, b, share, whole), reach * whole)
 }
 
@@ -89,10 +86,6 @@ proof fn larger_square(large: Int, small: Int) {
 proof fn nearest_at_start(x: Int, y: Int, u: Int, v: Int, reach: Int, share: Int, whole: Int) {
   require share >= 0 and whole >= 0 and x * u + y * v >= 0 and square(x, y) >= reach * reach
   claim square(x * whole + u * share, y * whole + v * share) >= reach * reach * whole * whole
-
-  product_of_positives(share * whole, x * u + y * v)
-  product_of_positives(whole * whole, square(x, y) - reach * reach)
-  product_of_positives(share * share, square(u, v))
 }
 
 proof fn nearest_on_line(x: Int, y: Int, u: Int, v: Int, reach: Int, share: Int, whole: Int) {
@@ -117,14 +110,11 @@ proof fn near_at_foot(x: Int, y: Int, u: Int, v: Int, reach: Int, share: Int, wh
   claim square(x * whole + u * share, y * whole + v * share) < reach * reach * whole * whole
 
   prove square(x * whole + u * share, y * whole + v * share) == aside * aside * whole
-  product_of_positives(whole, reach * reach * whole - aside * aside - 1)
 }
 
 proof fn near_when_scaled(x: Int, y: Int, reach: Int, whole: Int) {
   require whole > 0 and square(x, y) < reach * reach
   claim square(x * whole, y * whole) < reach * reach * whole * whole
-
-  product_of_positives(whole * whole, reach * reach - square(x, y) - 1)
 }
 
 proof fn product_of_positives(a: Int, b: Int) {
@@ -143,6 +133,7 @@ proof fn meeting_divides(a: Segment, b: Segment, on_a: Int, on_b: Int, whole: In
   require blend(a.from.y, a.to.y, on_a, whole) == blend(b.from.y, b.to.y, on_b, whole)
   claim a.divides(b)
 
+  // The meeting place is on a's line, so the turns to b's ends cancel out there.
   prove blend(turn(a.from, a.to, b.from), turn(a.from, a.to, b.to), on_b, whole) == 0
 
   opposite_signs(turn(a.from, a.to, b.from), turn(a.from, a.to, b.to), on_b, whole)

@@ -55,7 +55,6 @@ proof fn corner_in_direction(shape: Polygon, point: Point, u: Int, v: Int) {
 
   if shape.corners.all(corner => behind(corner, point, u, v) > 0) {
     keeps_turning(shape, point, u, v, shape.corners.size - 1)
-    prove shape.side_of(shape.corners.size - 1, point) > 0
   }
 }
 
@@ -63,8 +62,6 @@ proof fn keeps_turning(shape: Polygon, point: Point, u: Int, v: Int, k: Size) {
   require shape.contains(point) and 1 <= k < shape.corners.size
   require every corner in shape.corners { behind(corner, point, u, v) > 0 }
   claim turn(shape.corners[0], shape.corners[k], point) > 0
-
-  prove shape.side_of(k - 1, point) > 0
 
   if k > 1 {
     keeps_turning(shape, point, u, v, k - 1)
