@@ -159,3 +159,59 @@ test "whatever a person paints or founds, the town stays sound" (moves: [Move; 8
 
   expect_sound(world)
 }
+
+// ## Pegged routes
+
+// How many months each stretch has been a dotted line. Pegging it out afresh, from either end,
+// carries on the same count.
+type Waits = Map<Segment, Int>
+
+fn is_around_a_square(world: World, route: Route) -> Bool {
+  ends = route.chord()
+  ends.from == ends.to and world.markets.any(square => square.corners.has(ends.from))
+}
+
+fn watch_years(edit world: World, edit waits: Waits, years: Int) {
+  for _ in 0..years * 12 {
+    world.pass_month()
+    for crew in world.crews {
+      if is_around_a_square(world, crew.route) { continue }
+      for line in crew.route.stretches {
+        waits.get_or_insert(line, 0) += 1
+        waits.get_or_insert(line.reversed(), 0) += 1
+        expect waits.get(line) is some(months) and months <= 40 * 12
+      }
+    }
+  }
+}
+
+fn watched_until_2000(seed: Int, site: Vec2) -> World {
+  var world = World(seed, landscape.generate(seed)), waits: Waits = Map()
+  world.found_market(site)
+  watch_years(edit world, edit waits, 800)
+  world
+}
+
+fn bridges_in(world: World, year: Int) -> Int {
+  world.town.streets.count(street => street.is_bridge and street.built <= (year - 1200) * 12)
+}
+
+test "a young town on two banks builds its second bridge" {
+  set_time_limit(5m)
+  world = watched_until_2000(7, vec2(1024, 555.2))
+  expect bridges_in(world, 1450) >= 2 and bridges_in(world, 2000) >= 5
+}
+
+test "a bridge doesn't wait for centuries while its town spends on other things" {
+  set_time_limit(5m)
+  (seed, site) = each((11, vec2(1024, 605.2)), (23, vec2(1024, 555.2)), (29, vec2(1024, 555.2)))
+  expect bridges_in(watched_until_2000(seed, site), 2000) >= 5
+}
+
+test "a town that builds its bridges still grows large, and finishes its work" {
+  set_time_limit(5m)
+  world = watched_until_2000(4, vec2(1024, 555.2))
+  expect world.town.lots.size >= 4500 and bridges_in(world, 2000) >= 5
+  expect Era.all.all(age => world.town.lots.any(lot => Era.at(lot.built) == age))
+  expect world.crews.is_empty()
+}
