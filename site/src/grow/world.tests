@@ -90,12 +90,16 @@ fn distance_to(street: Street, at: Vec2) -> F32 {
   distance_to_segment(at, street.line.from.meters(), street.line.to.meters())
 }
 
-fn expect_sound(world: World) {
+fn expect_balanced(world: World) {
   town = world.town
   taxes = town.lots.sum(lot => lot.tax * (world.month / 12 - lot.built / 12))
   spent = town.streets.sum(street => street.price) + town.walls.sum(wall => wall.price)
   expect town.treasury.balance == 25_000 + taxes - spent
+}
 
+fn expect_sound(world: World) {
+  town = world.town
+  expect_balanced(world)
   for street in town.streets {
     end = street.line.to
     expect town.streets.all(
@@ -145,18 +149,21 @@ type Move = found(u8, u8) | paint(Brush, u8, u8, u8, u8) | wait(u8)
 // These reach a little beyond each edge of the map.
 fn place(x: u8, y: u8) -> Vec2 { (vec2(F32(x), F32(y)) / 235 - 0.04) * land.size }
 
-test "whatever a person paints or founds, the town stays sound" (moves: [Move; 8]) {
-  set_time_limit(5m)
-  var world = World(1, Land.flat())
-  world.found_market(vec2(1000, 600))
+fn play(edit world: World, edit waits: Waits, moves: [Move]) {
   for move in moves {
     match move {
       :found(x, y) => world.found_market(place(x, y)) catch _ { continue }
       :paint(brush, x, y, to_x, to_y) => world.paint(brush, place(x, y), place(to_x, to_y))
-      :wait(quarters) => pass_years(edit world, quarters / 4)
+      :wait(quarters) => watch_years(edit world, edit waits, quarters / 4)
     }
   }
+}
 
+test "whatever a person paints or founds, the town stays sound" (moves: [Move; 8]) {
+  set_time_limit(5m)
+  var world = World(1, Land.flat()), waits: Waits = Map()
+  world.found_market(vec2(1000, 600))
+  play(edit world, edit waits, moves)
   expect_sound(world)
 }
 
@@ -171,9 +178,38 @@ fn is_around_a_square(world: World, route: Route) -> Bool {
   ends.from == ends.to and world.markets.any(square => square.corners.has(ends.from))
 }
 
+// There are only two excuses for dropping a bridge: something is in its way, or all that the town
+// has had since it was pegged out wouldn't pay for it.
+fn expect_built_or_excused(world: World, crew: Crew, pegged: Month) {
+  (town, then) = (world.town, world.treasury_in(pegged))
+  if town.streets.any(street => street.line == crew.route.stretches.last()) { return }
+
+  var cost = 0
+  for line in crew.route.stretches {
+    if town.streets.first_where(street => street.line == line) is some(built) {
+      cost += built.price
+    } else {
+      street = world.street_for(crew.bud, line) else return
+      if not town.has_room_for_street(street) { return }
+      cost += street.price
+    }
+  }
+
+  expect cost > then.balance + town.treasury.taxes - then.taxes
+}
+
+// Passes the years, and checks each month what has become of the routes that are pegged out.
 fn watch_years(edit world: World, edit waits: Waits, years: Int) {
   for _ in 0..years * 12 {
+    bridge_crews = world.crews.filter(crew => crew.route.has_bridge)
     world.pass_month()
+    if world.month % 12 == 0 { expect_balanced(world) }
+    for crew in bridge_crews {
+      if world.crews.any(other => other.route == crew.route) { continue }
+      waited = waits.get(crew.route.stretches[0]) else panic("it was never seen pegged out")
+      expect_built_or_excused(world, crew, world.month - waited)
+    }
+
     for crew in world.crews {
       if is_around_a_square(world, crew.route) { continue }
       for line in crew.route.stretches {
@@ -214,4 +250,12 @@ test "a town that builds its bridges still grows large, and finishes its work" {
   expect world.town.lots.size >= 4500 and bridges_in(world, 2000) >= 5
   expect Era.all.all(age => world.town.lots.any(lot => Era.at(lot.built) == age))
   expect world.crews.is_empty()
+}
+
+// Two centuries take in the wall, and a new era's wages.
+test "on any land, a town builds the bridges that it pegs out" (seed: u16, moves: [Move; 4]) {
+  set_time_limit(10m)
+  var world = founded(seed), waits: Waits = Map()
+  play(edit world, edit waits, moves)
+  watch_years(edit world, edit waits, 220)
 }
