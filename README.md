@@ -36,13 +36,15 @@ that would break a rule. These are proved of every Town:
 - **No street ends just short of another.** A street is made of straight stretches, and the end of
   one is either an end of the other, or at least 12 m from all of it. No two stretches cross.
 
-A street or a lot is refused only if it fails those checks, or if the street can't be paid for. The
-checks for nearness, crossing and overlap have their own proofs, in site/src/rules/lemmas.
+A street or a lot is refused only if it fails those checks, or if the street can't be paid for without
+touching what's saved for a bridge. The checks for nearness, crossing and overlap have their own
+proofs, in site/src/rules/lemmas.
 
 ## What's only tested
 
 - That towns grow at all, that blocks are found and well filled, and that streets snap to junctions.
 - The prices of slopes and bridges, that taxes are collected once a year, and each era's angles.
+- That a town builds a pegged bridge if 40 years' taxes will pay for it and nothing gets in its way.
 - That a roadway's outline matches its street's line and width.
 - That lots stay dry, whatever is painted.
 - The picture and the panels. The tests in site/src/app.tests run the shaders on a software GPU, and
@@ -55,6 +57,8 @@ checks for nearness, crossing and overlap have their own proofs, in site/src/rul
   cut it up before it's divided. The market square is never divided.
 - A slope of 1 in 12 doubles a street's price, a bridge costs six times as much, and nothing climbs
   more than 1 in 5. Wages rise as the town grows, but a lot's tax never changes. Churches pay none.
+- A town saves up for a bridge that's pegged out, one bridge at a time. Streets, new market squares
+  and the wall only spend what that bridge doesn't need at the day's prices, so they may wait for it.
 - On an islet or a hillside, a town may never close a block. The page says so, and gives it no more
   money.
 - The story ends in 2000. Looking back doesn't undo anything, so a new market is always founded in

@@ -26,10 +26,27 @@ fn World.rate_for(self, bud: Bud) -> Int {
   if bud.purpose == :highway { @street_rate() / 3 } else { @street_rate() }
 }
 
+// A stretch is paid for at the wages of the day that it's built, so a route's first price is soon
+// out of date. One that the ground now forbids will never be paid for.
+fn World.price_to_finish(self, crew: Crew) -> Crowns {
+  rate = @rate_for(crew.bud)
+  crew.unbuilt().filter_map(line => price.quote(@country, line, rate)).sum(quote => quote.price)
+}
+
+// A span is paid for all at once, so cheaper work would always get to the money first. Other crews
+// and the masons have to leave this much in the treasury. There's only ever one bridge to save for.
+fn World.bridge_fund(self) -> Crowns {
+  bridge_crew = @crews.first_where(crew => crew.route.has_bridge) else return 0
+  @price_to_finish(bridge_crew)
+}
+
 // ## Building
 
+// Only the crew whose turn it is leaves the list. So a bridge's fund is open to its own crew, and
+// to no other.
 fn World.work(edit self) {
-  for crew in take replace(edit @crews, []) {
+  for _ in 0..@crews.size {
+    crew = @crews.remove(0)
     if crew.due > @month { @crews.push(crew) } else { @build_next_stretch(crew) }
   }
 }
@@ -38,7 +55,7 @@ fn World.work(edit self) {
 fn World.build_next_stretch(edit self, take crew: Crew) {
   line = crew.unbuilt()[0]
   verdict = if @street_for(crew.bud, line) is some(street) {
-    @town.build_street(street)
+    @town.build_street(street, reserved: @bridge_fund())
   } else {
     :in_the_way
   }

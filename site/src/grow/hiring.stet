@@ -10,8 +10,7 @@ const most_crews = 14
 
 fn World.find_work(edit self) {
   for _ in 0..surveys_per_month {
-    promised =
-      @crews.sum(crew => crew.route.price * crew.unbuilt().size / crew.route.stretches.size)
+    promised = @crews.sum(crew => @price_to_finish(crew))
     if @crews.size >= most_crews or promised > @town.treasury.balance { return }
     bud = @frontier.take_next(@month) else return
     if @survey(bud) is some(route) {

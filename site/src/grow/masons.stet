@@ -14,5 +14,5 @@ fn World.raise_walls(edit self) {
   if @month % months_per_length != 0 { return }
 
   next = Wall { ..(@wall_plan.last() else return), built: @month }
-  if @town.build_wall(next) != :too_dear { _ = @wall_plan.pop() }
+  if @town.build_wall(next, reserved: @bridge_fund()) != :too_dear { _ = @wall_plan.pop() }
 }

@@ -8,7 +8,7 @@ import ../plane { distance_to_segment, heading_of }
 import ../rules/era { Era, Month }
 import ../rules/geometry { Point, Segment }
 import ../rules/town { Town }
-import ../rules/treasury { Treasury }
+import ../rules/treasury { Crowns, Treasury }
 import ../rules/wall { Wall }
 import ./frontier { Bud, Frontier }
 import ./market { Market, Refusal }

@@ -1,6 +1,7 @@
 import shading { vec2 }
 import ../land/landscape
 import ../plan/carve
+import ../rules/helpers { segment }
 
 fn pass_years(edit world: World, years: Int) {
   for _ in 0..years * 12 { world.pass_month() }
@@ -178,11 +179,15 @@ fn is_around_a_square(world: World, route: Route) -> Bool {
   ends.from == ends.to and world.markets.any(square => square.corners.has(ends.from))
 }
 
+fn stands(world: World, line: Segment) -> Bool {
+  world.town.streets.any(street => street.line == line)
+}
+
 // There are only two excuses for dropping a bridge: something is in its way, or all that the town
 // has had since it was pegged out wouldn't pay for it.
 fn expect_built_or_excused(world: World, crew: Crew, pegged: Month) {
   (town, then) = (world.town, world.treasury_in(pegged))
-  if town.streets.any(street => street.line == crew.route.stretches.last()) { return }
+  if crew.route.stretches.all(line => stands(world, line)) { return }
 
   var cost = 0
   for line in crew.route.stretches {
@@ -258,4 +263,35 @@ test "on any land, a town builds the bridges that it pegs out" (seed: u16, moves
   var world = founded(seed), waits: Waits = Map()
   play(edit world, edit waits, moves)
   watch_years(edit world, edit waits, 220)
+}
+
+// A town in 1380, with a route pegged out over rivers far to its north. Each river adds some ten
+// years' taxes to the price, so the town would never have taken on many by itself.
+fn with_causeway(rivers: Int) -> (World, Route) {
+  var country = Land.flat()
+  for k in 0..rivers {
+    x = 165 + F32(k) * 130
+    country.dig_river(vec2(x, 0), vec2(x, 60), 40)
+  }
+
+  var world = World(1, country)
+  world.found_market(vec2(1000, 900))
+  pass_years(edit world, 180)
+  chord = segment(1000, 300, 1000 + rivers * 1300, 300)
+  route = Route.peg_out(country, chord, 0, world.street_rate(), false) else panic("it's too wet")
+  world.hire(Bud { at: chord.from, heading: 0, market: 0, road: world.new_road() }, route)
+  (world, route)
+}
+
+test "streets, the wall and new squares all wait for a bridge that needs most of 40 years' taxes" {
+  var (world, causeway) = with_causeway(3)
+  expect 30 <= causeway.price / world.town.yearly_taxes() <= 36
+  for k in 0..10 { world.found_market(vec2(1950, 100 + F32(k) * 120)) }
+  pass_years(edit world, 40)
+  expect causeway.stretches.all(line => stands(world, line))
+
+  // They get their turn afterward.
+  pass_years(edit world, 60)
+  expect world.town.walls.size > 40
+  expect world.markets.all(square => square.corners.all(at => world.town.streets_at(at).size >= 2))
 }

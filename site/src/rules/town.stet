@@ -59,9 +59,10 @@ pub fn Town.has_room_for_street(self, street: Street) -> Bool {
     and @lots.all(lot => are_apart(lot.outline, street.roadway))
 }
 
-pub fn Town.build_street(edit self, street: Street) -> Verdict {
+// `reserved` is money that's being kept for something else, here and in build_wall.
+pub fn Town.build_street(edit self, street: Street, reserved: Crowns = 0) -> Verdict {
   claim (result == :built)
-    == (old @has_room_for_street(street) and street.price <= old @treasury.balance)
+    == (old @has_room_for_street(street) and street.price + reserved <= old @treasury.balance)
   claim if result == :built {
     @streets == old @streets + [street]
   } else {
@@ -71,19 +72,20 @@ pub fn Town.build_street(edit self, street: Street) -> Verdict {
   claim @treasury.purse == old @treasury.purse and @treasury.taxes == old @treasury.taxes
 
   if not @has_room_for_street(street) { return :in_the_way }
-  if not @treasury.spend(street.price) { return :too_dear }
+  if not @treasury.spend(street.price, reserved) { return :too_dear }
   @junctions.get_or_insert(street.line.from, []).push(@streets.size)
   @junctions.get_or_insert(street.line.to, []).push(@streets.size)
   @streets.push(street)
   :built
 }
 
-pub fn Town.build_wall(edit self, wall: Wall) -> Verdict {
+pub fn Town.build_wall(edit self, wall: Wall, reserved: Crowns = 0) -> Verdict {
+  claim if result == :built { @treasury.balance >= reserved }
   claim if result == :built { @walls == old @walls + [wall] } else { @walls == old @walls }
   claim @treasury.purse == old @treasury.purse and @treasury.taxes == old @treasury.taxes
 
   if not @lots.all(lot => are_apart(lot.outline, wall.footing)) { return :in_the_way }
-  if not @treasury.spend(wall.price) { return :too_dear }
+  if not @treasury.spend(wall.price, reserved) { return :too_dear }
   @walls.push(wall)
   :built
 }

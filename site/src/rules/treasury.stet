@@ -26,13 +26,13 @@ pub fn Treasury.collect(edit self, amount: Crowns) {
   @balance += amount
 }
 
-// Returns false, and pays nothing, if there isn't enough.
-pub fn Treasury.spend(edit self, price: Crowns) -> Bool {
-  claim result == (price <= old @balance)
+// Returns false, and pays nothing, if there isn't enough beyond what's `reserved`.
+pub fn Treasury.spend(edit self, price: Crowns, reserved: Crowns = 0) -> Bool {
+  claim result == (price + reserved <= old @balance)
   claim @construction == old @construction + (if result { price } else { 0 })
   claim @purse == old @purse and @taxes == old @taxes
 
-  if price > @balance { return false }
+  if price > @balance - reserved { return false }
   @construction += price
   @balance -= price
   true

@@ -11,3 +11,10 @@ test "the last crown can be spent, but no more" {
   expect treasury.spend(10)
   expect treasury.balance == 0
 }
+
+test "money that's reserved isn't spent" {
+  var treasury = Treasury(10)
+  expect not treasury.spend(4, reserved: 7) and not treasury.spend(1, reserved: 50)
+  expect treasury.spend(3, reserved: 7)
+  expect treasury.balance == 7
+}
