@@ -292,6 +292,28 @@ test "a town that's stranded on an islet says so" {
   expect tab.has_text(css(".hint"), "No block could be closed here.")
 }
 
+test "a street that's given up loses its dotted line, and the ledger doesn't change" {
+  set_time_limit(10m)
+  (tab, twin) = (open_map(), helpers.overspent_town_after(40))
+  for square in twin.markets { found_market(tab, square.center()) }
+  tab.type("Year", "1240")
+  wait(3s)
+  tab.resize(1024, 640, pixel_ratio: 2)
+  draw_frame(tab)
+  (route, ledger) = (twin.crews[0].route, tab.texts(css(".ledger div")))
+  expect ledger.last() == "Treasury {twin.town.treasury.balance}"
+  peg = color_at(tab, route.chord().to.meters())
+  expect peg.r > peg.g + 20 and peg.g < 150
+
+  tab.type("Year", "1250")
+  wait(1s)
+  draw_frame(tab)
+  expect color_at(tab, route.chord().to.meters()).g > 170
+  expect is_paving(color_at(tab, route.stretches[0].middle()))
+  expect tab.texts(css(".ledger div")) == ledger
+  expect tab.has_text(css(".hint"), "No block could be closed here.")
+}
+
 // Tells the eras' roofs apart by hue, whether they're in sun or in shade.
 fn era_of_roof(color: test_tabs.TestColor) -> Era {
   (r, g, b) = (color.r, color.g, color.b)

@@ -56,6 +56,17 @@ pub fn town_after(years: Int) -> World {
   twin
 }
 
+// It has so many squares to pay for that its purse runs out before any block is closed.
+pub fn overspent_town_after(years: Int) -> World {
+  var twin = World(1, landscape.generate(1))
+  for k in 0..16 {
+    twin.found_market(vec2(600, 360) + vec2(F32(k % 6), F32(k / 6)) * 140) catch _ { continue }
+  }
+
+  for _ in 0..years * 12 { twin.pass_month() }
+  twin
+}
+
 pub fn is_water(color: TestColor) -> Bool { color.b > color.r + 30 and color.g > color.r + 30 }
 
 pub fn is_paving(color: TestColor) -> Bool { color.r > 240 and color.b > 200 }

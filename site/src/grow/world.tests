@@ -1,7 +1,7 @@
 import shading { vec2 }
+import ../helpers { overspent_town_after }
 import ../land/landscape
 import ../plan/carve
-import ../rules/helpers { segment }
 
 fn pass_years(edit world: World, years: Int) {
   for _ in 0..years * 12 { world.pass_month() }
@@ -277,7 +277,11 @@ fn with_causeway(rivers: Int) -> (World, Route) {
   var world = World(1, country)
   world.found_market(vec2(1000, 900))
   pass_years(edit world, 180)
-  chord = segment(1000, 300, 1000 + rivers * 1300, 300)
+  chord = Segment {
+    from: Point.nearest(vec2(100, 30)),
+    to: Point.nearest(vec2(100 + F32(rivers) * 130, 30)),
+  }
+
   route = Route.peg_out(country, chord, 0, world.street_rate(), false) else panic("it's too wet")
   world.hire(Bud { at: chord.from, heading: 0, market: 0, road: world.new_road() }, route)
   (world, route)
@@ -294,4 +298,16 @@ test "streets, the wall and new squares all wait for a bridge that needs most of
   pass_years(edit world, 60)
   expect world.town.walls.size > 40
   expect world.markets.all(square => square.corners.all(at => world.town.streets_at(at).size >= 2))
+}
+
+test "a town with no money gives up its pegged streets for good, and keeps what it has built" {
+  var world = overspent_town_after(0), waits: Waits = Map()
+  watch_years(edit world, edit waits, 30)
+  before = copy world
+  expect before.town.lots.is_empty() and before.crews.any(crew => crew.done > 0)
+
+  watch_years(edit world, edit waits, 20)
+  expect world.crews.is_empty() and world.is_stranded()
+  expect world.town.streets == before.town.streets and world.town.treasury == before.town.treasury
+  watch_years(edit world, edit waits, 750)
 }
