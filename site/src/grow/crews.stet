@@ -9,7 +9,8 @@ const months_per_stretch = 7
 const lots_to_double_wages = 170
 
 // `done` is how many of the route's stretches are built, and the next can be when it's `due`.
-pub data Crew { bud: Bud, route: Route, due: Month, done: Size = 0 }
+// `is_square` is whether the route is the ring of a market that was tapped.
+pub data Crew { bud: Bud, route: Route, is_square: Bool, pegged: Month, due: Month, done: Size = 0 }
 
 pub fn Crew.unbuilt(self) -> [Segment] { @route.stretches[@done..] }
 
@@ -53,6 +54,8 @@ fn World.work(edit self) {
 
 // The crew is put back on the list unless its work is over.
 fn World.build_next_stretch(edit self, take crew: Crew) {
+  proved require may_be_pegged_out(crew, @month)
+
   line = crew.unbuilt()[0]
   verdict = if @street_for(crew.bud, line) is some(street) {
     @town.build_street(street, reserved: @bridge_fund())

@@ -65,6 +65,6 @@ fn World.hire_or_postpone(edit self, bud: Bud, route: Route) {
   }
 }
 
-fn World.hire(edit self, bud: Bud, route: Route) {
-  @crews.push(Crew { bud, route, due: @month + months_per_stretch })
+fn World.hire(edit self, bud: Bud, route: Route, is_square: Bool = false) {
+  @crews.push(Crew { bud, route, is_square, pegged: @month, due: @month + months_per_stretch })
 }

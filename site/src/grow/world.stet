@@ -36,6 +36,12 @@ pub type World {
   road_count: Int = 0,
   rng: Rng,
 }
+  claim every crew in @crews { may_be_pegged_out(crew, @month) }
+
+// Nothing but a market square is still pegged out when 40 years have passed.
+spec fn may_be_pegged_out(crew: Crew, month: Month) -> Bool {
+  crew.is_square or crew.pegged <= month < crew.pegged + 40 * 12
+}
 
 pub fn World.new(seed: Int, country: Land) -> World {
   World { seed, country, rng: random.new(seed) }
@@ -64,6 +70,7 @@ pub fn World.found_market(edit self, center: Vec2) {
   @hire(
     Bud { at: square.corners[0], heading: 0, market: @markets.size - 1, road: @new_road() },
     route,
+    is_square: true,
   )
 }
 
