@@ -40,11 +40,19 @@ A street or a lot is refused only if it fails those checks, or if the street can
 touching what's saved for a bridge. The checks for nearness, crossing and overlap have their own
 proofs, in site/src/rules/lemmas.
 
+One more rule is proved of every `World` (site/src/grow/world.stet), whatever is painted or founded:
+
+- **Nothing but a market square is still pegged out 40 years after its pegging.** A street or a
+  bridge that isn't finished by then is given up.
+
 ## What's only tested
 
 - That towns grow at all, that blocks are found and well filled, and that streets snap to junctions.
 - The prices of slopes and bridges, that taxes are collected once a year, and each era's angles.
 - That a town builds a pegged bridge if 40 years' taxes will pay for it and nothing gets in its way.
+- That a route that's given up loses its dotted line, isn't pegged out afresh, and holds up no other.
+  What was built of it stays, and the rest costs nothing.
+- That only the squares you tap count as squares, and that none is given up for want of money.
 - That a roadway's outline matches its street's line and width.
 - That lots stay dry, whatever is painted.
 - The picture and the panels. The tests in site/src/app.tests run the shaders on a software GPU, and

@@ -7,6 +7,7 @@ import ../rules/street { Street }
 
 const months_per_stretch = 7
 const lots_to_double_wages = 170
+const years_to_finish = 40
 
 // `done` is how many of the route's stretches are built, and the next can be when it's `due`.
 // `is_square` is whether the route is the ring of a market that was tapped.
@@ -77,6 +78,11 @@ fn World.build_next_stretch(edit self, take crew: Crew) {
 fn World.street_for(self, bud: Bud, line: Segment) -> Street? {
   quote = try price.quote(@country, line, @rate_for(bud))
   Street.along(line, @month, quote.price, road: bud.road, is_bridge: quote.is_bridge)
+}
+
+// A route's bud goes with it, or the same route would only be pegged out again.
+fn World.give_up_routes_overdue_in(edit self, month: Month) {
+  @crews.retain(crew => crew.is_square or month < crew.pegged + years_to_finish * 12)
 }
 
 // ## Branching

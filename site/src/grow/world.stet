@@ -90,6 +90,7 @@ pub fn World.pass_month(edit self) {
 
   last_era = @era()
   @past_treasuries.push(@town.treasury)
+  @give_up_routes_overdue_in(@month + 1)
   @month += 1
   if @era() != last_era { @frontier.begin_era(@markets, Era.at(@month)) }
   if @month % 12 == 0 { @town.collect_taxes() }

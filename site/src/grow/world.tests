@@ -311,3 +311,33 @@ test "a town with no money gives up its pegged streets for good, and keeps what 
   expect world.town.streets == before.town.streets and world.town.treasury == before.town.treasury
   watch_years(edit world, edit waits, 750)
 }
+
+test "a route that's given up after 40 years holds up no other street or bridge" {
+  set_time_limit(5m)
+  var (world, causeway) = with_causeway(6)
+  world.paint(:river, vec2(0, 300), vec2(2048, 300))
+  for _ in 0..40 * 12 {
+    expect world.crews.any(crew => crew.route == causeway)
+    world.pass_month()
+  }
+
+  expect not world.crews.any(crew => crew.route == causeway)
+  ruin = causeway.stretches.filter(line => stands(world, line))
+  expect 0 < ruin.size < causeway.stretches.size
+
+  lots = world.town.lots.size
+  pass_years(edit world, 350)
+  expect world.town.lots.size > lots + 500 and bridges_in(world, 1770) > bridges_in(world, 1420)
+  expect causeway.stretches.filter(line => stands(world, line)) == ruin
+  expect_sound(world)
+}
+
+test "a square is never given up for want of money" {
+  var world = World(1, Land.flat())
+  for k in 0..19 {
+    world.found_market(vec2(100, 500) + vec2(F32(k), F32(k % 2)) * 100)
+  }
+
+  pass_years(edit world, 800)
+  expect world.crews.count(crew => is_around_a_square(world, crew.route)) == 19
+}
