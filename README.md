@@ -66,7 +66,8 @@ One more rule is proved of every `World` (site/src/grow/world.stet), whatever is
 - A slope of 1 in 12 doubles a street's price, a bridge costs six times as much, and nothing climbs
   more than 1 in 5. Wages rise as the town grows, but a lot's tax never changes. Churches pay none.
 - A town saves up for a bridge that's pegged out, one bridge at a time. Streets, new market squares
-  and the wall only spend what that bridge doesn't need at the day's prices, so they may wait for it.
+  and the wall only spend what that bridge doesn't need at the day's prices, so they may wait.
+  They go ahead if the taxes couldn't pay for it before its 40 years are up.
 - On an islet or a hillside, a town may never close a block. The page says so, and gives it no more
   money.
 - The story ends in 2000. Looking back doesn't undo anything, so a new market is always founded in

@@ -15,6 +15,8 @@ pub data Crew { bud: Bud, route: Route, is_square: Bool, pegged: Month, due: Mon
 
 pub fn Crew.unbuilt(self) -> [Segment] { @route.stretches[@done..] }
 
+fn Crew.deadline(self) -> Month { @pegged + years_to_finish * 12 }
+
 fn World.pegged_lines(self) -> List<Segment> { @crews.flat_map(crew => crew.unbuilt()) }
 
 // Wages rise as the town grows. Otherwise its taxes would compound, and it would crawl for
@@ -39,7 +41,15 @@ fn World.price_to_finish(self, crew: Crew) -> Crowns {
 // and the masons have to leave this much in the treasury. There's only ever one bridge to save for.
 fn World.bridge_fund(self) -> Crowns {
   bridge_crew = @crews.first_where(crew => crew.route.has_bridge) else return 0
-  @price_to_finish(bridge_crew)
+  needed = @price_to_finish(bridge_crew)
+
+  // Saving for one that's out of reach would only get the other routes given up with it.
+  collections_left = (bridge_crew.deadline() - 1) / 12 - @month / 12
+  if needed <= @town.treasury.balance + collections_left * @town.yearly_taxes() {
+    needed
+  } else {
+    0
+  }
 }
 
 // ## Building
@@ -82,7 +92,7 @@ fn World.street_for(self, bud: Bud, line: Segment) -> Street? {
 
 // A route's bud goes with it, or the same route would only be pegged out again.
 fn World.give_up_routes_overdue_in(edit self, month: Month) {
-  @crews.retain(crew => crew.is_square or month < crew.pegged + years_to_finish * 12)
+  @crews.retain(crew => crew.is_square or month < crew.deadline())
 }
 
 // ## Branching

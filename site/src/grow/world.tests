@@ -341,3 +341,11 @@ test "a square is never given up for want of money" {
   pass_years(edit world, 800)
   expect world.crews.count(crew => is_around_a_square(world, crew.route)) == 19
 }
+
+test "nothing that's under way waits for a bridge that can't be paid for in time" {
+  var (world, causeway) = with_causeway(6)
+  others = world.pegged_lines().filter(line => not causeway.stretches.has(line))
+  pass_years(edit world, 10)
+  expect not others.is_empty() and others.all(line => stands(world, line))
+  expect not world.town.walls.is_empty()
+}
