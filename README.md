@@ -36,23 +36,24 @@ that would break a rule. These are proved of every Town:
 - **No street ends just short of another.** A street is made of straight stretches, and the end of
   one is either an end of the other, or at least 12 m from all of it. No two stretches cross.
 
-A street or a lot is refused only if it fails those checks, or if the street can't be paid for without
-touching what's saved for a bridge. The checks for nearness, crossing and overlap have their own
-proofs, in site/src/rules/lemmas.
+A street or a lot is refused only if it fails those checks, or if the street can't be paid for
+without touching what's saved for a bridge. The checks for nearness, crossing and overlap have their
+own proofs, in site/src/rules/lemmas.
 
 One more rule is proved of every `World` (site/src/grow/world.stet), whatever is painted or founded:
 
 - **Nothing but a market square is still pegged out 40 years after its pegging.** A street or a
-  bridge that isn't finished by then is given up.
+  bridge that isn't finished by then is given up. The proof goes by each route's own record of when
+  it was pegged and whether it's a square. That those records are right is only tested.
 
 ## What's only tested
 
 - That towns grow at all, that blocks are found and well filled, and that streets snap to junctions.
 - The prices of slopes and bridges, that taxes are collected once a year, and each era's angles.
-- That a town builds a pegged bridge if 40 years' taxes will pay for it and nothing gets in its way.
-- That a route that's given up loses its dotted line, isn't pegged out afresh, and holds up no other.
-  What was built of it stays, and the rest costs nothing.
-- That only the squares you tap count as squares, and that none is given up for want of money.
+- That a town builds a pegged bridge if its taxes can pay for it in time and nothing's in the way.
+- That a route that's given up loses its dotted line, isn't pegged out afresh, and holds up no
+  other. What was built of it stays, and the rest costs nothing.
+- That a market square is never given up for want of money.
 - That a roadway's outline matches its street's line and width.
 - That lots stay dry, whatever is painted.
 - The picture and the panels. The tests in site/src/app.tests run the shaders on a software GPU, and
