@@ -53,3 +53,26 @@ test "nothing is built over a lot, and no lot over a street" {
   expect not town.add_lot(lot_on_first_street(box(79, 26, 160, 200)))
   expect town.build_street(lane(segment(0, 0, 0, 300))) == :in_the_way
 }
+
+fn wall_on(footing: Polygon, price: Crowns) -> Wall {
+  Wall {
+    line: Segment { from: footing.corners[0], to: footing.corners[1] },
+    footing,
+    built: 0,
+    price,
+  }
+}
+
+test "a wall is built if it can be paid for, and may cross a street but not a lot" {
+  var town = hamlet()
+  expect town.add_lot(lot_on_first_street(box(0, 26, 80, 200)))
+  (before, gate) = (copy town, wall_on(box(80, -200, 180, 200), 50))
+  expect town.build_wall(wall_on(box(79, -200, 180, 200), 500)) == :in_the_way
+  expect town.build_wall(gate, reserved: 21) == :too_dear
+  expect town == before
+
+  expect town.build_wall(gate, reserved: 20) == :built
+  expect town.walls == [gate] and town.treasury.balance == 20
+  expect not town.add_lot(lot_on_first_street(box(179, 26, 260, 200)))
+  expect town.add_lot(lot_on_first_street(box(180, 26, 260, 200)))
+}
