@@ -31,6 +31,15 @@ pub fn turn(from: Point, to: Point, point: Point) -> Int {
   (to.x - from.x) * (point.y - from.y) - (to.y - from.y) * (point.x - from.x)
 }
 
+// A place that needn't be on the grid, at (x / scale, y / scale). Only proofs use it.
+pub spec data Spot { x: Int, y: Int, scale: Int }
+
+// As `turn`, times the spot's scale.
+pub spec fn turn_to_spot(from: Point, to: Point, spot: Spot) -> Int {
+  (to.x - from.x) * (spot.y - from.y * spot.scale)
+    - (to.y - from.y) * (spot.x - from.x * spot.scale)
+}
+
 // How far `point` is ahead of `from` on the way to `to`, times the length of that way.
 pub fn advance(from: Point, to: Point, point: Point) -> Int {
   (to.x - from.x) * (point.x - from.x) + (to.y - from.y) * (point.y - from.y)

@@ -1,6 +1,6 @@
 // Convex polygons, which are the shapes of lots and roadways.
 import shading { Vec2 }
-import ./geometry { Coordinate, Point, Segment, turn }
+import ./geometry { Coordinate, Point, Segment, Spot, turn, turn_to_spot }
 
 part lemmas/polygon
 
@@ -17,14 +17,33 @@ fn Bounds.misses(self, other: Bounds) -> Bool {
 // The corners run clockwise, so the inside is on the right of each edge.
 pub type Polygon { pub readonly corners: List<Point>, bounds: Bounds } where corners.size >= 3
   claim every corner in @corners { @bounds.holds(corner) }
+  claim run_clockwise_and_convex(@corners)
+
+spec fn run_clockwise_and_convex(corners: [Point]) -> Bool {
+  every edge in 0..corners.size { are_right_of(corners, edge) }
+}
+
+// Whether every corner but the edge's own two is strictly on its right.
+spec fn are_right_of(corners: [Point], edge: Int) -> Bool {
+  require 0 <= edge < corners.size
+
+  end = after(corners, edge)
+  every k, corner in corners {
+    k == edge or k == end or turn(corners[edge], corners[end], corner) > 0
+  }
+}
+
+spec fn after(corners: [Point], k: Int) -> Int {
+  if k + 1 == corners.size { 0 } else { k + 1 }
+}
 
 // Returns none unless the corners run clockwise around a convex shape.
 pub fn Polygon.convex(corners: List<Point>) -> Polygon? {
-  claim if result is some(shape) { shape.corners == corners and shape.is_convex() }
+  claim if result is some(shape) { shape.corners == corners }
+  claim (result is not none) == (corners.size >= 3 and run_clockwise_and_convex(corners))
 
-  if corners.size < 3 { return none }
-  polygon = Polygon { corners, bounds: bounds_of(corners) }
-  if polygon.is_convex() { polygon } else { none }
+  if corners.size < 3 or not is_convex(corners) { return none }
+  Polygon { corners, bounds: bounds_of(corners) }
 }
 
 pub fn Polygon.nearest(meters: [Vec2]) -> Polygon? { Polygon.convex(meters.map(Point.nearest)) }
@@ -63,15 +82,33 @@ fn Polygon.side_of(self, edge: Size, point: Point) -> Int {
   turn(@corners[edge], @corners[if edge + 1 == @corners.size { 0 } else { edge + 1 }], point)
 }
 
-// Every corner is inside each edge, apart from the edge's own two.
-fn Polygon.is_convex(self) -> Bool {
-  every edge in 0..@corners.size {
-    @corners.count(corner => @side_of(edge, corner) > 0) == @corners.size - 2
+fn is_convex(corners: [Point]) -> Bool {
+  claim result == run_clockwise_and_convex(corners)
+
+  every edge in 0..corners.size { has_the_rest_inside(corners, edge) }
+}
+
+fn has_the_rest_inside(corners: [Point], edge: Size) -> Bool {
+  require edge < corners.size
+  claim result == are_right_of(corners, edge)
+
+  end = if edge + 1 == corners.size { 0 } else { edge + 1 }
+  every k, corner in corners {
+    k == edge or k == end or turn(corners[edge], corners[end], corner) > 0
+  }
+}
+
+// Whether the spot is inside, and not just on the boundary.
+pub spec fn Polygon.surrounds(self, spot: Spot) -> Bool {
+  spot.scale > 0 and every edge in 0..@corners.size {
+    turn_to_spot(@corners[edge], @corners[after(@corners, edge)], spot) > 0
   }
 }
 
 // A point on the boundary doesn't count, since neighbors share theirs.
 pub fn Polygon.contains(self, point: Point) -> Bool {
+  claim result == @surrounds(Spot { x: point.x, y: point.y, scale: 1 })
+
   every edge in 0..@corners.size { @side_of(edge, point) > 0 }
 }
 

@@ -8,6 +8,20 @@ test "corners have to run clockwise around a convex shape" {
   expect Polygon.convex([]) is none
 }
 
+test "a star, a shape that goes round twice, and a corner on an edge or on another are refused" {
+  (a, b, c, d, e) = (point(0, 0), point(10, 0), point(13, 9), point(5, 15), point(-3, 9))
+  expect Polygon.convex([a, b, c, d, e]) is not none
+  expect Polygon.convex([a, c, e, b, d]) is none
+  expect Polygon.convex([a, b, c, a, b, c]) is none
+  expect Polygon.convex([a, point(5, 0), b, c]) is none
+  expect Polygon.convex([a, b, b, c]) is none
+}
+
+test "an overlap counts even if it's too thin to hold a point of the grid" {
+  sliver = Polygon.convex([point(0, 0), point(90, 0), point(0, 1)]) else panic("it's convex")
+  expect not are_apart(sliver, sliver) and not are_apart(sliver, box(80, 0, 99, 50))
+}
+
 test "neighbors may share an edge, but no more" {
   expect are_apart(box(0, 0, 10, 10), box(10, 0, 20, 10))
   expect not are_apart(box(0, 0, 10, 10), box(9, 0, 20, 10))

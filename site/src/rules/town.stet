@@ -7,6 +7,8 @@ import ./street { Street, join_or_keep_clear }
 import ./treasury { Crowns, Treasury }
 import ./wall { Wall }
 
+part lemmas/town
+
 pub type Verdict = built | in_the_way | too_dear
 
 // Things are only ever added, so each list is in order of age.
@@ -154,25 +156,4 @@ pub fn Town.collect_taxes(edit self) {
   claim identical(self, Town { ..old self, treasury: @treasury })
 
   @treasury.collect(@yearly_taxes())
-}
-
-// The harm that the rules are there to prevent: ground that belongs to two people, or to someone
-// and to the street.
-pub proof fn no_ground_is_claimed_twice(town: Town, mine: Size, point: Point) {
-  require mine < town.lots.size and town.lots[mine].outline.contains(point)
-  claim every other in 0..town.lots.size {
-    other == mine or not town.lots[other].outline.contains(point)
-  } by {
-    if other != mine {
-      polygon.apart_share_no_point(
-        town.lots[min(mine, other)].outline,
-        town.lots[max(mine, other)].outline,
-        point,
-      )
-    }
-  }
-
-  claim every street in town.streets { not street.roadway.contains(point) } by {
-    polygon.apart_share_no_point(town.lots[mine].outline, street.roadway, point)
-  }
 }
