@@ -1,10 +1,12 @@
 // House lots, and what it means for one to front a street.
 import shading { Vec2 }
-import ./era { Month }
-import ./geometry { Segment, distance_squared }
+import ./era { HalfWidth, Month }
+import ./geometry { Point, Segment, advance, distance_squared, turn }
 import ./polygon { Polygon }
 import ./street { Street }
 import ./treasury { Crowns }
+
+part lemmas/lot
 
 // A front is at least four meters wide, and within a meter of the curb.
 const narrowest_front = 40
@@ -23,11 +25,27 @@ pub fn Lot.behind_door(self, meters: F32) -> Vec2 {
   @front().middle() + @front().span().normalize_or_zero().perpendicular() * meters
 }
 
+// A bridge has parapets from end to end, so no door opens onto one.
 pub fn Lot.fronts(self, street: Street) -> Bool {
   claim never panics
 
   (front, reach) = (@front(), street.half_width + curb_slack)
-  distance_squared(front.from, front.to) >= narrowest_front * narrowest_front
+  not street.is_bridge
+    and distance_squared(front.from, front.to) >= narrowest_front * narrowest_front
     and street.line.is_within(reach, front.from)
     and street.line.is_within(reach, front.to)
+    and (faces_right_curb(front, street.line, street.half_width)
+      or faces_right_curb(front, street.line.reversed(), street.half_width))
+}
+
+// A lot is on the right of its front, so it faces the curb if the two run the same way.
+fn faces_right_curb(front: Segment, line: Segment, half_width: HalfWidth) -> Bool {
+  is_behind_right_curb(front.from, line, half_width)
+    and is_behind_right_curb(front.to, line, half_width)
+    and advance(line.from, line.to, front.from) < advance(line.from, line.to, front.to)
+}
+
+fn is_behind_right_curb(point: Point, line: Segment, half_width: HalfWidth) -> Bool {
+  aside = turn(line.from, line.to, point)
+  aside > 0 and aside * aside >= half_width * half_width * distance_squared(line.from, line.to)
 }
