@@ -65,9 +65,9 @@ pub proof fn meeting_is_crossing(a: Segment, b: Segment, on_a: Int, on_b: Int, w
 }
 
 // The number that's `share / whole` of the way from a to b, times `whole`.
-spec fn blend(a: Int, b: Int, share: Int, whole: Int) -> Int { a * whole + (b - a) * share }
+pub spec fn blend(a: Int, b: Int, share: Int, whole: Int) -> Int { a * whole + (b - a) * share }
 
-spec fn square(x: Int, y: Int) -> Int { x * x + y * y }
+pub spec fn square(x: Int, y: Int) -> Int { x * x + y * y }
 
 proof fn far_on_one_axis(a: Int, b: Int, other: Int, reach: Int, share: Int, whole: Int) {
   require 0 <= share <= whole and reach >= 0
