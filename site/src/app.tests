@@ -113,10 +113,11 @@ test "time can be paused, hurried, and turned back to an earlier map" {
   expect late_lots[..10].count(lot => is_red_roof(color_at(tab, lot.behind_door(4)))) == 0
 }
 
-fn expect_accounts(tab: BrowserTab, years: Int) {
+fn expect_accounts(tab: BrowserTab, years: Int, title: Str = "Charter lanes") {
   town = town_after(years).town
-  (taxes, spent) = (town.treasury.taxes, town.streets.sum(street => street.price))
-  expect tab.texts(css(".subtitle")) == ["Charter lanes · {town.lots.size} lots"]
+  taxes = town.lots.sum(lot => lot.tax * (years - lot.built / 12))
+  spent = town.streets.sum(street => street.price) + town.walls.sum(wall => wall.price)
+  expect tab.texts(css(".subtitle")) == ["{title} · {town.lots.size.with_commas()} lots"]
   expect tab.texts(css(".ledger div")) == [
     "Founding purse 25,000",
     "+ Taxes {taxes.with_commas()}",
@@ -140,6 +141,22 @@ test "the ledger and the chronicle are those of the year that's shown" {
   name = names.of_market(1, 0)
   expect tab.texts(css("h1")) == ["{name} 1200"]
   expect tab.texts(css(".chronicle li")) == ["1200 A market is chartered at {name}."]
+}
+
+test "the ledger counts the wall only as far as it had been built" {
+  set_time_limit(10m)
+  tab = open_map()
+  found_market(tab)
+  tab.type("Year", "1600")
+  wait(30s)
+  expect_accounts(tab, 400, title: "Crown avenues")
+  expect 0 < town_after(190).town.walls.size < town_after(250).town.walls.size
+  tab.type("Year", "1450")
+  expect_accounts(tab, 250, title: "Guild rings")
+  tab.type("Year", "1390")
+  expect_accounts(tab, 190)
+  tab.type("Year", "1384")
+  expect_accounts(tab, 184)
 }
 
 test "a market in the river is refused, with the reason" {

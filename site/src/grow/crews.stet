@@ -74,6 +74,8 @@ fn World.build_next_stretch(edit self, take crew: Crew) {
     :in_the_way
   }
 
+  proof ledger.building_keeps_the_books(old @town, @town, @past_treasuries, @month)
+
   match verdict {
     :too_dear => @crews.push(Crew { ..crew, due: @month + 12 - @month % 12 })
     :in_the_way => @add_bud(Bud { ..crew.bud, at: line.from })

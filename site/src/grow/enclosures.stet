@@ -53,4 +53,5 @@ fn World.divide(edit self, closed: Block) {
 
   footings = (@town.walls + @wall_plan).map(wall => wall.footing)
   plots.divide(edit @town, @country, closed, @month, edit @rng, reserved: footings)
+  proof ledger.building_keeps_the_books(old @town, @town, @past_treasuries, @month)
 }

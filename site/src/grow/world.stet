@@ -7,6 +7,7 @@ import ../plan/route { Route }
 import ../plane { distance_to_segment, heading_of }
 import ../rules/era { Era, Month }
 import ../rules/geometry { Point, Segment }
+import ../rules/ledger
 import ../rules/town { Town }
 import ../rules/treasury { Crowns, Treasury }
 import ../rules/wall { Wall }
@@ -36,6 +37,9 @@ pub type World {
   road_count: Int = 0,
   rng: Rng,
 }
+  claim @town.treasury.purse == founding_purse
+  // The accounts of every month so far are those that the dates on the map add up to.
+  claim ledger.books_agree(@town, @past_treasuries, @month)
   claim every crew in @crews { may_be_pegged_out(crew, @month) }
 
 // Nothing but a market square is still pegged out when 40 years have passed.
@@ -49,7 +53,11 @@ pub fn World.new(seed: Int, country: Land) -> World {
 
 pub fn World.era(self) -> Era { Era.at(@month) }
 
+// The ledger that the page shows. A month that's still to come has today's.
 pub fn World.treasury_in(self, month: Month) -> Treasury {
+  claim ledger.is_ledger(result, @town, min(month, @month))
+  claim result.balance == founding_purse + result.taxes - result.construction
+
   @past_treasuries.get(month) else @town.treasury
 }
 
@@ -89,15 +97,20 @@ pub fn World.pass_month(edit self) {
   if @markets.is_empty() { return }
 
   last_era = @era()
-  @past_treasuries.push(@town.treasury)
-  @give_up_routes_overdue_in(@month + 1)
-  @month += 1
+  @turn_calendar()
   if @era() != last_era { @frontier.begin_era(@markets, Era.at(@month)) }
-  if @month % 12 == 0 { @town.collect_taxes() }
   @raise_walls()
   @work()
   @divide_old_commons()
   if not @is_winding_up() { @find_work() }
+}
+
+fn World.turn_calendar(edit self) {
+  @give_up_routes_overdue_in(@month + 1)
+  @past_treasuries.push(@town.treasury)
+  @month += 1
+  if @month % 12 == 0 { @town.collect_taxes() }
+  proof ledger.new_month_keeps_the_books(old @town, @town, old @past_treasuries, old @month)
 }
 
 // Nothing is begun in the last years, so that the finished map has nothing half built.

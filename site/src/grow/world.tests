@@ -98,6 +98,20 @@ fn expect_balanced(world: World) {
   expect town.treasury.balance == 25_000 + taxes - spent
 }
 
+test "looking back from 2000 finds each month's ledger just as it was then" {
+  set_time_limit(5m)
+  var world = founded(1), seen = List<Treasury>()
+  for _ in 0..800 * 12 {
+    seen.push(world.town.treasury)
+    world.pass_month()
+  }
+
+  expect world.town.walls.size > 40
+  for month, treasury in seen { expect world.treasury_in(month) == treasury }
+  expect world.treasury_in(800 * 12) == world.town.treasury
+  expect world.treasury_in(5000 * 12) == world.town.treasury
+}
+
 fn expect_sound(world: World) {
   town = world.town
   expect_balanced(world)

@@ -7,6 +7,7 @@ import ../land/land { Land }
 import ../plane
 import ../rules/era { Era, Month }
 import ../rules/geometry { Point, per_meter }
+import ../rules/ledger { grew_in }
 import ../rules/lot { Lot }
 import ../rules/polygon { Polygon }
 import ../rules/town { Town }
@@ -47,6 +48,8 @@ pub fn divide(
   edit rng: Rng,
   reserved: [Polygon] = [],
 ) {
+  claim grew_in(month, old town, town)
+
   (width, depth) = lot_size(Era.at(month))
   order =
     List.filled_by(block.sides.size, k => k).sorted_by(k => -block.sides[k].line.span().length())
@@ -69,6 +72,8 @@ pub fn divide(
 
 // A church takes the whole of one side, if any has room, and pays no tax.
 pub fn found_church(edit town: Town, country: Land, block: Block, month: Month) {
+  claim grew_in(month, old town, town)
+
   for k, side in block.sides {
     curb = curb_of(town, block, k)
     outline = ground_behind(curb, churchyard_depth, country) else continue
