@@ -61,6 +61,18 @@ pub fn World.treasury_in(self, month: Month) -> Treasury {
   @past_treasuries.get(month) else @town.treasury
 }
 
+pub fn World.lot_count_in(self, month: Month) -> Size {
+  claim result <= @town.lots.size
+  claim every k, lot in @town.lots { (k < result) == (lot.built <= month) }
+
+  @town.lots.partition_point(lot => lot.built <= month)
+}
+
+// Turning the years back never leaves a lot on the map without its street.
+pub proof fn no_lot_is_older_than_its_street(world: World) {
+  claim every lot in world.town.lots { world.town.streets[lot.street].built <= lot.built }
+}
+
 // The first market founds the town. Later ones are paid for from the same treasury.
 pub fn World.found_market(edit self, center: Vec2) {
   if @is_winding_up() { fail Refusal.too_late }

@@ -27,7 +27,7 @@ pub live exact_month = min(@time.wanted, F64(@world.month) + 0.99)
 pub live month: Month = @exact_month.floor().to_int_clamped(0, last_month)
 pub live year = era.year_of(@month)
 
-pub live lot_count = @world.town.lots.partition_point(lot => lot.built <= @month)
+pub live lot_count = @world.lot_count_in(@month)
 
 // A place drops out of sight in the years before it was built.
 pub live chosen_place = if @tapped_place is some(place) and place.built(@world) <= @month {

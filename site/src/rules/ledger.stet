@@ -34,6 +34,7 @@ pub spec fn spent_on_walls(walls: [Wall], month: Int) -> Int {
 pub spec fn books_agree(town: Town, past: [Treasury], month: Int) -> Bool {
   past.size == month
     and is_all_built_by(town, month)
+    and has_lots_in_order(town)
     and is_ledger(town.treasury, town, month)
     and every then, treasury in past { is_ledger(treasury, town, then) }
 }
@@ -42,6 +43,14 @@ spec fn is_all_built_by(town: Town, month: Int) -> Bool {
   every street in town.streets { street.built <= month }
     and every lot in town.lots { lot.built <= month }
     and every wall in town.walls { wall.built <= month }
+}
+
+// No lot is older than an earlier one, or than its street.
+spec fn has_lots_in_order(town: Town) -> Bool {
+  every later, lot in town.lots {
+    town.streets[lot.street].built <= lot.built
+      and every earlier in 0..later { town.lots[earlier].built <= lot.built }
+  }
 }
 
 // Whether all that has happened is building, and all of that bears this date.
