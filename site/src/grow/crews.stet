@@ -65,7 +65,7 @@ fn World.work(edit self) {
 
 // The crew is put back on the list unless its work is over.
 fn World.build_next_stretch(edit self, take crew: Crew) {
-  proved require may_be_pegged_out(crew, @month)
+  proved require may_be_pegged_out(crew, @month) and has_true_record(crew, @peggings, @markets)
 
   line = crew.unbuilt()[0]
   verdict = if @street_for(crew.bud, line) is some(street) {

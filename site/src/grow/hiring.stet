@@ -66,5 +66,10 @@ fn World.hire_or_postpone(edit self, bud: Bud, route: Route) {
 }
 
 fn World.hire(edit self, bud: Bud, route: Route, is_square: Bool = false) {
+  proved require if is_square {
+    bud.market < @markets.size and @markets[bud.market].is_ringed_by(route)
+  }
+
   @crews.push(Crew { bud, route, is_square, pegged: @month, due: @month + months_per_stretch })
+  @peggings = proof_only(@peggings + [(route, @month)])
 }

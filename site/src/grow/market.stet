@@ -42,8 +42,15 @@ pub fn Market.new(center: Vec2, founded: Month, road: Int, edit rng: Rng) -> Mar
 
 pub fn Market.center(self) -> Vec2 { @layout.market }
 
+// Whether the route leaves the first corner, and comes back to it.
+pub spec fn Market.is_ringed_by(self, route: Route) -> Bool {
+  route.chord() == Segment { from: @corners[0], to: @corners[0] }
+}
+
 // The route around the square. It fails if the ground won't do.
 pub fn Market.peg_out(self, country: Land) -> Route {
+  claim if succeeds { @is_ringed_by(result) }
+
   if land.margin(@center()) < 3 * radius { fail Refusal.off_the_map }
   if country.ground(@center()).shore < radius + 8 { fail Refusal.wet }
 

@@ -22,7 +22,8 @@ part masons
 
 pub const founding_purse = 25_000
 
-// Each random choice comes from `seed`, so the same steps always give the same town.
+// Each random choice comes from `seed`, so the same steps always give the same town. `peggings`
+// is each route that has ever been pegged out, with the month when it was.
 pub type World {
   pub readonly seed: Int,
   pub readonly country: Land,
@@ -36,15 +37,31 @@ pub type World {
   wall_plan: List<Wall> = [],
   road_count: Int = 0,
   rng: Rng,
+  peggings: ProofOnly<List<(Route, Month)>> = proof_only([]),
 }
   claim @town.treasury.purse == founding_purse
   // The accounts of every month so far are those that the dates on the map add up to.
   claim ledger.books_agree(@town, @past_treasuries, @month)
   claim every crew in @crews { may_be_pegged_out(crew, @month) }
+  claim every crew in @crews { has_true_record(crew, @peggings, @markets) }
+  // A pegging is dated on the day that it happens, and never changed.
+  claim every method {
+    (old @peggings).size <= @peggings.size
+      and @peggings[..(old @peggings).size] == old @peggings
+      and every k in (old @peggings).size..@peggings.size { @peggings[k].1 == @month }
+  }
 
 // Nothing but a market square is still pegged out when 40 years have passed.
 spec fn may_be_pegged_out(crew: Crew, month: Month) -> Bool {
   crew.is_square or crew.pegged <= month < crew.pegged + 40 * 12
+}
+
+// A crew can't put off its 40 years by changing its date, or by calling its route a square.
+spec fn has_true_record(crew: Crew, peggings: [(Route, Month)], markets: [Market]) -> Bool {
+  peggings.has((crew.route, crew.pegged))
+    and if crew.is_square {
+      crew.bud.market < markets.size and markets[crew.bud.market].is_ringed_by(crew.route)
+    }
 }
 
 pub fn World.new(seed: Int, country: Land) -> World {
@@ -75,6 +92,14 @@ pub proof fn no_lot_is_older_than_its_street(world: World) {
 
 // The first market founds the town. Later ones are paid for from the same treasury.
 pub fn World.found_market(edit self, center: Vec2) {
+  claim if fails { identical(self, old self) }
+  claim if succeeds {
+    @markets.size == old @markets.size + 1
+      and @crews.last() is some(crew)
+      and crew.is_square
+      and crew.bud.market == old @markets.size
+  }
+
   if @is_winding_up() { fail Refusal.too_late }
   if @distance_to_streets(center) < 3 * market.radius { fail Refusal.crowded }
 

@@ -25,6 +25,8 @@ pub fn Route.chord(self) -> Segment {
 // Pegs out a curve between the ends of the chord. No peg goes in water, so a river is crossed in
 // one long stretch. Returns none if the ground forbids any part of it.
 pub fn Route.peg_out(country: Land, chord: Segment, bow: F32, rate: Int, joins: Bool) -> Route? {
+  claim if result is some(route) { route.chord() == chord }
+
   count = (chord.span().length() / stretch_length).round().to_int_clamped(1, 100)
   var stretches = List<Segment>(), total: Crowns = 0, has_bridge = false, from = chord.from
   for k in 1..=count {
