@@ -57,15 +57,41 @@ fn World.bridge_fund(self) -> Crowns {
 // Only the crew whose turn it is leaves the list. So a bridge's fund is open to its own crew, and
 // to no other.
 fn World.work(edit self) {
-  for _ in 0..@crews.size {
+  claim every crew in old @crews {
+    not crew.is_square or is_seen_to(crew, @crews, @town, @country, @month)
+  }
+
+  for turn in 0..@crews.size {
+    invariant @crews.size >= old @crews.size - turn
+    invariant identical(@crews[..old @crews.size - turn], (old @crews)[turn..])
+    invariant every crew in (old @crews)[..turn] {
+      not crew.is_square
+        or is_seen_to(crew, @crews[old @crews.size - turn..], @town, @country, @month)
+    }
+
+    spec left = old @crews.size - turn
+    spec (first, worked, grown) = (@crews[0], @crews[left..], @town)
     crew = @crews.remove(0)
     if crew.due > @month { @crews.push(crew) } else { @build_next_stretch(crew) }
+    proof stay_seen_to(
+      (old @crews)[..turn],
+      worked,
+      @crews[left - 1..],
+      grown,
+      @town,
+      @country,
+      @month,
+    )
+    prove not first.is_square or is_seen_to(first, @crews[left - 1..], @town, @country, @month)
   }
 }
 
 // The crew is put back on the list unless its work is over.
 fn World.build_next_stretch(edit self, take crew: Crew) {
   proved require may_be_pegged_out(crew, @month) and has_true_record(crew, @peggings, @markets)
+  claim if crew.is_square {
+    is_seen_to(crew, @crews[old @crews.size..], @town, @country, @month)
+  }
 
   line = crew.unbuilt()[0]
   verdict = if @street_for(crew.bud, line) is some(street) {
@@ -88,6 +114,10 @@ fn World.build_next_stretch(edit self, take crew: Crew) {
 }
 
 fn World.street_for(self, bud: Bud, line: Segment) -> Street? {
+  claim if result is some(street) { street.line == line and street.built == @month }
+  claim (result is some(street) and @town.has_room_for_street(street))
+    or is_blocked(line, @town, @country, @month)
+
   quote = try price.quote(@country, line, @rate_for(bud))
   Street.along(line, @month, quote.price, road: bud.road, is_bridge: quote.is_bridge)
 }

@@ -8,7 +8,7 @@ import ../plane { distance_to_segment, heading_of }
 import ../rules/era { Era, Month }
 import ../rules/geometry { Point, Segment }
 import ../rules/ledger
-import ../rules/town { Town }
+import ../rules/town { Town, extends }
 import ../rules/treasury { Crowns, Treasury }
 import ../rules/wall { Wall }
 import ./frontier { Bud, Frontier }
@@ -19,6 +19,7 @@ part crews
 part enclosures
 part hiring
 part masons
+part squares
 
 pub const founding_purse = 25_000
 
@@ -49,6 +50,17 @@ pub type World {
     (old @peggings).size <= @peggings.size
       and @peggings[..(old @peggings).size] == old @peggings
       and every k in (old @peggings).size..@peggings.size { @peggings[k].1 == @month }
+  }
+  claim every method { extends(old @town, @town) }
+  // Only these change the land or the date, or take a crew off the list.
+  claim every method except [paint, pass_month, turn_calendar, give_up_routes_overdue_in, work] {
+    identical(@country, old @country) and @month == old @month and starts_with(@crews, old @crews)
+  }
+  // A square is never given up for want of money.
+  claim every pub method {
+    every crew in old @crews {
+      not crew.is_square or is_seen_to(crew, @crews, @town, @country, @month)
+    }
   }
 
 // Nothing but a market square is still pegged out when 40 years have passed.
@@ -97,6 +109,7 @@ pub fn World.found_market(edit self, center: Vec2) {
     @markets.size == old @markets.size + 1
       and @crews.last() is some(crew)
       and crew.is_square
+      and crew.done == 0
       and crew.bud.market == old @markets.size
   }
 
@@ -137,12 +150,19 @@ pub fn World.pass_month(edit self) {
   @turn_calendar()
   if @era() != last_era { @frontier.begin_era(@markets, Era.at(@month)) }
   @raise_walls()
+  spec waiting = @crews
   @work()
+  spec (worked, grown) = (@crews, @town)
   @divide_old_commons()
   if not @is_winding_up() { @find_work() }
+  proof stay_seen_to(waiting, worked, @crews, grown, @town, @country, @month)
 }
 
 fn World.turn_calendar(edit self) {
+  claim every crew in old @crews {
+    not crew.is_square or any kept in @crews { identical(kept, crew) }
+  }
+
   @give_up_routes_overdue_in(@month + 1)
   @past_treasuries.push(@town.treasury)
   @month += 1

@@ -356,6 +356,21 @@ test "a square is never given up for want of money" {
   expect world.crews.count(crew => is_around_a_square(world, crew.route)) == 19
 }
 
+test "squares that have waited over 40 years are finished once the taxes come in" {
+  var world = World(1, Land.flat())
+  world.found_market(vec2(1000, 1000))
+  pass_years(edit world, 30)
+  for k in 0..60 {
+    world.found_market(vec2(100, 100) + vec2(F32(k % 15), F32(k / 15)) * 130)
+  }
+
+  rings = world.crews.map(crew => crew.route).filter(route => is_around_a_square(world, route))
+  pass_years(edit world, 41)
+  expect rings.count(ring => not ring.stretches.all(line => stands(world, line))) > 30
+  pass_years(edit world, 300)
+  expect rings.size == 60 and rings.all(ring => ring.stretches.all(line => stands(world, line)))
+}
+
 test "nothing that's under way waits for a bridge that can't be paid for in time" {
   var (world, causeway) = with_causeway(6)
   others = world.pegged_lines().filter(line => not causeway.stretches.has(line))
