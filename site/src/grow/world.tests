@@ -1,22 +1,25 @@
 import shading { vec2 }
 import ../helpers { overspent_town_after }
 import ../land/landscape
-import ../plan/carve
+import ./helpers as measures { expect_balanced, expect_sound }
 
 fn pass_years(edit world: World, years: Int) {
   for _ in 0..years * 12 { world.pass_month() }
 }
 
-// Founds a town on the first good site south of the middle of the map.
+// Founds a town on the first good site south of the middle of the map, or else further east.
 fn founded(seed: Int) -> World {
   var world = World(seed, landscape.generate(seed))
-  for k in 0..20 {
-    world.found_market(vec2(1000, 560 + F32(k) * 25)) catch _ { continue }
-    break
+  for k in 0..200 {
+    world.found_market(vec2(1000 + F32(k / 20) * 100, 560 + F32(k % 20) * 25)) catch _ { continue }
+    return world
   }
 
-  world
+  panic("there's nowhere for a market")
 }
+
+// This land has no site due south of the middle.
+expect founded(1730).markets.size == 1
 
 test "nothing happens until there's a market" {
   var world = World(1, Land.flat())
@@ -86,18 +89,6 @@ test "no stroke floods a street or a lot, or takes the river from under a bridge
   expect town.lots.all(lot => lot.outline.meters().all(at => country.ground(at).shore > 0))
 }
 
-// The next tests measure the rules in meters, with none of the code that keeps them.
-fn distance_to(street: Street, at: Vec2) -> F32 {
-  distance_to_segment(at, street.line.from.meters(), street.line.to.meters())
-}
-
-fn expect_balanced(world: World) {
-  town = world.town
-  taxes = town.lots.sum(lot => lot.tax * (world.month / 12 - lot.built / 12))
-  spent = town.streets.sum(street => street.price) + town.walls.sum(wall => wall.price)
-  expect town.treasury.balance == 25_000 + taxes - spent
-}
-
 test "looking back from 2000 finds each month's ledger just as it was then" {
   set_time_limit(5m)
   var world = founded(1), seen = List<Treasury>()
@@ -110,25 +101,6 @@ test "looking back from 2000 finds each month's ledger just as it was then" {
   for month, treasury in seen { expect world.treasury_in(month) == treasury }
   expect world.treasury_in(800 * 12) == world.town.treasury
   expect world.treasury_in(5000 * 12) == world.town.treasury
-}
-
-fn expect_sound(world: World) {
-  town = world.town
-  expect_balanced(world)
-  for street in town.streets {
-    end = street.line.to
-    expect town.streets.all(
-      other => other.line.has_end(end) or distance_to(other, end.meters()) > 11.99
-    )
-  }
-
-  for lot in town.lots {
-    street = town.streets[lot.street]
-    expect 0 < distance_to(street, lot.behind_door(0)) - F32(street.half_width) / 10 < 1
-    expect distance_to(street, lot.behind_door(1)) > distance_to(street, lot.behind_door(0))
-    expect lot.outline.meters().all(at => world.country.ground(at).shore > 0)
-    expect lot.outline.corners.size <= carve.most_corners
-  }
 }
 
 test "eight centuries make a sound town, with a quarter from every era" {
@@ -179,6 +151,31 @@ test "whatever a person paints or founds, the town stays sound" (moves: [Move; 8
   var world = World(1, Land.flat()), waits: Waits = Map()
   world.found_market(vec2(1000, 600))
   play(edit world, edit waits, moves)
+  expect_sound(world)
+}
+
+// What a person does in one era: `when` is how far into it they tap a market and paint a stroke.
+data Visit { when: u8, tap: (u8, u8), brush: Brush, from: (u8, u8), to: (u8, u8) }
+
+// Drawn numbers are mostly small, so this spreads them over the map, starting from its middle.
+fn scattered(at: (u8, u8)) -> Vec2 { place(at.0 *% 37 +% 128, at.1 *% 91 +% 128) }
+
+test "on any land, a town stays sound to the end, though it's meddled with in every era" (
+  seed: u16,
+  visits: [Visit; 5],
+) {
+  set_time_limit(30m)
+  var world = founded(seed), waits: Waits = Map()
+  for k, age in Era.all {
+    visit = visits[k]
+    years = age.years() * Int(visit.when) / 255
+    watch_years(edit world, edit waits, years)
+    world.paint(visit.brush, scattered(visit.from), scattered(visit.to))
+    _ = world.found_market(scattered(visit.tap)) catch _ {}
+    watch_years(edit world, edit waits, age.years() - years)
+  }
+
+  expect world.month == 800 * 12
   expect_sound(world)
 }
 
@@ -244,6 +241,7 @@ fn watched_until_2000(seed: Int, site: Vec2) -> World {
   var world = World(seed, landscape.generate(seed)), waits: Waits = Map()
   world.found_market(site)
   watch_years(edit world, edit waits, 800)
+  expect_sound(world)
   world
 }
 
@@ -277,6 +275,7 @@ test "on any land, a town builds the bridges that it pegs out" (seed: u16, moves
   var world = founded(seed), waits: Waits = Map()
   play(edit world, edit waits, moves)
   watch_years(edit world, edit waits, 220)
+  expect_sound(world)
 }
 
 // A town in 1380, with a route pegged out over rivers far to its north. Each river adds some ten
