@@ -123,6 +123,34 @@ test "eight centuries make a sound town, with a quarter from every era" {
   expect world.found_market(vec2(100, 100)) fails Refusal.too_late
 }
 
+test "each street of a grown town was charged for its slope, and as a bridge if it's over water" {
+  set_time_limit(5m)
+  var world = founded(4)
+  pass_years(edit world, 800)
+  (town, country) = (world.town, world.country)
+  for street in town.streets {
+    (from, to) = (street.line.from.meters(), street.line.to.meters())
+    shores = List.filled_by(101, k => country.ground(from.mix(to, F32(k) / 100)).shore)
+
+    // The surveyors only sound every three meters or so, and could miss the very edge of a river.
+    expect if street.is_bridge {
+      shores.any(shore => shore < 0)
+    } else {
+      shores.all(shore => shore > -2)
+    }
+
+    length = (to - from).length()
+    twelfths = (country.ground(to).height() - country.ground(from).height()) / length * 12
+    level_meters = length * (1 + twelfths * twelfths) * (if street.is_bridge { 6 } else { 1 })
+
+    // Wages go by the number of lots, which may have risen that month. A highway pays a third.
+    expect any lots in world.lot_count_in(street.built - 1)..=world.lot_count_in(street.built) {
+      wage = Era.at(street.built).street_price * (170 + lots) / 170
+      [wage, wage / 3].any(rate => (F32(street.price) - level_meters * F32(rate)).abs() < 1)
+    }
+  }
+}
+
 fn share_on_grid(world: World, age: Era) -> F64 {
   streets = world.town.streets.filter(street => Era.at(street.built) == age)
   bearing = world.markets[0].layout.bearing
