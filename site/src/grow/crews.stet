@@ -62,15 +62,17 @@ fn World.work(edit self) {
   }
 
   for turn in 0..@crews.size {
-    invariant @crews.size >= old @crews.size - turn
+    // Those still to have their turn are at the front, and those that have had it are behind them.
     invariant identical(@crews[..old @crews.size - turn], (old @crews)[turn..])
+
+    // Each square that has had its turn is accounted for.
     invariant every crew in (old @crews)[..turn] {
       not crew.is_square
         or is_seen_to(crew, @crews[old @crews.size - turn..], @town, @country, @month)
     }
 
     spec left = old @crews.size - turn
-    spec (first, worked, grown) = (@crews[0], @crews[left..], @town)
+    spec (worked, grown) = (@crews[left..], @town)
     crew = @crews.remove(0)
     if crew.due > @month { @crews.push(crew) } else { @build_next_stretch(crew) }
     proof stay_seen_to(
@@ -82,7 +84,6 @@ fn World.work(edit self) {
       @country,
       @month,
     )
-    prove not first.is_square or is_seen_to(first, @crews[left - 1..], @town, @country, @month)
   }
 }
 

@@ -15,5 +15,7 @@ fn World.raise_walls(edit self) {
 
   next = Wall { ..(@wall_plan.last() else return), built: @month }
   if @town.build_wall(next, reserved: @bridge_fund()) != :too_dear { _ = @wall_plan.pop() }
+
+  // The wall bears today's date and not the plan's, so no earlier ledger counts it.
   proof ledger.building_keeps_the_books(old @town, @town, @past_treasuries, @month)
 }

@@ -7,7 +7,6 @@ pub proof fn building_keeps_the_books(was: Town, now: Town, past: [Treasury], mo
 
   prove is_all_built_by(now, month)
 
-  all_is_paid_for(now, month)
   past_is_unchanged(was, now, month, month)
   prove every then, treasury in past { is_ledger(treasury, now, then) } by {
     past_is_unchanged(was, now, month, then)
@@ -22,14 +21,7 @@ pub proof fn new_month_keeps_the_books(was: Town, now: Town, past: [Treasury], m
     == if (month + 1) % 12 == 0 { was.lots.sum(lot => lot.tax) } else { 0 }
   claim books_agree(now, past + [was.treasury], month + 1)
 
-  all_is_paid_for(now, month + 1)
   taxes_fall_due(was.lots, month)
-}
-
-proof fn all_is_paid_for(town: Town, month: Int) {
-  require is_all_built_by(town, month)
-  claim town.treasury.construction
-    == spent_on_streets(town.streets, month) + spent_on_walls(town.walls, month)
 }
 
 proof fn past_is_unchanged(was: Town, now: Town, month: Month, then: Month) {
@@ -45,6 +37,7 @@ proof fn past_is_unchanged(was: Town, now: Town, month: Month, then: Month) {
 
   prove paid_by_lots(now.lots[was.lots.size..], then) == 0
 
+  // What's new had cost nothing by then.
   if then < month {
     prove spent_on_streets(now.streets[was.streets.size..], then) == 0
     prove spent_on_walls(now.walls[was.walls.size..], then) == 0

@@ -7,23 +7,7 @@ pub spec fn Polygon.inner_spot(self) -> Spot {
   Spot { x: a.x + b.x + c.x, y: a.y + b.y + c.y, scale: 3 }
 }
 
-pub proof fn has_an_inside(shape: Polygon) {
-  claim shape.surrounds(shape.inner_spot())
-
-  corners = shape.corners
-  prove every edge in 0..corners.size {
-    turn_to_spot(corners[edge], corners[after(corners, edge)], shape.inner_spot()) > 0
-  } by {
-    turn_to_middle(corners[edge], corners[after(corners, edge)], shape)
-  }
-}
-
-proof fn turn_to_middle(from: Point, to: Point, shape: Polygon) {
-  claim turn_to_spot(from, to, shape.inner_spot())
-    == turn(from, to, shape.corners[0])
-      + turn(from, to, shape.corners[1])
-      + turn(from, to, shape.corners[2])
-}
+pub proof fn has_an_inside(shape: Polygon) { claim shape.surrounds(shape.inner_spot()) }
 
 pub proof fn apart_share_no_spot(a: Polygon, b: Polygon, spot: Spot) {
   require are_apart(a, b)
@@ -56,18 +40,7 @@ proof fn corner_inside_edge(a: Polygon, b: Polygon, edge: Size, spot: Spot) {
   corner_in_direction(b, spot, from.y - to.y, to.x - from.x)
   prove every corner in b.corners {
     if behind(corner, spot, from.y - to.y, to.x - from.x) <= 0 { turn(from, to, corner) > 0 }
-  } by {
-    further_inside(from, to, spot, corner)
   }
-}
-
-proof fn further_inside(from: Point, to: Point, spot: Spot, corner: Point) {
-  require spot.scale > 0 and turn_to_spot(from, to, spot) > 0
-  require behind(corner, spot, from.y - to.y, to.x - from.x) <= 0
-  claim turn(from, to, corner) > 0
-
-  prove turn(from, to, corner) * spot.scale
-    == turn_to_spot(from, to, spot) - behind(corner, spot, from.y - to.y, to.x - from.x)
 }
 
 proof fn inside_is_in_bounds(shape: Polygon, spot: Spot) {

@@ -47,10 +47,6 @@ pub proof fn no_street_ends_just_short(
   claim end == line.from or end == line.to or square(dx, dy) >= 120 * 120 * whole * whole
 
   if not line.has_end(end) {
-    prove join_or_keep_clear(
-      town.streets[min(mine, other)].line,
-      town.streets[max(mine, other)].line,
-    )
     geometry.out_of_reach_all_along(line, 120, end, share, whole)
   }
 }
