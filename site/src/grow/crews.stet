@@ -94,6 +94,11 @@ fn World.build_next_stretch(edit self, take crew: Crew) {
     is_seen_to(crew, @crews[old @crews.size..], @town, @country, @month)
   }
 
+  // A stretch that's just been built is in its own way, but that's no excuse to drop the rest.
+  claim if crew.is_square and @town.streets.size > old @town.streets.size {
+    crew.unbuilt().size == 1 or is_waiting(crew.route, crew.done + 1, @crews)
+  }
+
   line = crew.unbuilt()[0]
   verdict = if @street_for(crew.bud, line) is some(street) {
     @town.build_street(street, reserved: @bridge_fund())

@@ -144,6 +144,8 @@ pub fn World.distance_to_streets(self, at: Vec2) -> F32 {
 
 // The calendar doesn't start until there's a market.
 pub fn World.pass_month(edit self) {
+  claim @month == old @month + (if old @markets.is_empty() { 0 } else { 1 })
+
   if @markets.is_empty() { return }
 
   last_era = @era()
