@@ -23,47 +23,74 @@ Drag to move the map, scroll or pinch to zoom, and press `?` for the keys.
 ## The rules, and what's proved
 
 Planning is done in floats and isn't proved, but it can only propose things to a `Town`
-(site/src/rules/town.stet). That works in whole decimeters, checks each proposal, and refuses one
-that would break a rule. These are proved of every Town:
+(site/src/rules/town.stet). That works in whole decimeters, checks each proposal as it runs, and
+refuses one that would break a rule. These are proved of every Town:
 
 - **The treasury equals the founding purse plus taxes minus construction,** and is never negative.
   Construction is exactly the price of the streets and walls that stand, and each collection adds
   exactly the lots' taxes.
-- **Every lot fronts a street.** Its front is at least 4 m wide, and both ends are within 1 m of
-  that street's curb.
-- **No two lots overlap,** and no roadway or wall overlaps a lot. They may touch, but no point of
-  the decimeter grid is inside both.
+- **Every lot fronts a street,** and not one that's marked as a bridge. Its front is at least 4 m
+  wide and faces that street, and both ends are behind the same curb, by less than 1 m.
+- **No two lots overlap,** and no roadway or wall's footing overlaps a lot. Each is convex and has
+  an inside. They may touch, but share no ground, however thin a sliver.
 - **No street ends just short of another.** A street is made of straight stretches, and the end of
-  one is either an end of the other, or at least 12 m from all of it. No two stretches cross.
+  one is either an end of the other, or at least 12 m from all of it. No two stretches cross, and
+  none is built twice.
+- **Nothing that stands is moved or pulled down.** A proposal adds just the thing proposed, and one
+  that's refused changes nothing. Razing starts a new Town.
 
-A street or a lot is refused only if it fails those checks, or if the street can't be paid for
-without touching what's saved for a bridge. The checks for nearness, crossing and overlap have their
-own proofs, in site/src/rules/lemmas.
+A Town refuses a street, a lot or a wall only if it fails those checks, or can't be paid for without
+touching the money that it's told to reserve. That the checks miss no near end, crossing, overlap or
+bad front is proved in site/src/rules/lemmas.
 
-One more rule is proved of every `World` (site/src/grow/world.stet), whatever is painted or founded:
+A roadway is the square-ended rectangle of its street's line and width, with each corner less than
+10 cm out, both along and across. The corners come from floats, so that's checked on every call of
+`Street.along`, and what's proved is that there's no Street without it.
 
+These are proved of every `World` (site/src/grow/world.stet), whatever is painted or founded:
+
+- **The ledger of any month agrees with the dates on the map.** Its construction is the price of the
+  streets and walls that had been built by then, and its taxes are each lot's tax, once for each new
+  year since it was laid out. That month's count of lots is right too, and no lot is older than its
+  street. The proof stops at `treasury_in` and `lot_count_in`, which the page calls.
 - **Nothing but a market square is still pegged out 40 years after its pegging.** A street or a
-  bridge that isn't finished by then is given up. The proof goes by each route's own record of when
-  it was pegged and whether it's a square. That those records are right is only tested.
+  bridge that isn't finished by then is given up. A route's date is always a month when it really
+  was pegged out, and it only counts as a square if it leaves a market's corner and returns to it.
+- **A market square is never given up for want of money.** Each new market gets one pegged out. It
+  stays so until it's built, unless the ground, a street or a lot rules out its next stretch at any
+  price. In a month when one of its stretches is built, that the rest stays pegged out is proved of
+  its crew's turn, and only tested of what else happens that month.
+
+The proofs are about steps that finish. Only the Town's checks are also proved never to panic.
 
 ## What's only tested
 
 - That towns grow at all, that blocks are found and well filled, and that streets snap to junctions.
-- The prices of slopes and bridges, that taxes are collected once a year, and each era's angles.
-- That a town builds a pegged bridge if its taxes can pay for it in time and nothing's in the way.
+- That the checks aren't too strict: shapes that only touch are apart, a good front is accepted, and
+  any line of 12 m on the map gets a roadway.
+- The prices of slopes and bridges, that a stretch over water is marked as a bridge, and each era's
+  angles.
+- That a town reserves a pegged bridge's price, and builds it if its taxes can pay for it in time
+  and nothing's in the way.
 - That a route that's given up loses its dotted line, isn't pegged out afresh, and holds up no
   other. What was built of it stays, and the rest costs nothing.
-- That a market square is never given up for want of money.
-- That a roadway's outline matches its street's line and width.
+- That a square that has had to wait is finished once there's money.
+- That a wall's footing covers the wall, so that the wall itself keeps off the lots.
 - That lots stay dry, whatever is painted.
-- The picture and the panels. The tests in site/src/app.tests run the shaders on a software GPU, and
-  look for the land, woods, fields, streets, bridges, walls, yards, houses, churches, stalls, carts
-  and boats. It hasn't been run on a real GPU.
+- The picture and the panels, including that the ledger on show is that of the year on show. The
+  tests in site/src/app.tests run the shaders on a software GPU, and look for the land, woods,
+  fields, streets, bridges, walls, yards, houses, churches, stalls, carts and boats. It hasn't been
+  run on a real GPU.
+
+In case a claim is worded wrongly, site/src/grow/helpers.tests also measures whole towns with none
+of the rules' checks. Those include towns on drawn land that are painted and tapped in every era, up
+to 2000.
 
 ## Choices where the brief is silent
 
 - Enclosed ground of over 9,000 m² is left open for up to thirty years, so that cross streets can
   cut it up before it's divided. The market square is never divided.
+- A bridge doesn't count as a street for a lot to front, even where it's over dry ground.
 - A slope of 1 in 12 doubles a street's price, a bridge costs six times as much, and nothing climbs
   more than 1 in 5. Wages rise as the town grows, but a lot's tax never changes. Churches pay none.
 - A town saves up for a bridge that's pegged out, one bridge at a time. Streets, new market squares
