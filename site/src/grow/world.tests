@@ -405,3 +405,30 @@ test "nothing that's under way waits for a bridge that can't be paid for in time
   expect not others.is_empty() and others.all(line => stands(world, line))
   expect not world.town.walls.is_empty()
 }
+
+// ## Ground that's spoken for
+
+test "no house is built on a market square, even if its streets were never finished" {
+  set_time_limit(5m)
+  var world = founded(1)
+  pass_years(edit world, 100)
+  well = vec2(1440, 650)
+  world.found_market(well)
+  ring = copy world.crews[world.crews.size - 1].route
+  world.paint(:river, vec2(1440, 560), vec2(1440, 560))
+  pass_years(edit world, 700)
+  expect not ring.stretches.all(line => stands(world, line))
+
+  corners = world.town.lots.flat_map(lot => lot.outline.meters())
+  expect corners.count(corner => (corner - well).length() < 16) == 0
+  expect corners.count(corner => (corner - well).length() < 40) > 10
+}
+
+test "a church that's founded while the masons are at work leaves no hole in the wall" {
+  var world = founded(8)
+  pass_years(edit world, 185)
+  planned = world.town.walls.size + world.wall_plan.size
+  pass_years(edit world, 60)
+  expect world.town.lots.any(lot => lot.is_church and lot.built >= 185 * 12)
+  expect world.town.walls.size == planned
+}
