@@ -216,7 +216,7 @@ test "the camera closes in on a new market, and shows its stalls" {
   expect [319, 320, 321].any(y => is_red_roof(tab.color_at(css("canvas"), 537, F64(y))))
 
   // Most of the square is only pegged out so far.
-  peg = vec2(512, 320) + (town_after(1).markets[0].corners[2].meters() - site) * 2.33
+  peg = vec2(512, 320) + (town_after(1).markets[0].outline.corners[2].meters() - site) * 2.33
   expect tab.color_at(css("canvas"), peg.x, peg.y).g < 150
 }
 

@@ -17,7 +17,7 @@ const stall_angle: F32 = tau / 8
 pub data SquareMark { center: Vec2, corners: [Vec2; 4], founded: F32, paving: Rgb }
 
 pub fn SquareMark.new(square: Market) -> SquareMark {
-  corners = square.corners.map(corner => corner.meters())
+  corners = square.outline.corners.map(corner => corner.meters())
   SquareMark {
     center: square.center(),
     corners: [corners[0], corners[1], corners[2], corners[3]],

@@ -153,7 +153,7 @@ fn carried_on(parent: Bud, last: Segment, heading: F32) -> Bud {
 }
 
 fn World.open_highways(edit self, square: Market, index: Size) {
-  for at in square.corners {
+  for at in square.outline.corners {
     heading = heading_of(at.meters() - square.center())
     @add_bud(Bud { at, heading, market: index, road: @new_road(), purpose: :highway })
   }

@@ -8,6 +8,7 @@ import ../plan/route { Route }
 import ../plan/taste { Layout }
 import ../rules/era { Era, Month }
 import ../rules/geometry { Point, Segment }
+import ../rules/polygon { Polygon }
 
 pub const radius: F32 = 28
 
@@ -22,13 +23,8 @@ pub table Refusal | reason: Str {
 // `road` is the one that runs around it. `handicap` is added to the distance of everything that
 // grows from here, so that a late market shares the treasury with the first and doesn't take it
 // all.
-pub data Market {
-  layout: Layout,
-  corners: List<Point>,
-  founded: Month,
-  road: Int,
-  handicap: F32 = 0,
-} where corners.size == 4
+pub data Market { layout: Layout, outline: Polygon, founded: Month, road: Int, handicap: F32 = 0 }
+  where outline.corners.size == 4
 
 pub fn Market.new(center: Vec2, founded: Month, road: Int, edit rng: Rng) -> Market {
   bearing = between(edit rng, 0, tau)
@@ -37,14 +33,16 @@ pub fn Market.new(center: Vec2, founded: Month, road: Int, edit rng: Rng) -> Mar
     Point.nearest(center + outward * radius * between(edit rng, 0.9, 1))
   })
 
-  Market { layout: Layout { market: center, bearing }, corners, founded, road }
+  // Far off the map, the coordinates run out and the corners fall together.
+  outline = Polygon.convex(corners) else fail Refusal.off_the_map
+  Market { layout: Layout { market: center, bearing }, outline, founded, road }
 }
 
 pub fn Market.center(self) -> Vec2 { @layout.market }
 
 // Whether the route leaves the first corner, and comes back to it.
 pub spec fn Market.is_ringed_by(self, route: Route) -> Bool {
-  route.chord() == Segment { from: @corners[0], to: @corners[0] }
+  route.chord() == Segment { from: @outline.corners[0], to: @outline.corners[0] }
 }
 
 // The route around the square. It fails if the ground won't do.
@@ -56,7 +54,7 @@ pub fn Market.peg_out(self, country: Land) -> Route {
 
   var sides = List<Route>()
   for k in 0..4 {
-    chord = Segment { from: @corners[k], to: @corners[(k + 1) % 4] }
+    chord = Segment { from: @outline.corners[k], to: @outline.corners[(k + 1) % 4] }
     side =
       Route.peg_out(country, chord, 0, Era.at(@founded).street_price, true) else fail Refusal.steep
     sides.push(side)

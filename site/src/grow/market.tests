@@ -16,4 +16,5 @@ test "a market needs dry, gentle ground inside the map" {
   expect square_at(vec2(300, 300), marsh) fails Refusal.wet
   expect square_at(vec2(300, 300), Land.shaped_by(at => at.x / 3)) fails Refusal.steep
   expect square_at(vec2(40, 300), Land.flat()) fails Refusal.off_the_map
+  expect square_at(vec2(-900, 300), Land.flat()) fails Refusal.off_the_map
 }

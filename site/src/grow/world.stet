@@ -8,6 +8,7 @@ import ../plane { distance_to_segment, heading_of }
 import ../rules/era { Era, Month }
 import ../rules/geometry { Point, Segment }
 import ../rules/ledger
+import ../rules/polygon { are_apart }
 import ../rules/town { Town, extends }
 import ../rules/treasury { Crowns, Treasury }
 import ../rules/wall { Wall }
@@ -43,6 +44,13 @@ pub type World {
   claim @town.treasury.purse == founding_purse
   // The accounts of every month so far are those that the dates on the map add up to.
   claim ledger.books_agree(@town, @past_treasuries, @month)
+  // No lot is on a market square, even an unfinished one, or where the wall is still to be built.
+  claim every lot in @town.lots {
+    every square in @markets { are_apart(lot.outline, square.outline) }
+  }
+  claim every lot in @town.lots {
+    every wall in @wall_plan { are_apart(lot.outline, wall.footing) }
+  }
   claim every crew in @crews { may_be_pegged_out(crew, @month) }
   claim every crew in @crews { has_true_record(crew, @peggings, @markets) }
   // A pegging is dated on the day that it happens, and never changed.
@@ -126,7 +134,7 @@ pub fn World.found_market(edit self, center: Vec2) {
   @rng = rng
   @markets.push(square)
   @hire(
-    Bud { at: square.corners[0], heading: 0, market: @markets.size - 1, road: @new_road() },
+    Bud { at: square.outline.corners[0], heading: 0, market: @markets.size - 1, road: @new_road() },
     route,
     is_square: true,
   )

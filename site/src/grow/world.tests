@@ -31,7 +31,7 @@ test "a market becomes a square with no lots in it, and four roads out" {
   var world = World(1, Land.flat())
   world.found_market(vec2(1000, 600))
   pass_years(edit world, 40)
-  expect world.markets[0].corners.all(corner => world.town.streets_at(corner).size >= 3)
+  expect world.markets[0].outline.corners.all(corner => world.town.streets_at(corner).size >= 3)
   expect world.town.lots.size > 50
   expect world.town.lots.all(lot => (lot.front().middle() - vec2(1000, 600)).length() > 18)
 }
@@ -215,7 +215,7 @@ type Waits = Map<Segment, Int>
 
 fn is_around_a_square(world: World, route: Route) -> Bool {
   ends = route.chord()
-  ends.from == ends.to and world.markets.any(square => square.corners.has(ends.from))
+  ends.from == ends.to and world.markets.any(square => square.outline.corners.has(ends.from))
 }
 
 fn stands(world: World, line: Segment) -> Bool {
@@ -338,7 +338,9 @@ test "streets, the wall and new squares all wait for a bridge that needs most of
   // They get their turn afterward.
   pass_years(edit world, 60)
   expect world.town.walls.size > 40
-  expect world.markets.all(square => square.corners.all(at => world.town.streets_at(at).size >= 2))
+  expect world.markets.all(
+    square => square.outline.corners.all(at => world.town.streets_at(at).size >= 2)
+  )
 }
 
 test "a town with no money gives up its pegged streets for good, and keeps what it has built" {
