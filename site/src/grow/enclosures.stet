@@ -46,12 +46,13 @@ fn World.divide_old_commons(edit self) {
 }
 
 fn World.divide(edit self, closed: Block) {
+  reserved =
+    (@town.walls + @wall_plan).map(wall => wall.footing) + @markets.map(square => square.outline)
   churches = @town.lots.count(lot => lot.is_church)
   if churches * parish_size <= @town.lots.size {
-    plots.found_church(edit @town, @country, closed, @month)
+    plots.found_church(edit @town, @country, closed, @month, reserved)
   }
 
-  footings = (@town.walls + @wall_plan).map(wall => wall.footing)
-  plots.divide(edit @town, @country, closed, @month, edit @rng, reserved: footings)
+  plots.divide(edit @town, @country, closed, @month, edit @rng, reserved: reserved)
   proof ledger.building_keeps_the_books(old @town, @town, @past_treasuries, @month)
 }

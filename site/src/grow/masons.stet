@@ -9,6 +9,7 @@ const months_per_length = 3
 fn World.raise_walls(edit self) {
   if @month == wall_month {
     @wall_plan = walls.around(@town, @country, @street_rate() / 4)
+      .filter(wall => @town.has_room_for_wall(wall))
   }
 
   if @month % months_per_length != 0 { return }

@@ -130,6 +130,7 @@ pub fn World.found_market(edit self, center: Vec2) {
     handicap: @frontier.reach * 0.7,
   }
 
+  if @town.lots.any(lot => not are_apart(lot.outline, square.outline)) { fail Refusal.crowded }
   route = square.peg_out(@country)
   @rng = rng
   @markets.push(square)

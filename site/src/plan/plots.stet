@@ -9,7 +9,7 @@ import ../rules/era { Era, Month }
 import ../rules/geometry { Point, per_meter }
 import ../rules/ledger { grew_in }
 import ../rules/lot { Lot }
-import ../rules/polygon { Polygon }
+import ../rules/polygon { Polygon, are_apart }
 import ../rules/town { Town }
 import ./block { Block, Side }
 import ./carve { carve }
@@ -49,6 +49,7 @@ pub fn divide(
   reserved: [Polygon] = [],
 ) {
   claim grew_in(month, old town, town)
+  claim new_lots_keep_off(reserved, old town, town)
 
   (width, depth) = lot_size(Era.at(month))
   order =
@@ -60,6 +61,7 @@ pub fn divide(
     for front in fronts_along(curb, width, edit rng) {
       proposed = ground_behind(front, depth_for(block, front, depth), country) else continue
       outline = carve(proposed, obstacles) else continue
+      if not keeps_off(reserved, outline) { continue }
       _ = town.add_lot(Lot {
         outline,
         street: side.street,
@@ -71,8 +73,15 @@ pub fn divide(
 }
 
 // A church takes the whole of one side, if any has room, and pays no tax.
-pub fn found_church(edit town: Town, country: Land, block: Block, month: Month) {
+pub fn found_church(
+  edit town: Town,
+  country: Land,
+  block: Block,
+  month: Month,
+  reserved: [Polygon],
+) {
   claim grew_in(month, old town, town)
+  claim new_lots_keep_off(reserved, old town, town)
 
   for k, side in block.sides {
     curb = curb_of(town, block, k)
@@ -81,9 +90,20 @@ pub fn found_church(edit town: Town, country: Land, block: Block, month: Month) 
       continue
     }
 
+    if not keeps_off(reserved, outline) { continue }
     if town.add_lot(Lot { outline, street: side.street, built: month, tax: 0, is_church: true }) {
       return
     }
+  }
+}
+
+fn keeps_off(reserved: [Polygon], outline: Polygon) -> Bool {
+  reserved.all(ground => are_apart(outline, ground))
+}
+
+spec fn new_lots_keep_off(reserved: [Polygon], was: Town, now: Town) -> Bool {
+  every k in was.lots.size..now.lots.size {
+    every ground in reserved { are_apart(now.lots[k].outline, ground) }
   }
 }
 
