@@ -89,6 +89,16 @@ test "no stroke floods a street or a lot, or takes the river from under a bridge
   expect town.lots.all(lot => lot.outline.meters().all(at => country.ground(at).shore > 0))
 }
 
+test "a river that's painted near a new market doesn't stop its square from being built" {
+  var world = World(1, Land.shaped_by(_ => 40))
+  world.found_market(vec2(1000, 600))
+  ring = copy world.crews[0].route
+  world.paint(:river, vec2(1090, 100), vec2(1090, 1100))
+  pass_years(edit world, 40)
+  expect not world.country.is_dry(vec2(1090, 600))
+  expect ring.stretches.all(line => stands(world, line)) and not world.is_stranded()
+}
+
 test "looking back from 2000 finds each month's ledger just as it was then" {
   set_time_limit(5m)
   var world = founded(1), seen = List<Treasury>()
