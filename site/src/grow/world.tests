@@ -217,6 +217,24 @@ test "on any land, a town stays sound to the end, though it's meddled with in ev
   expect_sound(world)
 }
 
+test "no stroke raises or sinks a street, whether it's built or only pegged out" (
+  years: u8,
+  strokes: [(Brush, (u8, u8), (u8, u8)); 3],
+) {
+  set_time_limit(5m)
+  var world = World(1, Land.shaped_by(at => 20 + at.x / 50))
+  world.found_market(vec2(1000, 600))
+  pass_years(edit world, years % 32)
+  lines = world.town.streets.map(street => street.line)
+    + world.crews.flat_map(crew => crew.route.stretches)
+  places = lines.flat_map(line => [line.from.meters(), line.middle(), line.to.meters()])
+  before = copy world.country
+  for (brush, from, to) in strokes { world.paint(brush, scattered(from), scattered(to)) }
+  for at in places {
+    expect (world.country.ground(at).height() - before.ground(at).height()).abs() < 0.001
+  }
+}
+
 // ## Pegged routes
 
 // How many months each stretch has been a dotted line. Pegging it out afresh, from either end,
