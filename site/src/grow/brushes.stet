@@ -1,4 +1,5 @@
-// Painting the land. A brush narrows as it nears the town, so it never floods or buries anything.
+// Painting the land. A brush narrows as it nears the town, so it never floods or buries anything,
+// or changes the slope of a street.
 part of world
 
 // No lot reaches this many meters from its street.
@@ -20,11 +21,17 @@ pub fn World.paint(edit self, brush: Brush, from: Vec2, to: Vec2) {
     radius = @brush_radius(brush, at)
     if radius < 5 { continue }
     match brush {
-      :river => @country.dig_river(at, at, radius)
+      :river => @country.dig_river(at, at, radius, bank_width: @room_for_banks(at, radius))
       :hill => @country.raise_hill(at, radius, rise * radius / brush.radius)
       :level => @country.level(at, radius)
     }
   }
+}
+
+// A street's height is blended from the cells around it, so a valley has to stop short of those
+// too.
+fn World.room_for_banks(self, at: Vec2, radius: F32) -> F32 {
+  min(@distance_to_streets(at) - radius - 1.5 * land.cell_size, land.valley_width)
 }
 
 pub fn World.brush_radius(self, brush: Brush, at: Vec2) -> F32 {

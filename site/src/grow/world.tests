@@ -445,7 +445,9 @@ test "no house is built on a market square, even if its streets were never finis
   well = vec2(1440, 650)
   world.found_market(well)
   ring = copy world.crews[world.crews.size - 1].route
-  world.paint(:river, vec2(1440, 560), vec2(1440, 560))
+
+  // Unlike a brush, this makes the ground too steep for them.
+  world.country.dig_river(vec2(1440, 560), vec2(1440, 560), 17)
   pass_years(edit world, 700)
   expect not ring.stretches.all(line => stands(world, line))
 

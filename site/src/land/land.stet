@@ -12,13 +12,14 @@ pub const valley_width: F32 = 150
 const highest: F32 = 110
 
 // `shore` is the distance to the nearest water, and is negative in it. `relief` is how high the
-// ground would be if there were no valleys.
-pub data Ground { relief: F32, shore: F32 = valley_width }
+// ground would be if there were no valleys. `valley` is how far it is up the side of one, measured
+// as if each had the full width.
+pub data Ground { relief: F32, shore: F32 = valley_width, valley: F32 = valley_width }
 pub Ground is vector
 
-pub fn Ground.height(self) -> F32 { @relief * valley_side(@shore) }
+pub fn Ground.height(self) -> F32 { @relief * valley_side(@valley) }
 
-fn valley_side(shore: F32) -> F32 { smoothstep(-20, valley_width, shore) }
+fn valley_side(valley: F32) -> F32 { smoothstep(-20, valley_width, valley) }
 
 // `version` goes up at each change, so that a picture of the land can tell when it's stale.
 pub type Land { cells: List<Ground>, pub readonly version: Int = 0 }
@@ -69,11 +70,20 @@ pub fn Land.inland(self, at: Vec2) -> Vec2 {
   vec2(across, down).normalize_or_zero()
 }
 
-pub fn Land.dig_river(edit self, from: Vec2, to: Vec2, radius: F32) {
+// No cell sinks that's more than `bank_width` from the water.
+pub fn Land.dig_river(
+  edit self,
+  from: Vec2,
+  to: Vec2,
+  radius: F32,
+  bank_width: F32 = valley_width,
+) {
   reach = (to - from).length() / 2 + radius + valley_width
   @reshape(from.mix(to, 0.5), reach, (at, edit ground) => {
     ragged_radius = radius * (1 - noise(at / 45) * 0.3)
-    ground.shore = min(ground.shore, distance_to_segment(at, from, to) - ragged_radius)
+    shore = distance_to_segment(at, from, to) - ragged_radius
+    ground.shore = min(ground.shore, shore)
+    ground.valley = min(ground.valley, shore * (valley_width / bank_width))
   })
 }
 
@@ -93,7 +103,8 @@ pub fn Land.level(edit self, center: Vec2, radius: F32) {
     strength = smoothstep(0, radius, inside)
     height = ground.height() * (1 - strength * 0.3)
     ground.shore = min(max(ground.shore, inside + strength * valley_width), valley_width)
-    ground.relief = height / max(valley_side(ground.shore), 0.001)
+    ground.valley = min(max(ground.valley, inside + strength * valley_width), valley_width)
+    ground.relief = height / max(valley_side(ground.valley), 0.001)
   })
 }
 
