@@ -99,6 +99,21 @@ test "a river that's painted near a new market doesn't stop its square from bein
   expect ring.stretches.all(line => stands(world, line)) and not world.is_stranded()
 }
 
+test "a market can be founded wherever a river has been filled in" {
+  var world = World(1, Land.flat())
+  world.paint(:river, vec2(1000, 300), vec2(1000, 900))
+  world.paint(:level, vec2(1040, 200), vec2(1040, 1000))
+  expect world.country.heights_and_shores().all(cell => cell.y > 0)
+  world.found_market(vec2(each(940, 970, 1000), 600))
+}
+
+test "a market at the edge of filled ground is refused as too wet, and not as too steep" {
+  var world = World(1, Land.flat())
+  for x in 880..1120 by 20 { world.paint(:river, vec2(F32(x), 400), vec2(F32(x), 800)) }
+  world.paint(:level, vec2(1000, 600), vec2(1000, 600))
+  expect world.found_market(vec2(1048, 600)) fails Refusal.wet
+}
+
 test "looking back from 2000 finds each month's ledger just as it was then" {
   set_time_limit(5m)
   var world = founded(1), seen = List<Treasury>()
