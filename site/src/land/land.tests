@@ -39,3 +39,25 @@ test "filling in a river leaves no mound" {
   country.level(vec2(400, 300), 60)
   expect country.ground(vec2(400, 300)).height() < 1
 }
+
+// The slack is for ragged banks, and for the water's edge lying between cells.
+test "after any digging and filling, dry ground knows how far it is from water" (
+  dabs: [(u8, u8, u8, u8); 4],
+) {
+  set_time_limit(2m)
+  var country = Land.flat()
+  country.dig_river(vec2(400, 300), vec2(400, 500), 20)
+  for (x, y, fill_x, fill_y) in dabs {
+    pond = vec2(F32(x *% 37), F32(y *% 91)) + 272
+    country.dig_river(pond, pond, 19)
+    country.level(vec2(F32(fill_x *% 37 +% 128), F32(fill_y *% 91 +% 128)) + 272, 70)
+  }
+
+  places = List.filled_by(100 * 100, k => center_of(k % 100, k / 100))
+  water = places.filter(at => country.ground(at).shore < 0)
+  for k in 0..places.size by 7 {
+    shore = country.ground(places[k]).shore
+    nearest = min(water.map(at => (at - places[k]).length()).min() else 150, 150)
+    expect shore < 0 or nearest - 16 < shore < nearest + 6
+  }
+}
