@@ -98,14 +98,55 @@ pub fn Land.raise_hill(edit self, center: Vec2, radius: F32, rise: F32) {
 // Fills in any water, and wears hills down a little at each call. The relief is lowered to match,
 // or the ground that a valley had cut away would spring back as a mound.
 pub fn Land.level(edit self, center: Vec2, radius: F32) {
+  // This allows for ragged banks, and for a last sliver of water that's too thin to hold a cell.
+  disturbed = radius + 3 * cell_size
+  meets_water = @ground(center).shore < disturbed
   @reshape(center, radius + valley_width, (at, edit ground) => {
     inside = radius - (at - center).length()
     strength = smoothstep(0, radius, inside)
     height = ground.height() * (1 - strength * 0.3)
-    ground.shore = min(max(ground.shore, inside + strength * valley_width), valley_width)
+    ground.shore = max(ground.shore, inside)
     ground.valley = min(max(ground.valley, inside + strength * valley_width), valley_width)
     ground.relief = height / max(valley_side(ground.valley), 0.001)
   })
+
+  if meets_water { @remeasure_shores(center, disturbed) }
+}
+
+// Dry ground whose nearest water may have been in this circle is measured again, from what's left.
+// One sweep down the map and one back up carry the distances in from every side.
+fn Land.remeasure_shores(edit self, center: Vec2, radius: F32) {
+  var stale = List<(Int, Int, F32)>()
+  @reshape(center, radius + valley_width, (at, edit ground) => {
+    if ground.shore < max((at - center).length() - radius, 0) { return }
+    in_cells = at / cell_size
+    stale.push(
+      (in_cells.x.to_int_clamped(0, columns), in_cells.y.to_int_clamped(0, rows), ground.shore)
+    )
+    ground.shore = valley_width
+  })
+
+  for (column, row, _) in stale + stale.reversed() {
+    @cells[row * columns + column].shore = @shore_by_neighbors(column, row)
+  }
+
+  // A ragged bank can measure a little nearer than it was, and leveling mustn't wet anything.
+  for (column, row, was) in stale {
+    @cells[row * columns + column].shore = max(@cell(column, row).shore, was)
+  }
+}
+
+// Steps of up to two cells each way follow a straight line to within 3%.
+fn Land.shore_by_neighbors(self, column: Int, row: Int) -> F32 {
+  var nearest = valley_width
+  for down in -2..=2 {
+    for across in -2..=2 {
+      step = F32(across * across + down * down).sqrt() * cell_size
+      nearest = min(nearest, @cell(column + across, row + down).shore + step)
+    }
+  }
+
+  nearest
 }
 
 fn Land.reshape(edit self, center: Vec2, reach: F32, change: fn(Vec2, edit Ground)) {

@@ -41,10 +41,7 @@ test "filling in a river leaves no mound" {
 }
 
 // The slack is for ragged banks, and for the water's edge lying between cells.
-test "after any digging and filling, dry ground knows how far it is from water" (
-  dabs: [(u8, u8, u8, u8); 4],
-) {
-  set_time_limit(2m)
+fn expect_true_shores(dabs: [(u8, u8, u8, u8)]) {
   var country = Land.flat()
   country.dig_river(vec2(400, 300), vec2(400, 500), 20)
   for (x, y, fill_x, fill_y) in dabs {
@@ -60,4 +57,15 @@ test "after any digging and filling, dry ground knows how far it is from water" 
     nearest = min(water.map(at => (at - places[k]).length()).min() else 150, 150)
     expect shore < 0 or nearest - 16 < shore < nearest + 6
   }
+}
+
+test "after any digging and filling, dry ground knows how far it is from water" (
+  dabs: [(u8, u8, u8, u8); 4],
+) {
+  set_time_limit(2m)
+  expect_true_shores(dabs)
+}
+
+test "that holds when all but a sliver of a river's end is filled, or part of a pond" {
+  expect_true_shores([(0, 0, 0, 0), each((0, 0, 0, 8), (181, 81, 131, 40))])
 }
