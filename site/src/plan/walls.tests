@@ -1,3 +1,4 @@
+import shading { vec2 }
 import ../rules/helpers { lay_lanes, town_with_lanes }
 
 test "a wall makes one closed ring outside the blocks, and ignores the roads out" {
@@ -11,4 +12,14 @@ test "a wall makes one closed ring outside the blocks, and ignores the roads out
 test "a hamlet gets no wall" {
   town = town_with_lanes([(100, 100), (200, 100), (200, 200), (100, 200), (100, 100)])
   expect around(town, Land.flat(), 1).is_empty()
+}
+
+test "no wall starts in a pond that's at its corner" {
+  town = town_with_lanes([(100, 100), (300, 100), (300, 300), (100, 300), (100, 100)])
+  var country = Land.flat()
+  country.dig_river(vec2(80, 80), vec2(80, 80), 19)
+  expect country.ground(vec2(92.5, 92.5)).shore < 0
+
+  ends = around(town, country, 1).flat_map(wall => [wall.line.from, wall.line.to])
+  expect ends.all(end => country.ground(end.meters()).shore > 0) and ends.size == 2 * 38
 }
