@@ -30,3 +30,14 @@ test "no price buys a cliff, a pier, an endless bridge or a street off the map" 
   expect quote(with_river(60), segment(3300, 3000, 4700, 3000), 10) is none
   expect quote(Land.flat(), segment(100, 3000, -100, 3000), 10) is none
 }
+
+test "nothing is quoted that has either end in water, or off the map" (line: (u8, u8, u8, u8)) {
+  var country = Land.flat()
+  country.dig_river(vec2(50, 0), vec2(50, 200), 15)
+  (x, y, to_x, to_y) = line
+  stretch = segment(Int(x) * 4 - 50, Int(y) * 4 - 50, 900 - Int(to_x) * 4, 900 - Int(to_y) * 4)
+  if quote(country, stretch, 10) is none { return }
+  for end in [stretch.from.meters(), stretch.to.meters()] {
+    expect country.ground(end).shore >= 0 and end.x >= 0 and end.y >= 0
+  }
+}
