@@ -18,6 +18,7 @@ pub fn quote(country: Land, line: Segment, rate: Int) -> Quote? {
   (from, to, length) = (line.from.meters(), line.to.meters(), line.span().length())
   grade = (country.ground(to).height() - country.ground(from).height()).abs() / max(length, 1)
   is_bridge = crosses_water(country, from, to)
+  if land.margin(from) < 0 or country.ground(from).shore < 0 { return none }
   if land.margin(to) < 0 or not country.is_dry(to) { return none }
   if grade > steepest_grade or length > longest_bridge { return none }
 
