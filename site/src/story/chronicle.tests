@@ -1,4 +1,6 @@
+import shading { Vec2, vec2 }
 import ../helpers { town_after }
+import ../land/landscape
 
 test "the chronicle tells of the founding, each era, each bridge and each milestone, in order" {
   world = town_after(260)
@@ -12,4 +14,18 @@ test "the chronicle tells of the founding, each era, each bridge and each milest
     == world.town.lots[249].built
   expect entries.any(entry => entry.text.contains("guilds") and entry.month >= 200 * 12)
   expect not entries.any(entry => entry.text.contains("Crown's") or entry.text.contains("city"))
+}
+
+fn finished(seed: Int, site: Vec2) -> World {
+  var world = World(seed, landscape.generate(seed))
+  world.found_market(site)
+  for _ in 0..800 * 12 { world.pass_month() }
+  world
+}
+
+test "the census doesn't count churches as households" {
+  set_time_limit(5m)
+  world = finished(4, vec2(1000, 560))
+  entry = of(world).first_where(entry => entry.text.contains("census")) else panic("it's too small")
+  expect world.town.lots.count(lot => not lot.is_church and lot.built <= entry.month) >= 5000
 }
