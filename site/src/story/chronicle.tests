@@ -29,3 +29,17 @@ test "the census doesn't count churches as households" {
   entry = of(world).first_where(entry => entry.text.contains("census")) else panic("it's too small")
   expect world.town.lots.count(lot => not lot.is_church and lot.built <= entry.month) >= 5000
 }
+
+test "each count of households is dated to the month when the houses first came to that many" {
+  set_time_limit(5m)
+  world = finished(each(4, 7, 23, 29), vec2(1024, 555.2))
+  houses = world.town.lots.filter(lot => lot.tax > 0)
+  counts: List<(Size, Text)> = [
+    (1, "begin to pay"), (250, "250 house"), (1000, "thousandth"), (2500, "2,500 house"),
+    (5000, "5,000 house"),
+  ]
+  for (count, words) in counts {
+    entry = of(world).first_where(told => told.text.contains(words))
+    expect entry?.month == houses.get(count - 1)?.built
+  }
+}
