@@ -23,9 +23,9 @@ table debut(era: Era) -> Str {
 
 // The entries are in order of time.
 pub fn of(world: World) -> List<Entry> {
-  lots = world.town.lots
+  house_dates = world.town.lots.filter_map(lot => if lot.is_church { none } else { lot.built })
   counts =
-    milestones.filter_map(((count, text)) => Entry { month: (try lots.get(count - 1)).built, text })
+    milestones.filter_map(((count, text)) => Entry { month: try house_dates.get(count - 1), text })
   (
     markets(world) + eras(world) + bridges(world) + wall(world) + churches(world) + counts
   ).sorted_by(entry => entry.month)

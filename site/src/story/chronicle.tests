@@ -11,7 +11,7 @@ test "the chronicle tells of the founding, each era, each bridge and each milest
     == world.town.streets.count(street => street.is_bridge)
     > 0
   expect entries.first_where(entry => entry.text.contains("250 households"))?.month
-    == world.town.lots[249].built
+    == world.town.lots.filter(lot => not lot.is_church)[249].built
   expect entries.any(entry => entry.text.contains("guilds") and entry.month >= 200 * 12)
   expect not entries.any(entry => entry.text.contains("Crown's") or entry.text.contains("city"))
 }
