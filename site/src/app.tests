@@ -365,3 +365,46 @@ test "the finished map shows each era in its own ink, as the key does" {
 test "without a GPU, the page says what it needs" {
   expect open_tab("/").is_visible("This page needs WebGPU.")
 }
+
+// ## Keeping a person's work
+
+// Without a GPU no time passes, which is quicker.
+fn open_founded() -> BrowserTab {
+  tab = open_tab("/?seed=1")
+  tab.press("x")
+  expect tab.texts(css("h1")) == ["Penham 1200"]
+  tab
+}
+
+fn take_oldest_offer(tab: BrowserTab) {
+  tab.click(css(".toast:first-of-type button:first-of-type"))
+}
+
+test "an undo brings back a town after a double click on New land" {
+  tab = open_founded()
+  tab.double_click("New land")
+  take_oldest_offer(tab)
+  expect tab.texts(css("h1")) == ["Penham 1200"]
+}
+
+test "an undo doesn't lose a town that has been founded since" {
+  tab = open_founded()
+  tab.click("Raze the town")
+  tab.press("x")
+  tab.press_in(css("canvas"), "right")
+  tab.press("m")
+  tab.press("x")
+  expect tab.count(css(".chronicle li")) == 2
+  tab.click("Undo")
+  expect tab.count(css(".chronicle li")) == 1
+  tab.click("Redo")
+  expect tab.count(css(".chronicle li")) == 2
+}
+
+test "an undo doesn't set a paused town growing" {
+  tab = open_founded()
+  tab.click("Pause")
+  tab.click("Raze the town")
+  tab.click("Undo")
+  expect tab.is_visible("Play")
+}
