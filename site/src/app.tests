@@ -408,3 +408,39 @@ test "an undo doesn't set a paused town growing" {
   tab.click("Undo")
   expect tab.is_visible("Play")
 }
+
+type Step = found | raze | new_land | take_offer
+
+test "however a person starts over, each town can be had back while the notices last" (
+  steps: [Step; 6],
+) {
+  set_time_limit(10m)
+  tab = open_founded()
+  var founded = tab.texts(css("h1"))
+  for step in steps {
+    match step {
+      :found if not tab.is_visible("Raze the town") => {
+        tab.press("x")
+        if tab.is_visible("Raze the town") {
+          founded += tab.texts(css("h1"))
+        } else {
+          tab.click(css(".toast:last-of-type button"))
+        }
+      }
+      :raze if tab.is_visible("Raze the town") => tab.click("Raze the town")
+      :new_land => tab.click("New land")
+      :take_offer if tab.count(css(".toast")) > 0 => take_oldest_offer(tab)
+      else => {}
+    }
+  }
+
+  var seen = tab.texts(css("h1"))
+  for _ in 0..tab.count(css(".toast")) {
+    if tab.count(css(".toast")) > 0 { take_oldest_offer(tab) }
+    seen += tab.texts(css("h1"))
+  }
+
+  for title in founded {
+    expect seen.count(it => it == title) >= founded.count(it => it == title)
+  }
+}
