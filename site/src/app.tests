@@ -1,5 +1,5 @@
 import shading { vec2 }
-import test_tabs { BrowserTab, css, open_tab, wait }
+import test_tabs { BrowserTab, css, open_tab, role, wait }
 import ./helpers {
   color_at, drag, draw_frame, found_market, is_leaf, is_paving, is_red_roof, is_water, open_map,
   site, tap, town_after,
@@ -376,15 +376,27 @@ fn open_founded() -> BrowserTab {
   tab
 }
 
-fn take_oldest_offer(tab: BrowserTab) {
-  tab.click(css(".toast:first-of-type button:first-of-type"))
-}
+// The newest notice is at the top.
+fn take_oldest_offer(tab: BrowserTab) { tab.click(css(".toast:last-of-type button:first-of-type")) }
 
 test "an undo brings back a town after a double click on New land" {
   tab = open_founded()
   tab.double_click("New land")
   take_oldest_offer(tab)
   expect tab.texts(css("h1")) == ["Penham 1200"]
+}
+
+test "an undo is kept for painted land too, though its town was razed long before" {
+  tab = open_founded()
+  tab.press_in(css("canvas"), "right")
+  tab.press("h")
+  tab.press("x")
+  tab.click("Raze the town")
+  wait(20s)
+  for _ in 0..5 { tab.click("New land") }
+
+  // One is for the painted land, and one is for the last of the others.
+  expect tab.count("Undo") == 2
 }
 
 test "an undo doesn't lose a town that has been founded since" {
@@ -424,11 +436,11 @@ test "however a person starts over, each town can be had back while the notices 
         if tab.is_visible("Raze the town") {
           founded += tab.texts(css("h1"))
         } else {
-          tab.click(css(".toast:last-of-type button"))
+          tab.click(css(".toast:first-of-type button"))
         }
       }
-      :raze if tab.is_visible("Raze the town") => tab.click("Raze the town")
-      :new_land => tab.click("New land")
+      :raze if tab.is_visible("Raze the town") => tab.click(role(:button, "Raze the town"))
+      :new_land => tab.click(role(:button, "New land"))
       :take_offer if tab.count(css(".toast")) > 0 => take_oldest_offer(tab)
       else => {}
     }

@@ -13,6 +13,7 @@ pub table Brush | radius: F32 {
 
 // Paints a stroke as a row of dabs. A tap is a stroke that goes nowhere.
 pub fn World.paint(edit self, brush: Brush, from: Vec2, to: Vec2) {
+  @is_painted = true
   length = (to - from).length()
   dabs = (length / brush.radius * 5).ceil().to_int_clamped(1, 1000)
   rise = if length == 0 { 9 } else { length / F32(dabs) * 0.14 }

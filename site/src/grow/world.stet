@@ -38,6 +38,7 @@ pub type World {
   past_treasuries: List<Treasury> = [],
   wall_plan: List<Wall> = [],
   road_count: Int = 0,
+  is_painted: Bool = false,
   rng: Rng,
   peggings: ProofOnly<List<(Route, Month)>> = proof_only([]),
 }
@@ -87,6 +88,11 @@ spec fn has_true_record(crew: Crew, peggings: [(Route, Month)], markets: [Market
 pub fn World.new(seed: Int, country: Land) -> World {
   World { seed, country, rng: random.new(seed) }
 }
+
+pub fn World.razed(self) -> World { World { ..World(@seed, @country), is_painted: @is_painted } }
+
+// Whether nobody has painted or founded anything, so that the seed alone would give it again.
+pub fn World.is_untouched(self) -> Bool { @markets.is_empty() and not @is_painted }
 
 pub fn World.era(self) -> Era { Era.at(@month) }
 

@@ -1,6 +1,5 @@
 // Everything that a button or a key can ask for.
 import widgets/shortcuts { Command }
-import widgets/toasts
 import ../grow/world { World }
 import ./lens
 import ./map
@@ -46,19 +45,18 @@ pub fn obey(order: Order) {
     :play_or_pause => session.play_or_pause()
     :follow => lens.toggle_following()
     :whole_map => lens.set_mode(:whole_map)
-    :raze => start_over(World(session.world.seed, session.world.country), "The town is gone.")
-    :new_land => start_over(session.any_world(), "Here is new land.")
+    :raze => start_over(session.world.razed())
+    :new_land => start_over(session.any_world())
     :save => map.save_picture()
     :help => @shows_help = not @shows_help
   }
 }
 
-action start_over(take fresh: World, notice: Text) {
-  restart if running
-
-  before = copy session.world
-  session.replace_world(fresh)
+fn start_over(take fresh: World) {
+  session.start_over(
+    fresh,
+    if session.is_founded { "The town is gone." } else { "Here is new land." },
+  )
   tools.pick(:market)
   lens.set_mode(:whole_map)
-  if await toasts.show_with_button(notice, "Undo") { session.replace_world(before) }
 }

@@ -76,8 +76,43 @@ pub fn found_market(at: Vec2) -> Bool {
 
 pub fn paint(brush: Brush, from: Vec2, to: Vec2) { @world.paint(brush, from, to) }
 
-pub fn replace_world(take other: World) {
-  @time = Playhead { wanted: F64(other.month) }
-  (@world, @tapped_place) = (other, none)
+// ## Starting over
+
+// A world, and where its story had got to.
+data Scene { world: World, time: Playhead = Playhead {} }
+
+pub fn start_over(take fresh: World, notice: Text) {
+  before = swap_in(Scene { world: fresh })
+  if before.world.is_untouched() {
+    offer_land_back(before, notice)
+  } else {
+    offer_work_back(before, notice, "Undo")
+  }
+}
+
+fn bring_back(take earlier: Scene) {
+  before = swap_in(earlier)
+  if not before.world.is_untouched() { offer_work_back(before, "The other map is back.", "Redo") }
+}
+
+// Returns the scene that was on the table.
+fn swap_in(take other: Scene) -> Scene {
+  before = Scene { world: @world, time: @time }
+  (@world, @time, @tapped_place) = (other.world, other.time, none)
   @edition += 1
+  before
+}
+
+// Each offer of a person's work runs its course, whatever they do meanwhile.
+action offer_work_back(take scene: Scene, notice: Text, button: Text) {
+  overlap if running
+
+  if await toasts.show_with_button(notice, button) { bring_back(scene) }
+}
+
+// Someone may go through many lands to find one, so only the last is kept.
+action offer_land_back(take scene: Scene, notice: Text) {
+  restart if running
+
+  if await toasts.show_with_button(notice, "Undo") { bring_back(scene) }
 }
