@@ -456,3 +456,12 @@ test "however a person starts over, each town can be had back while the notices 
     expect seen.count(it => it == title) >= founded.count(it => it == title)
   }
 }
+
+test "the browser asks before a reload would lose a town or painted land, and not otherwise" {
+  (keys, is_replaced) = (each("", "x", "rx", "hx", "ex"), each(false, true))
+  tab = open_tab("/?seed=1")
+  for key in keys.chars { tab.press("{key}") }
+  if is_replaced { tab.click("New land") }
+  tab.reload()
+  expect tab.browser_messages().has("Leave site?") == not keys.is_empty()
+}
