@@ -465,3 +465,12 @@ test "the browser asks before a reload would lose a town or painted land, and no
   tab.reload()
   expect tab.browser_messages().has("Leave site?") == not keys.is_empty()
 }
+
+test "the link to this land opens without asking, since it loses nothing" {
+  tab = open_founded()
+  tab.press("?")
+  tab.click("A link to this land")
+  expect tab.browser_messages().is_empty()
+  tab.click("Done")
+  expect tab.texts(css("h1")) == ["Penham 1200"]
+}

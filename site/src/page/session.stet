@@ -103,6 +103,12 @@ fn swap_in(take other: Scene) -> Scene {
   before
 }
 
+task guard_work {
+  run while not @world.is_untouched() or offer_work_back.running
+
+  await router.ask_before_leaving("Leave, and lose this map?")
+}
+
 // Each offer of a person's work runs its course, whatever they do meanwhile.
 action offer_work_back(take scene: Scene, notice: Text, button: Text) {
   overlap if running
