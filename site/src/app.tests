@@ -474,3 +474,17 @@ test "the link to this land opens without asking, since it loses nothing" {
   tab.click("Done")
   expect tab.texts(css("h1")) == ["Penham 1200"]
 }
+
+// ## The keyboard
+
+test "someone who steers by the keys can see where the tool will land" {
+  tab = open_tab("/?seed=1")
+  tab.resize(1024, 640)
+  tab.click("Look")
+  expect not tab.is_visible(css(".sight"))
+  tab.press("tab")
+  tab.press_in(css("canvas"), "up")
+  expect tab.is_visible(css(".sight"))
+  sight = tab.bounding_box(css(".sight"))
+  expect (sight.x + sight.width / 2, sight.y + sight.height / 2) == (512, 320)
+}
