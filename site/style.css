@@ -14,6 +14,10 @@
 html, body { height: 100%; overflow: hidden; background: #f3e7c8; }
 canvas { position: fixed; inset: 0; width: 100%; height: 100%; touch-action: none; cursor: crosshair; outline-offset: -3px; }
 
+/* This marks where a key would use the tool. It's over the canvas, so a saved picture doesn't have it. */
+.sight { display: none; position: fixed; inset: 0; width: 14px; height: 14px; margin: auto; pointer-events: none; }
+canvas:focus-visible + .sight { display: block; border: 2px solid var(--ink); border-radius: 50%; outline: 2px solid var(--paper); }
+
 /* The panels sit in a grid over the canvas, which shows between them. */
 main {
   display: grid;

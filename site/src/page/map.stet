@@ -102,4 +102,5 @@ pub view TownMap() {
     on.contextmenu={event.prevent_default()}
     on.wheel.prevent={lens.move(gestures.wheel(event, always_zooms: true))}
   ></canvas>
+  <div class="sight"></div>
 }
