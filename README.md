@@ -9,12 +9,29 @@ green stars of avenues, a blue grid and pink crescents.
     stet run    # serves it at http://127.0.0.1:8080, for a browser that has WebGPU
     stet prove --thorough && stet test --thorough --scripts
 
+## Open questions for the owner
+
+- **How near is "just short"?** Here it's within 12 m. A finished town still has a few dead ends
+  that are 13 to 20 m from another street. Refusing those too would mean fewer, longer stretches.
+- **Should a town outlast a reload?** It doesn't, though the browser asks first.
+- **Should large enclosed ground be divided sooner?** Each street that cuts it starts its thirty
+  years again, for any part that's still too large. Keeping the first date would bring houses
+  sooner, and leave more blocks hollow.
+- **Should names be unique?** Each is drawn by itself, so two streets, bridges, churches or markets
+  may share one.
+- **Should the land have a past?** Paint shows in every year, and can't be undone. While you look
+  back, brushes and markets still keep clear of streets that aren't on show yet.
+- **Should round ends be kept clear?** Streets and walls are drawn with round ends, but only their
+  square-ended ground is kept free of lots. A lot is drawn over such an end, and so squares it off.
+  A later street may also be drawn through a tower.
+
 ## What you can do
 
 - **Paint** rivers and hills, or level them. A brush narrows as it nears the town.
 - **Found** a market, and more of them later. They share one treasury, and grow into each other.
 - **Turn the years** forward or back, to see the map, the ledger and the chronicle of any year.
 - **Tap a house** for its date, its tax, who lives there and a rumor, or a street for its price.
+- **Raze** the town or take **new land.** For ten seconds you can undo that, whatever else you do.
 - **Save a picture** of the view. Nothing else is kept after a reload, but `?seed=7` always gives
   the same land.
 
@@ -53,6 +70,7 @@ These are proved of every `World` (site/src/grow/world.stet), whatever is painte
   streets and walls that had been built by then, and its taxes are each lot's tax, once for each new
   year since it was laid out. That month's count of lots is right too, and no lot is older than its
   street. The proof stops at `treasury_in` and `lot_count_in`, which the page calls.
+- **No lot overlaps a market square,** finished or not, or the footing of a wall that's planned.
 - **Nothing but a market square is still pegged out 40 years after its pegging.** A street or a
   bridge that isn't finished by then is given up. A route's date is always a month when it really
   was pegged out, and it only counts as a square if it leaves a market's corner and returns to it.
@@ -76,7 +94,10 @@ The proofs are about steps that finish. Only the Town's checks are also proved n
   other. What was built of it stays, and the rest costs nothing.
 - That a square that has had to wait is finished once there's money.
 - That a wall's footing covers the wall, so that the wall itself keeps off the lots.
-- That lots stay dry, whatever is painted.
+- That lots stay dry and no street's height changes, whatever is painted, and that leveled ground
+  knows how far it is from water.
+- That no wall starts or ends in water, and that the chronicle's counts of households are right.
+- That starting over can be undone, and that the browser asks before work is left.
 - The picture and the panels, including that the ledger on show is that of the year on show. The
   tests in site/src/app.tests run the shaders on a software GPU, and look for the land, woods,
   fields, streets, bridges, walls, yards, houses, churches, stalls, carts and boats. It hasn't been
@@ -88,11 +109,13 @@ to 2000.
 
 ## Choices where the brief is silent
 
-- Enclosed ground of over 9,000 m² is left open for up to thirty years, so that cross streets can
-  cut it up before it's divided. The market square is never divided.
+- Enclosed ground of over 9,000 m² is left open, so that cross streets can cut it up. It's divided
+  once none has for thirty years.
 - A bridge doesn't count as a street for a lot to front, even where it's over dry ground.
 - A slope of 1 in 12 doubles a street's price, a bridge costs six times as much, and nothing climbs
-  more than 1 in 5. Wages rise as the town grows, but a lot's tax never changes. Churches pay none.
+  more than 1 in 5. A slope is measured between a stretch's ends, so part of it may be steeper. The
+  highways that leave a market's corners cost a third as much as other streets.
+- Wages rise as the town grows, but a lot's tax never changes. Churches pay none.
 - A town saves up for a bridge that's pegged out, one bridge at a time. Streets, new market squares
   and the wall only spend what that bridge doesn't need at the day's prices, so they may wait.
   They go ahead if the taxes couldn't pay for it before its 40 years are up.

@@ -136,6 +136,7 @@ pub fn World.found_market(edit self, center: Vec2) {
     handicap: @frontier.reach * 0.7,
   }
 
+  // No lot reaches this far from a street, but that's measured in floats, which no proof follows.
   if @town.lots.any(lot => not are_apart(lot.outline, square.outline)) { fail Refusal.crowded }
   route = square.peg_out(@country)
   @rng = rng
