@@ -17,6 +17,8 @@ green stars of avenues, a blue grid and pink crescents.
 - **Should large enclosed ground be divided sooner?** Each street that cuts it starts its thirty
   years again, for any part that's still too large. Keeping the first date would bring houses
   sooner, and leave more blocks hollow.
+- **Should a puddle need a bridge?** The ground is sounded every three meters or so, so now and
+  then a plain street crosses a narrower tip of water, at the plain price.
 - **Should names be unique?** Each is drawn by itself, so two streets, bridges, churches or markets
   may share one.
 - **Should the land have a past?** Paint shows in every year, and can't be undone. While you look
