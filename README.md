@@ -9,24 +9,6 @@ green stars of avenues, a blue grid and pink crescents.
     stet run    # serves it at http://127.0.0.1:8080, for a browser that has WebGPU
     stet prove --thorough && stet test --thorough --scripts
 
-## Open questions for the owner
-
-- **How near is "just short"?** Here it's within 12 m. A finished town still has a few dead ends
-  that are 13 to 20 m from another street. Refusing those too would mean fewer, longer stretches.
-- **Should a town outlast a reload?** It doesn't, though the browser asks first.
-- **Should large enclosed ground be divided sooner?** Each street that cuts it starts its thirty
-  years again, for any part that's still too large. Keeping the first date would bring houses
-  sooner, and leave more blocks hollow.
-- **Should a puddle need a bridge?** The ground is sounded every three meters or so, so now and
-  then a plain street crosses a narrower tip of water, at the plain price.
-- **Should names be unique?** Each is drawn by itself, so two streets, bridges, churches or markets
-  may share one.
-- **Should the land have a past?** Paint shows in every year, and can't be undone. While you look
-  back, brushes and markets still keep clear of streets that aren't on show yet.
-- **Should round ends be kept clear?** Streets and walls are drawn with round ends, but only their
-  square-ended ground is kept free of lots. A lot is drawn over such an end, and so squares it off.
-  A later street may also be drawn through a tower.
-
 ## What you can do
 
 - **Paint** rivers and hills, or level them. A brush narrows as it nears the town.
@@ -109,22 +91,32 @@ In case a claim is worded wrongly, site/src/grow/helpers.tests also measures who
 of the rules' checks. Those include towns on drawn land that are painted and tapped in every era, up
 to 2000.
 
-## Choices where the brief is silent
+## Rules that the brief doesn't give
 
+- "Just short" is within 12 m, so a dead end may be 13 m from another street.
 - Enclosed ground of over 9,000 m² is left open, so that cross streets can cut it up. It's divided
-  once none has for thirty years.
-- A bridge doesn't count as a street for a lot to front, even where it's over dry ground.
+  once none has for thirty years. Each street that cuts it starts those years again, for any part
+  that's still too large.
+- No lot fronts a bridge, even where it's over dry ground.
+- The ground is sounded every three meters or so. Water that's narrower than that needs no bridge,
+  so a plain street may cross it, at the plain price.
 - A slope of 1 in 12 doubles a street's price, a bridge costs six times as much, and nothing climbs
   more than 1 in 5. A slope is measured between a stretch's ends, so part of it may be steeper. The
   highways that leave a market's corners cost a third as much as other streets.
 - Wages rise as the town grows, but a lot's tax never changes. Churches pay none.
 - A town saves up for a bridge that's pegged out, one bridge at a time. Streets, new market squares
   and the wall only spend what that bridge doesn't need at the day's prices, so they may wait.
-  They go ahead if the taxes couldn't pay for it before its 40 years are up.
+  Nothing waits for a bridge that the taxes couldn't pay for before its 40 years are up.
+- A route that's given up isn't tried again.
+- Streets and walls are drawn with round ends, which may lie under lots. Only their square-ended
+  ground is kept clear. A street that goes through a tower passes for a gate.
 - On an islet or a hillside, a town may never close a block. The page says so, and gives it no more
   money.
 - The story ends in 2000. Looking back doesn't undo anything, so a new market is always founded in
   the latest year that the town has reached.
+- Paint shows in every year, and can't be undone. While you look back, brushes and markets still
+  keep clear of streets that aren't on show yet.
+- Nothing outlasts a reload, though the browser asks first.
 
 ## The code
 
