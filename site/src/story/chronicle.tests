@@ -1,6 +1,6 @@
-import shading { Vec2, vec2 }
+import shading { vec2 }
 import ../helpers { town_after }
-import ../land/landscape
+import ./helpers as towns { finished }
 
 test "the chronicle tells of the founding, each era, each bridge and each milestone, in order" {
   world = town_after(260)
@@ -16,23 +16,16 @@ test "the chronicle tells of the founding, each era, each bridge and each milest
   expect not entries.any(entry => entry.text.contains("Crown's") or entry.text.contains("city"))
 }
 
-fn finished(seed: Int, site: Vec2) -> World {
-  var world = World(seed, landscape.generate(seed))
-  world.found_market(site)
-  for _ in 0..800 * 12 { world.pass_month() }
-  world
-}
-
 test "the census doesn't count churches as households" {
   set_time_limit(5m)
-  world = finished(4, vec2(1000, 560))
+  world = finished(4, site: vec2(1000, 560))
   entry = of(world).first_where(entry => entry.text.contains("census")) else panic("it's too small")
   expect world.town.lots.count(lot => not lot.is_church and lot.built <= entry.month) >= 5000
 }
 
 test "each count of households is dated to the month when the houses first came to that many" {
   set_time_limit(5m)
-  world = finished(each(4, 7, 23, 29), vec2(1024, 555.2))
+  world = finished(each(4, 7, 23, 29))
   houses = world.town.lots.filter(lot => lot.tax > 0)
   counts: List<(Size, Text)> = [
     (1, "begin to pay"), (250, "250 house"), (1000, "thousandth"), (2500, "2,500 house"),
