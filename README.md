@@ -104,6 +104,7 @@ to 2000.
   more than 1 in 5. A slope is measured between a stretch's ends, so part of it may be steeper. The
   highways that leave a market's corners cost a third as much as other streets.
 - Wages rise as the town grows, but a lot's tax never changes. Churches pay none.
+- Every sixtieth lot is an inn, unless it's a church, so a town of 5,000 lots has about 83.
 - A town saves up for a bridge that's pegged out, one bridge at a time. Streets, new market squares
   and the wall only spend what that bridge doesn't need at the day's prices, so they may wait.
   Nothing waits for a bridge that the taxes couldn't pay for before its 40 years are up.

@@ -12,9 +12,17 @@ part lemmas/lot
 const narrowest_front = 40
 const curb_slack = 10
 
+const lots_per_inn = 60
+
 // The outline's first edge is the lot's front. `street` is a position in the town's list of
 // streets, and `tax` is paid each year.
 pub data Lot { outline: Polygon, street: Size, built: Month, tax: Crowns, is_church: Bool = false }
+
+// `position` is where the lot is in the town's list. Inns are counted out, since chance would leave
+// some towns with too few or too many.
+pub fn Lot.is_inn(self, position: Size) -> Bool {
+  not @is_church and position % lots_per_inn == lots_per_inn / 2
+}
 
 pub fn Lot.front(self) -> Segment {
   Segment { from: @outline.corners[0], to: @outline.corners[1] }

@@ -93,7 +93,7 @@ fn about_lot(world: World, index: Size) -> Article {
 
   var rng = random.stream(world.seed, index)
   Article {
-    title: occupant(Era.at(lot.built), edit rng),
+    title: if lot.is_inn(index) { inn(edit rng) } else { occupant(Era.at(lot.built), edit rng) },
     address,
     facts: "Laid out in {year_of(lot.built)}. It pays {lot.tax.with_noun("crown", "crowns")} a year.",
     rumor: rng.choice(rumors),
@@ -101,10 +101,10 @@ fn about_lot(world: World, index: Size) -> Article {
 }
 
 fn occupant(age: Era, edit rng: Rng) -> Text {
-  if rng.chance(0.9) {
-    return "{names.surname(edit rng)} the {names.pick(trades(age), edit rng)}"
-  }
+  "{names.surname(edit rng)} the {names.pick(trades(age), edit rng)}"
+}
 
+fn inn(edit rng: Rng) -> Text {
   mood = names.pick("Blue Dancing Drowned Golden Green Jolly Sleeping", edit rng)
   "The {mood} {names.pick("Badger Bishop Boar Heron Lantern Mermaid Wyvern", edit rng)}, an inn"
 }
