@@ -2,6 +2,8 @@
 import shading { Vec2, vec2 }
 import ../grow/world { World }
 import ../land/landscape
+import ../rules/era { Era }
+import ./chronicle
 import ./gazetteer { Place }
 
 // Where a tap lands, a little above the middle of the window.
@@ -23,7 +25,64 @@ pub fn finished(seed: Int, site: Vec2 = usual_site) -> World {
   world
 }
 
-pub fn inns_of(world: World) -> List<Text> {
-  List.filled_by(world.town.lots.size, k => Place.lot(k).article(world).title)
-    .filter(title => title.ends_with(", an inn"))
+// ## Reading names
+
+pub type Kind = street | bridge | church | inn | market
+
+// `number` is a street's road, or else a position in one of the world's lists.
+pub data Spot { kind: Kind, number: Int, era: Era? = none }
+
+pub type Names = Map<Spot, Text>
+
+// It also expects every card and entry that mentions a place to call it the same.
+pub fn names_in(world: World) -> Names {
+  var found: Names = Map()
+  entries = chronicle.of(world)
+  for k, street in world.town.streets {
+    title = Place.street(k).article(world).title
+    if street.is_bridge {
+      found[Spot { kind: :bridge, number: k }] = title
+      expect entries.any(told => told.month == street.built and told.text.starts_with("{title} op"))
+    } else {
+      spot = Spot { kind: :street, number: street.road, era: Era.at(street.built) }
+      expect found.get_or_insert(spot, title) == title
+    }
+  }
+
+  for k, lot in world.town.lots {
+    card = Place.lot(k).article(world)
+    expect card.address == Place.street(lot.street).article(world).title
+    if lot.is_church {
+      found[Spot { kind: :church, number: k }] = card.title
+      text = "{card.title} is founded on {card.address}."
+      expect entries.has(chronicle.Entry { month: lot.built, text })
+    } else if card.title.strip_suffix(", an inn") is some(sign) {
+      found[Spot { kind: :inn, number: k }] = sign
+    }
+  }
+
+  charters = entries.filter_map(told => told.text.strip_prefix("A market is chartered at "))
+  for k, charter in charters {
+    found[Spot { kind: :market, number: k }] = charter.strip_suffix(".") else panic("it runs on")
+  }
+
+  expect charters.size == world.markets.size
+  found
+}
+
+pub fn of_kind(names: Names, kind: Kind) -> List<Text> {
+  names.keys().filter(spot => spot.kind == kind).filter_map(spot => names.get(spot))
+}
+
+pub fn expect_well_named(names: Names) {
+  var seen = Set<Text>()
+  for _, name in names {
+    expect not seen.has(name)
+    expect 0 < name.char_count() <= 32 and not name.bytes.any(c => c.is_digit())
+    seen.add(name)
+  }
+}
+
+pub fn expect_kept(before: Names, after: Names) {
+  for spot, name in before { expect after.get(spot) == name }
 }
