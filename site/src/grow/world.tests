@@ -1,6 +1,7 @@
 import shading { vec2 }
 import ../helpers { overspent_town_after }
 import ../land/landscape
+import ../story/helpers as reading { Names, expect_kept, expect_well_named, names_in }
 import ./helpers as measures { expect_balanced, expect_sound }
 
 fn pass_years(edit world: World, years: Int) {
@@ -207,6 +208,30 @@ test "whatever a person paints or founds, the town stays sound" (moves: [Move; 8
   expect_sound(world)
 }
 
+// Every place has a name of its own, and those in `named` have kept theirs.
+fn watch_names(world: World, edit named: Names) {
+  today = names_in(world)
+  expect_well_named(today)
+  expect_kept(named, today)
+  named = today
+}
+
+test "whatever a person paints or founds, no name is shared or changed" (
+  seed: u16,
+  moves: [Move; 8],
+) {
+  set_time_limit(10m)
+  var world = founded(seed), waits: Waits = Map(), named: Names = Map()
+  for move in moves {
+    play(edit world, edit waits, [move])
+    watch_names(world, edit named)
+  }
+
+  var twin = founded(seed), twin_waits: Waits = Map()
+  play(edit twin, edit twin_waits, moves)
+  expect names_in(twin) == named
+}
+
 // What a person does in one era: `when` is how far into it they tap a market and paint a stroke.
 data Visit { when: u8, tap: (u8, u8), brush: Brush, from: (u8, u8), to: (u8, u8) }
 
@@ -218,7 +243,7 @@ test "on any land, a town stays sound to the end, though it's meddled with in ev
   visits: [Visit; 5],
 ) {
   set_time_limit(30m)
-  var world = founded(seed), waits: Waits = Map()
+  var world = founded(seed), waits: Waits = Map(), named: Names = Map()
   for k, age in Era.all {
     visit = visits[k]
     years = age.years() * Int(visit.when) / 255
@@ -226,6 +251,7 @@ test "on any land, a town stays sound to the end, though it's meddled with in ev
     world.paint(visit.brush, scattered(visit.from), scattered(visit.to))
     _ = world.found_market(scattered(visit.tap)) catch _ {}
     watch_years(edit world, edit waits, age.years() - years)
+    watch_names(world, edit named)
   }
 
   expect world.month == 800 * 12
