@@ -21,6 +21,21 @@ green stars of avenues, a blue grid and pink crescents.
 
 Drag to move the map, scroll or pinch to zoom, and press `?` for the keys.
 
+## Names
+
+- In one town, no two streets, bridges, churches, markets or inns share a name. Householders may
+  share a surname and a trade.
+- A street is the stretches of one road that were built in one era. They share a name, on both sides
+  of a bridge too. Each bridge, which is one stretch over water, has its own.
+- A place is named on the day that it's built, and keeps that name for good. Its card, the addresses
+  on other cards and the chronicle all agree. The same seed and steps give the same names.
+- The first market's name comes from the seed alone, and is the town's.
+- Streets and bridges are named in their era's words, as in Goose Lane. When those run short they're
+  named for a family, and then for a person, as in Talbot Lane and Maud Talbot Lane. A church then
+  takes a second saint, a market a family's name, and an inn a longer sign.
+- No name tells of a place's size, shape, age, direction or neighbors, so none misleads about the
+  map. None has a digit or a serial letter, or is over 32 characters, not counting ", an inn".
+
 ## The rules, and what's proved
 
 Planning is done in floats and isn't proved, but it can only propose things to a `Town`
@@ -125,11 +140,11 @@ It's all in site/src.
 
 | Folder | What it does |
 |-|-|
-| rules | The town, its treasury and exact geometry, with their proofs |
+| rules | The town, its treasury, its register of names and exact geometry, with their proofs |
 | land | Heights and water |
 | plan | Surveys routes, finds blocks and cuts lots |
 | grow | Runs the town month by month. Start with world.stet |
-| story | Names, the chronicle and the rumors |
+| story | Makes up names, the chronicle and the rumors |
 | draw | The shaders. Start with painter.stet |
 | page | The camera, the tools and the panels |
 

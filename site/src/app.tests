@@ -8,7 +8,6 @@ import ./helpers {
 import ./draw/traffic
 import ./rules/era { Era }
 import ./rules/geometry { Point }
-import ./story/names
 
 with test_tabs
 
@@ -138,9 +137,8 @@ test "the ledger and the chronicle are those of the year that's shown" {
   expect_accounts(tab, 31)
 
   tab.type("Year", "1200")
-  name = names.of_market(1, 0)
-  expect tab.texts(css("h1")) == ["{name} 1200"]
-  expect tab.texts(css(".chronicle li")) == ["1200 A market is chartered at {name}."]
+  expect tab.texts(css("h1")) == ["Penham 1200"]
+  expect tab.texts(css(".chronicle li")) == ["1200 A market is chartered at Penham."]
 }
 
 test "the ledger counts the wall only as far as it had been built" {
@@ -182,21 +180,21 @@ test "the wall and the bridges are drawn" {
 
 test "a tap on a house or a street tells its past, but not before it was built" {
   set_time_limit(10m)
-  (tab, town) = (open_map(), town_after(30).town)
+  (tab, twin) = (open_map(), town_after(30))
   found_market(tab)
   tab.type("Year", "1230")
   wait(3s)
 
-  lot = town.lots[20]
-  street = town.streets[lot.street]
+  lot = twin.town.lots[20]
+  street = twin.town.streets[lot.street]
   tap(tab, street.line.middle())
-  expect tab.texts(css(".place h2")) == [names.of_street(1, street)]
+  expect tab.texts(css(".place h2")) == [twin.street_name(lot.street)]
   expect tab.has_text(
     css(".place"),
     "built in {1200 + street.built / 12}, for {street.price} crowns.",
   )
   tap(tab, lot.behind_door(4))
-  expect tab.texts(css(".address")) == [names.of_street(1, street)]
+  expect tab.texts(css(".address")) == [twin.street_name(lot.street)]
   expect tab.is_visible("Laid out in {1200 + lot.built / 12}. It pays {lot.tax} crowns a year.")
 
   tab.type("Year", "1201")
@@ -277,7 +275,7 @@ test "the keys found a town and save its picture" {
   tab.press("s")
   expect test_tabs.becomes_true(5s, () => tab.downloads().size == 1)
   picture = tab.downloads()[0]
-  expect picture.name == "{names.of_market(1, 0)} 1200.png" and picture.body.size > 200_000
+  expect picture.name == "Penham 1200.png" and picture.body.size > 200_000
 }
 
 test "on a phone, the panels fit and leave the middle of the map clear" {

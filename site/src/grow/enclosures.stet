@@ -48,6 +48,7 @@ fn World.divide_old_commons(edit self) {
 fn World.divide(edit self, closed: Block) {
   reserved =
     (@town.walls + @wall_plan).map(wall => wall.footing) + @markets.map(square => square.outline)
+  first_new = @town.lots.size
   churches = @town.lots.count(lot => lot.is_church)
   if churches * parish_size <= @town.lots.size {
     plots.found_church(edit @town, @country, closed, @month, reserved)
@@ -55,4 +56,7 @@ fn World.divide(edit self, closed: Block) {
 
   plots.divide(edit @town, @country, closed, @month, edit @rng, reserved: reserved)
   proof ledger.building_keeps_the_books(old @town, @town, @past_treasuries, @month)
+  for k in first_new..@town.lots.size {
+    if Subject.of_lot(@town.lots[k], k) is some(subject) { @give_name(subject) }
+  }
 }

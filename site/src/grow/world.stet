@@ -9,6 +9,7 @@ import ../rules/era { Era, Month }
 import ../rules/geometry { Point, Segment }
 import ../rules/ledger
 import ../rules/polygon { are_apart }
+import ../rules/register { Register, Subject }
 import ../rules/town { Town, extends }
 import ../rules/treasury { Crowns, Treasury }
 import ../rules/wall { Wall }
@@ -20,6 +21,7 @@ part crews
 part enclosures
 part hiring
 part masons
+part naming
 part squares
 
 pub const founding_purse = 25_000
@@ -33,6 +35,7 @@ pub type World {
   pub readonly month: Month = 0,
   pub readonly markets: List<Market> = [],
   pub readonly crews: List<Crew> = [],
+  register: Register = Register(),
   frontier: Frontier = Frontier(),
   commons: List<Common> = [],
   past_treasuries: List<Treasury> = [],
@@ -140,6 +143,7 @@ pub fn World.found_market(edit self, center: Vec2) {
   if @town.lots.any(lot => not are_apart(lot.outline, square.outline)) { fail Refusal.crowded }
   route = square.peg_out(@country)
   @rng = rng
+  @give_name(:market(@markets.size))
   @markets.push(square)
   @hire(
     Bud { at: square.outline.corners[0], heading: 0, market: @markets.size - 1, road: @new_road() },

@@ -1,13 +1,12 @@
 // The map's title, with the town's accounts and chronicle as they stood in the year that's shown.
 import ../rules/era { Era }
 import ../story/chronicle
-import ../story/names
 import ./session
 
 pub view Cartouche() {
   <section class="panel cartouche">
     if session.is_founded {
-      <h1>{names.of_market(session.world.seed, 0)} " " <span>"{session.year}"</span></h1>
+      <h1>{session.world.name_of(:market(0))} " " <span>"{session.year}"</span></h1>
       <p class="subtitle">
         "{Era.at(session.month).title} · {session.lot_count.with_noun("lot", "lots")}"
       </p>

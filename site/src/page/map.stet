@@ -53,7 +53,7 @@ pub action save_picture() {
   skip if running
 
   canvas = @screen else return
-  name = "{names.of_market(session.world.seed, 0)} {session.year}.png"
+  name = "{names.of_town(session.world.seed)} {session.year}.png"
   match await canvas.blob("image/png") {
     some(picture) => Files.download(File([picture], name))
     none => toasts.show("The picture couldn't be saved.", kind: :error)

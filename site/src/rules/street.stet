@@ -8,7 +8,7 @@ import ./treasury { Crowns }
 pub const clearance = 120
 
 // One straight stretch, some twenty meters long. The stretches of a longer way share a `road`,
-// which is the number that gives them their name. `roadway` is the ground between the curbs.
+// and those of one era share a name. `roadway` is the ground between the curbs.
 pub type Street {
   pub readonly line: Segment,
   pub readonly half_width: HalfWidth,

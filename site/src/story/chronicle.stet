@@ -1,7 +1,6 @@
 // The town's past in words. It's read off the map, so it can't tell of anything that isn't there.
 import ../grow/world { World }
 import ../rules/era { Era, Month }
-import ./names
 
 pub data Entry { month: Month, text: Text }
 
@@ -34,25 +33,32 @@ pub fn of(world: World) -> List<Entry> {
 fn markets(world: World) -> List<Entry> {
   List.filled_by(world.markets.size, k => Entry {
     month: world.markets[k].founded,
-    text: "A market is chartered at {names.of_market(world.seed, k)}.",
+    text: "A market is chartered at {world.name_of(:market(k))}.",
   })
 }
 
 fn eras(world: World) -> List<Entry> {
   Era.all.filter_map(age => {
-    first = try world.town.streets.first_where(
+    first = try world.town.streets.find_where(
       street => era.year_of(street.built) >= age.first_year and not street.is_bridge
     )
-    if Era.at(first.built) != age { return none }
-    Entry { month: first.built, text: "{names.of_street(world.seed, first)} {debut(age)}." }
+    month = world.town.streets[first].built
+    if Era.at(month) != age { return none }
+    Entry { month, text: "{world.street_name(first)} {debut(age)}." }
   })
 }
 
 fn bridges(world: World) -> List<Entry> {
-  world.town.streets.filter(street => street.is_bridge).map(bridge => Entry {
-    month: bridge.built,
-    text: "{names.of_street(world.seed, bridge)} opens, for {bridge.price.with_commas()} crowns.",
-  })
+  var entries = List<Entry>()
+  for k, street in world.town.streets {
+    if not street.is_bridge { continue }
+    entries.push(Entry {
+      month: street.built,
+      text: "{world.street_name(k)} opens, for {street.price.with_commas()} crowns.",
+    })
+  }
+
+  entries
 }
 
 fn wall(world: World) -> List<Entry> {
@@ -64,10 +70,9 @@ fn churches(world: World) -> List<Entry> {
   var entries = List<Entry>()
   for k, lot in world.town.lots {
     if not lot.is_church { continue }
-    street = names.of_street(world.seed, world.town.streets[lot.street])
     entries.push(Entry {
       month: lot.built,
-      text: "{names.of_church(world.seed, k)} is founded on {street}.",
+      text: "{world.name_of(:church(k))} is founded on {world.street_name(lot.street)}.",
     })
   }
 

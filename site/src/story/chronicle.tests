@@ -5,7 +5,7 @@ import ./helpers as towns { finished }
 test "the chronicle tells of the founding, each era, each bridge and each milestone, in order" {
   world = town_after(260)
   entries = of(world)
-  expect entries[0] == Entry { month: 0, text: "A market is chartered at {names.of_market(1, 0)}." }
+  expect entries[0] == Entry { month: 0, text: "A market is chartered at Penham." }
   expect entries.map(entry => entry.month) == entries.map(entry => entry.month).sorted()
   expect entries.count(entry => entry.text.contains("Bridge"))
     == world.town.streets.count(street => street.is_bridge)

@@ -77,7 +77,7 @@ pub fn Place.article(self, world: World) -> Article {
 fn about_street(world: World, index: Size) -> Article {
   street = world.town.streets[index]
   Article {
-    title: names.of_street(world.seed, street),
+    title: world.street_name(index),
     address: Era.at(street.built).title,
     facts: "These {street.line.span().length().to_fixed(0)} meters were built in {year_of(street.built)}, for {street.price.with_commas()} crowns.",
   }
@@ -85,15 +85,19 @@ fn about_street(world: World, index: Size) -> Article {
 
 fn about_lot(world: World, index: Size) -> Article {
   lot = world.town.lots[index]
-  address = names.of_street(world.seed, world.town.streets[lot.street])
+  address = world.street_name(lot.street)
   if lot.is_church {
     facts = "Founded in {year_of(lot.built)}. It pays no tax."
-    return Article { title: names.of_church(world.seed, index), address, facts }
+    return Article { title: world.name_of(:church(index)), address, facts }
   }
 
   var rng = random.stream(world.seed, index)
   Article {
-    title: if lot.is_inn(index) { inn(edit rng) } else { occupant(Era.at(lot.built), edit rng) },
+    title: if lot.is_inn(index) {
+      "{world.name_of(:inn(index))}, an inn"
+    } else {
+      occupant(Era.at(lot.built), edit rng)
+    },
     address,
     facts: "Laid out in {year_of(lot.built)}. It pays {lot.tax.with_noun("crown", "crowns")} a year.",
     rumor: rng.choice(rumors),
@@ -102,9 +106,4 @@ fn about_lot(world: World, index: Size) -> Article {
 
 fn occupant(age: Era, edit rng: Rng) -> Text {
   "{names.surname(edit rng)} the {names.pick(trades(age), edit rng)}"
-}
-
-fn inn(edit rng: Rng) -> Text {
-  mood = names.pick("Blue Dancing Drowned Golden Green Jolly Sleeping", edit rng)
-  "The {mood} {names.pick("Badger Bishop Boar Heron Lantern Mermaid Wyvern", edit rng)}, an inn"
 }
