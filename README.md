@@ -77,8 +77,16 @@ These are proved of every `World` (site/src/grow/world.stet), whatever is painte
   stays so until it's built, unless the ground, a street or a lot rules out its next stretch at any
   price. In a month when one of its stretches is built, that the rest stays pegged out is proved of
   its crew's turn, and only tested of what else happens that month.
+- **Every street, bridge, church, market and inn has a name, and no two share one.** Two stretches
+  have the same name just when they're of one road and one era, and neither is a bridge.
+- **A name, once given, never changes.** Razing starts a new World. The proofs about names stop at
+  `name_of` and `street_name`, which the page calls.
 
-The proofs are about steps that finish. Only the Town's checks are also proved never to panic.
+That a name has no digit and is at most 32 characters is checked on every call of `Name.of`, and the
+register (site/src/rules/register.stet) holds nothing else.
+
+The proofs are about steps that finish. Only the Town's checks and `street_name` are also proved
+never to panic.
 
 ## What's only tested
 
@@ -96,6 +104,12 @@ The proofs are about steps that finish. Only the Town's checks are also proved n
 - That lots stay dry and no street's height changes, whatever is painted, and that leveled ground
   knows how far it is from water.
 - That no wall starts or ends in water, and that the chronicle's counts of households are right.
+- That names don't run out, in a town with more places than the map could hold, and that an era's
+  first streets are named in its words. How real they sound was only judged by reading them.
+- That the cards, the addresses and the chronicle agree on each name, and that turning the years and
+  Undo change none.
+- That the same steps give the same names, what a seed's first market is called, and how many inns
+  there are.
 - That starting over can be undone, and that the browser asks before work is left.
 - The picture and the panels, including that the ledger on show is that of the year on show. The
   tests in site/src/app.tests run the shaders on a software GPU, and look for the land, woods,

@@ -112,8 +112,8 @@ fn World.build_next_stretch(edit self, take crew: Crew) {
     :too_dear => @crews.push(Crew { ..crew, due: @month + 12 - @month % 12 })
     :in_the_way => @add_bud(Bud { ..crew.bud, at: line.from })
     :built => {
-      newest = @town.streets.size - 1
-      @give_name(Subject.of_stretch(@town.streets[newest], newest))
+      name_stretch(edit @register, @town, @town.streets.size - 1, @seed)
+      proof stay_named(old @town, @town, @markets.size, old @register, @register)
       for closed in block.just_closed(@town) { @enclose(closed, crew.bud.market) }
       (crew.done, crew.due) = (crew.done + 1, @month + months_per_stretch)
       if crew.unbuilt().is_empty() { @branch_out(crew.bud, line) } else { @crews.push(crew) }

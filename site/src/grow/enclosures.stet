@@ -56,7 +56,6 @@ fn World.divide(edit self, closed: Block) {
 
   plots.divide(edit @town, @country, closed, @month, edit @rng, reserved: reserved)
   proof ledger.building_keeps_the_books(old @town, @town, @past_treasuries, @month)
-  for k in first_new..@town.lots.size {
-    if Subject.of_lot(@town.lots[k], k) is some(subject) { @give_name(subject) }
-  }
+  name_lots_from(edit @register, @town, first_new, @seed)
+  proof stay_named(old @town, @town, @markets.size, old @register, @register)
 }

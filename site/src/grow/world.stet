@@ -8,8 +8,9 @@ import ../plane { distance_to_segment, heading_of }
 import ../rules/era { Era, Month }
 import ../rules/geometry { Point, Segment }
 import ../rules/ledger
+import ../rules/lot { Lot }
 import ../rules/polygon { are_apart }
-import ../rules/register { Register, Subject }
+import ../rules/register { Register, Subject, keeps_names }
 import ../rules/town { Town, extends }
 import ../rules/treasury { Crowns, Treasury }
 import ../rules/wall { Wall }
@@ -64,6 +65,9 @@ pub type World {
       and every k in (old @peggings).size..@peggings.size { @peggings[k].1 == @month }
   }
   claim every method { extends(old @town, @town) }
+  // Every street, bridge, church, inn and market has a name, and keeps it.
+  claim is_all_named(@town, @markets.size, @register)
+  claim every method { keeps_names(old @register, @register) }
   // Only these change the land or the date, or take a crew off the list.
   claim every method except [paint, pass_month, turn_calendar, give_up_routes_overdue_in, work] {
     identical(@country, old @country) and @month == old @month and starts_with(@crews, old @crews)
@@ -143,7 +147,7 @@ pub fn World.found_market(edit self, center: Vec2) {
   if @town.lots.any(lot => not are_apart(lot.outline, square.outline)) { fail Refusal.crowded }
   route = square.peg_out(@country)
   @rng = rng
-  @give_name(:market(@markets.size))
+  names.give(edit @register, :market(@markets.size), Era.at(@month), @seed)
   @markets.push(square)
   @hire(
     Bud { at: square.outline.corners[0], heading: 0, market: @markets.size - 1, road: @new_road() },
