@@ -1,4 +1,4 @@
-import shading { vec2 }
+import shading { Vec2, vec2 }
 import test_tabs { BrowserTab, css, open_tab, role, wait }
 import ./helpers {
   color_at, drag, draw_frame, found_market, is_leaf, is_paving, is_red_roof, is_water, open_map,
@@ -8,6 +8,7 @@ import ./helpers {
 import ./draw/traffic
 import ./rules/era { Era }
 import ./rules/geometry { Point }
+import ./story/helpers as towns
 
 with test_tabs
 
@@ -485,4 +486,69 @@ test "someone who steers by the keys can see where the tool will land" {
   expect tab.is_visible(css(".sight"))
   sight = tab.bounding_box(css(".sight"))
   expect (sight.x + sight.width / 2, sight.y + sight.height / 2) == (512, 320)
+}
+
+// ## Names
+
+// The whole map is in view, at 1.6 meters to a pixel.
+fn open_penden() -> BrowserTab {
+  tab = test_tabs.open_blank_tab()
+  tab.add_gpu()
+  tab.resize(1280, 800)
+  tab.set_frame_rate(4)
+  tab.visit("/?seed=7")
+  tab.set_gpu_drawing(false)
+  wait(500ms)
+  tap_in_penden(tab, towns.usual_site)
+  tab.click("Follow")
+  tab
+}
+
+fn tap_in_penden(tab: BrowserTab, place: Vec2) { tap(tab, place * 1.25) }
+
+// The title and the address on the card of what's there.
+fn read_card(tab: BrowserTab, place: Vec2) -> List<Text> {
+  tap_in_penden(tab, place)
+  tab.texts(css(".place h2")) + tab.texts(css(".address"))
+}
+
+test "a church, its street and the chronicle agree, in every year and after an undo" {
+  set_time_limit(10m)
+  (tab, town) = (open_penden(), towns.finished(7).town)
+  church = town.lots.first_where(lot => lot.is_church and lot.built / 12 == 217)
+    else panic("no church was founded in 1417")
+  places = [church.behind_door(10), town.streets[church.street].line.middle()]
+  tab.type("Year", "1450")
+  wait(17s)
+  (cards, entries) = (places.map(at => read_card(tab, at)), tab.texts(css(".chronicle li")))
+  expect cards[0][1] == cards[1][0]
+  founding = "1417 {cards[0][0]} is founded on {cards[1][0]}."
+  expect entries.has(founding)
+
+  tab.type("Year", "2000")
+  wait(36s)
+  expect tab.texts(css("h1")) == ["Penden 2000"]
+  expect places.map(at => read_card(tab, at)) == cards
+  all_entries = tab.texts(css(".chronicle li"))
+  expect all_entries.has(founding)
+
+  tab.click("Raze the town")
+  tab.click("Undo")
+  tab.click("Look")
+  wait(500ms)
+  expect places.map(at => read_card(tab, at)) == cards
+  expect tab.texts(css(".chronicle li")) == all_entries
+
+  tab.type("Year", "1450")
+  expect places.map(at => read_card(tab, at)) == cards
+  expect tab.texts(css(".chronicle li")) == entries
+}
+
+test "a picture of bare land is saved under the name that its town would have" {
+  set_time_limit(10m)
+  tab = open_map()
+  draw_frame(tab)
+  tab.click("Save a picture")
+  expect test_tabs.becomes_true(5s, () => tab.downloads().size == 1)
+  expect tab.downloads()[0].name == "Penham 1200.png"
 }
