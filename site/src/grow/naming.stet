@@ -27,7 +27,6 @@ fn name_lots_from(edit roll: Register, town: Town, first: Size, seed: Int) {
   claim every k in first..town.lots.size { is_named_if_need_be(town.lots[k], k, roll) }
 
   for position in first..town.lots.size {
-    invariant keeps_names(old roll, roll)
     invariant every k in first..position { is_named_if_need_be(town.lots[k], k, roll) }
 
     lot = town.lots[position]
