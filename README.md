@@ -33,8 +33,9 @@ Drag to move the map, scroll or pinch to zoom, and press `?` for the keys.
 - Streets and bridges are named in their era's words, as in Goose Lane. When those run short they're
   named for a family, and then for a person, as in Talbot Lane and Maud Talbot Lane. A church then
   takes a second saint, a market a family's name, and an inn a longer sign.
-- No name tells of a place's size, shape, age, direction or neighbors, so none misleads about the
-  map. None has a digit or a serial letter, or is over 32 characters, not counting ", an inn".
+- Nothing such as Little, Old, North or "by the Wall" is added to tell two places apart, since the
+  map might show it to be false. No name has a digit or a serial letter, or is over 32 characters,
+  not counting ", an inn".
 
 ## The rules, and what's proved
 

@@ -1,5 +1,5 @@
-// Makes up names from the world's seed. It knows nothing of the map, so no word here may tell of a
-// place's size, shape, age, direction or neighbors, which might be false.
+// Makes up names from the world's seed. It knows nothing of the map, so it has no words such as
+// Little, Old or North, which might be false.
 import random { Rng }
 import ../rules/era { Era }
 import ../rules/register { Name, Register, Subject, keeps_names }
