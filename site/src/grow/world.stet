@@ -149,6 +149,8 @@ pub fn World.found_market(edit self, center: Vec2) {
   @rng = rng
   names.give(edit @register, :market(@markets.size), Era.at(@month), @seed)
   @markets.push(square)
+  proof stay_named(@town, @town, old @markets.size, old @register, @register)
+  prove is_all_named(@town, @markets.size, @register)
   @hire(
     Bud { at: square.outline.corners[0], heading: 0, market: @markets.size - 1, road: @new_road() },
     route,
