@@ -16,10 +16,41 @@ green stars of avenues, a blue grid and pink crescents.
 - **Turn the years** forward or back, to see the map, the ledger and the chronicle of any year.
 - **Tap a house** for its date, its tax, who lives there and a rumor, or a street for its price.
 - **Raze** the town or take **new land.** For ten seconds you can undo that, whatever else you do.
-- **Save a picture** of the view. Nothing else is kept after a reload, but `?seed=7` always gives
-  the same land.
+- **Come back** to any town in **My towns,** since the browser keeps them all.
+- **Save the town** as a file for a friend, or **open a town** that you've been given.
+- **Save a picture** of the view. A fresh visit to `?seed=7` always gives the same bare land.
 
 Drag to move the map, scroll or pinch to zoom, and press `?` for the keys.
+
+## Keeping towns
+
+Two rules always hold:
+
+- **A town that's reopened, from the browser or a file, is exactly the town that was kept,** and has
+  the same future.
+- **Only Delete or Raze removes a kept town.**
+
+The rest are these:
+
+- Any map that has been painted or founded is kept in the browser within two seconds of each change,
+  and while the years run. A reload brings back that tab's town, and a plain visit the one that was
+  last on the table. Choosing another, New land and a `?seed=` link leave it in My towns.
+- A town comes back paused, at the year that was on show, and remembers the latest that it reached.
+  Meanwhile the page says that it's opening, and you can cancel that.
+- My towns (the `t` key) gives each town's name, its latest year and its lots then, with the one last
+  on the table first. Painted land with no market is "Unsettled land".
+- Delete and Raze can be undone for ten seconds, and if the page is closed sooner, the town is still
+  kept. Deleting the town on the table leaves its seed's bare land. Raze leaves its paint, as
+  Unsettled land.
+- If two tabs both paint or found in one town, both versions are kept, as separate entries. Only
+  turning the years makes no new entry, and never loses what the other tab did.
+- Save the town downloads a file such as `Penden 1670.town`. Opening one always adds a new entry.
+- A file or a kept town is refused if it's damaged, isn't a town, is from a version that grows towns
+  differently, or can't be brought back exactly. Nothing changes, and a kept one stays in the list
+  until it's deleted. No file hangs the page, or opens as a town that breaks a rule here.
+- If storage is full or forbidden, the page says that the town isn't being kept. It drops no other
+  town, and Save the town still works.
+- The browser asks before leaving only when something would be lost.
 
 ## Names
 
@@ -147,7 +178,6 @@ to 2000.
   the latest year that the town has reached.
 - Paint shows in every year, and can't be undone. While you look back, brushes and markets still
   keep clear of streets that aren't on show yet.
-- Nothing outlasts a reload, though the browser asks first.
 
 ## The code
 
