@@ -15,6 +15,7 @@ import ../rules/town { Town, extends }
 import ../rules/treasury { Crowns, Treasury }
 import ../rules/wall { Wall }
 import ./frontier { Bud, Frontier }
+import ./journal { Dab, Deed, Journal }
 import ./market { Market, Refusal }
 
 part brushes
@@ -36,13 +37,13 @@ pub type World {
   pub readonly month: Month = 0,
   pub readonly markets: List<Market> = [],
   pub readonly crews: List<Crew> = [],
+  pub readonly journal: Journal = Journal {},
   register: Register = Register(),
   frontier: Frontier = Frontier(),
   commons: List<Common> = [],
   past_treasuries: List<Treasury> = [],
   wall_plan: List<Wall> = [],
   road_count: Int = 0,
-  is_painted: Bool = false,
   rng: Rng,
   peggings: ProofOnly<List<(Route, Month)>> = proof_only([]),
 }
@@ -69,7 +70,7 @@ pub type World {
   claim is_all_named(@town, @markets.size, @register)
   claim every method { keeps_names(old @register, @register) }
   // Only these change the land or the date, or take a crew off the list.
-  claim every method except [paint, pass_month, turn_calendar, give_up_routes_overdue_in, work] {
+  claim every method except [paint, dab, pass_month, turn_calendar, give_up_routes_overdue_in, work] {
     identical(@country, old @country) and @month == old @month and starts_with(@crews, old @crews)
   }
   // A square is never given up for want of money.
@@ -96,10 +97,10 @@ pub fn World.new(seed: Int, country: Land) -> World {
   World { seed, country, rng: random.new(seed) }
 }
 
-pub fn World.razed(self) -> World { World { ..World(@seed, @country), is_painted: @is_painted } }
+pub fn World.razed(self) -> World { World { ..World(@seed, @country), journal: @journal.paint_alone() } }
 
 // Whether nobody has painted or founded anything, so that the seed alone would give it again.
-pub fn World.is_untouched(self) -> Bool { @markets.is_empty() and not @is_painted }
+pub fn World.is_untouched(self) -> Bool { @journal.size() == 0 }
 
 pub fn World.era(self) -> Era { Era.at(@month) }
 
@@ -147,6 +148,7 @@ pub fn World.found_market(edit self, center: Vec2) {
   if @town.lots.any(lot => not are_apart(lot.outline, square.outline)) { fail Refusal.crowded }
   route = square.peg_out(@country)
   @rng = rng
+  @journal.add(Deed { month: @month, act: :found(center) })
   names.give(edit @register, :market(@markets.size), Era.at(@month), @seed)
   @markets.push(square)
   proof stay_named(@town, @town, old @markets.size, old @register, @register)

@@ -1,0 +1,65 @@
+// What a person has done to a world, in order. With the seed, that's enough to grow it again.
+import shading { Vec2, vec2 }
+import ../rules/era { Month }
+import ./world { Brush }
+
+// One touch of a brush. `rise` is what it adds to a hill at the brush's full width, and `room` is
+// how far it is from the nearest street.
+pub data Dab { brush: Brush, at: Vec2, rise: F32, room: F32 }
+
+pub type Act = found(Vec2) | paint(Dab)
+
+pub data Deed { month: Month, act: Act }
+
+// Each deed is a byte that says what was done, and then the month and four F32s. Every move of a
+// brush adds one, so they're kept as they're saved, which makes even a long journal quick to save.
+pub data Journal { bytes: List<u8> = [] }
+
+const deed_size = 21
+
+// In meters. No pointer reaches this far, and sums of such lengths stay finite.
+const farthest: F32 = 1e9
+
+pub fn Journal.size(self) -> Size { @bytes.size / deed_size }
+
+pub fn Journal.starts_with(self, earlier: Journal) -> Bool { @bytes.starts_with(earlier.bytes) }
+
+pub fn Journal.add(edit self, deed: Deed) {
+  (kind, numbers) = match deed.act {
+    :found(at) => (0, [at.x, at.y, 0, 0])
+    :paint(dab) => (1 + Int(dab.brush), [dab.at.x, dab.at.y, dab.rise, dab.room])
+  }
+
+  @bytes.push(u8(kind))
+  @bytes.put_le32(u32(deed.month))
+  for number in numbers { @bytes.put_le32(number.bits()) }
+}
+
+// A journal may come from a file, so this gives none for what nobody could have done.
+pub fn Journal.get(self, position: Size) -> Deed? {
+  if position >= @size() { return none }
+
+  line = @bytes[position * deed_size..]
+  month = Int(try line.le32(1))
+  at = vec2(try length_at(line, 5), try length_at(line, 9))
+  (rise, room) = (try length_at(line, 13), try length_at(line, 17))
+  if line[0] == 0 { return Deed { month, act: :found(at) } }
+  if rise < 0 { return none }
+  Deed { month, act: :paint(Dab { brush: try Brush.all.get(line[0] - 1), at, rise, room }) }
+}
+
+fn length_at(line: [u8], offset: Size) -> F32? {
+  length = F32.from_bits(try line.le32(offset))
+  if length.abs() <= farthest { length } else { none }
+}
+
+// What's left when the town is razed. Each dab remembers its room, so the same land can be painted
+// again without growing the streets that narrowed the brush.
+pub fn Journal.paint_alone(self) -> Journal {
+  var paint = Journal {}
+  for position in 0..@size() {
+    if @get(position)?.act is some(:paint(dab)) { paint.add(Deed { month: 0, act: :paint(dab) }) }
+  }
+
+  paint
+}

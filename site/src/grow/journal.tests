@@ -1,0 +1,38 @@
+fn journal_of(deeds: [Deed]) -> Journal {
+  var journal = Journal {}
+  for deed in deeds { journal.add(deed) }
+  journal
+}
+
+fn dab_of(brush: Brush, x: F32 = 1024, rise: F32 = 9) -> Act {
+  :paint(Dab { brush, at: vec2(x, -555.2), rise, room: 61.7 })
+}
+
+test "deeds read back exactly, in order" {
+  deeds = [Deed { month: 0, act: :found(vec2(1024, 555.2)) }]
+    + Brush.all.map(brush => Deed { month: 9600, act: dab_of(brush) })
+  journal = journal_of(deeds)
+  expect journal.size() == 4 and journal.get(4) is none
+  for k, deed in deeds { expect journal.get(k) == deed }
+}
+
+test "what nobody could have done isn't read" {
+  act = each(
+    dab_of(:river, x: F32.nan()),
+    dab_of(:level, x: -1e30),
+    dab_of(:hill, rise: F32.infinity()),
+    dab_of(:hill, rise: -1),
+    Act.found(vec2(5, F32.nan())),
+  )
+  expect journal_of([Deed { month: 0, act }]).get(0) is none
+}
+
+test "razing keeps just the paint, as if it had come before the founding" {
+  journal = journal_of([
+    Deed { month: 0, act: dab_of(:river) },
+    Deed { month: 0, act: :found(vec2(9, 9)) },
+    Deed { month: 70, act: dab_of(:hill) },
+  ])
+  expect journal.paint_alone()
+    == journal_of([Deed { month: 0, act: dab_of(:river) }, Deed { month: 0, act: dab_of(:hill) }])
+}
