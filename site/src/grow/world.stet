@@ -9,7 +9,7 @@ import ../rules/era { Era, Month }
 import ../rules/geometry { Point, Segment }
 import ../rules/ledger
 import ../rules/lot { Lot }
-import ../rules/polygon { are_apart }
+import ../rules/polygon { Polygon, are_apart }
 import ../rules/register { Register, Subject, keeps_names }
 import ../rules/town { Town, extends }
 import ../rules/treasury { Crowns, Treasury }
@@ -24,6 +24,7 @@ part enclosures
 part hiring
 part masons
 part naming
+part regrowth
 part squares
 
 pub const founding_purse = 25_000
@@ -70,7 +71,16 @@ pub type World {
   claim is_all_named(@town, @markets.size, @register)
   claim every method { keeps_names(old @register, @register) }
   // Only these change the land or the date, or take a crew off the list.
-  claim every method except [paint, dab, pass_month, turn_calendar, give_up_routes_overdue_in, work] {
+  claim every method except [
+    paint,
+    dab,
+    dab_again,
+    reach,
+    pass_month,
+    turn_calendar,
+    give_up_routes_overdue_in,
+    work,
+  ] {
     identical(@country, old @country) and @month == old @month and starts_with(@crews, old @crews)
   }
   // A square is never given up for want of money.
@@ -97,7 +107,9 @@ pub fn World.new(seed: Int, country: Land) -> World {
   World { seed, country, rng: random.new(seed) }
 }
 
-pub fn World.razed(self) -> World { World { ..World(@seed, @country), journal: @journal.paint_alone() } }
+pub fn World.razed(self) -> World {
+  World { ..World(@seed, @country), journal: @journal.paint_alone() }
+}
 
 // Whether nobody has painted or founded anything, so that the seed alone would give it again.
 pub fn World.is_untouched(self) -> Bool { @journal.size() == 0 }

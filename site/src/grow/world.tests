@@ -505,3 +505,71 @@ test "a church that's founded while the masons are at work leaves no hole in the
   expect world.town.lots.any(lot => lot.is_church and lot.built >= 185 * 12)
   expect world.town.walls.size == planned
 }
+
+// ## Growing a world again
+
+// This compares every field, and not the fingerprint.
+fn expect_regrows(world: World) {
+  twin = World.regrown(world.seed, world.journal, world.month) else panic("it was refused")
+  expect (twin.seed, twin.month, twin.road_count) == (world.seed, world.month, world.road_count)
+  expect twin.country == world.country and twin.town == world.town
+  expect twin.markets == world.markets and twin.crews == world.crews
+  expect twin.register == world.register and twin.past_treasuries == world.past_treasuries
+  expect twin.frontier == world.frontier and twin.commons == world.commons
+  expect twin.wall_plan == world.wall_plan and twin.rng.stand_in() == world.rng.stand_in()
+  expect twin.fingerprint() == world.fingerprint()
+}
+
+test "whatever a person paints, founds or razes, the journal gives the same world again" (
+  seed: u16,
+  before: [Move; 5],
+  after: [Move; 5],
+) {
+  set_time_limit(10m)
+  var world = founded(seed), waits: Waits = Map()
+  play(edit world, edit waits, before)
+  expect_regrows(world)
+  (world, waits) = (world.razed(), Map())
+  expect_regrows(world)
+  play(edit world, edit waits, after)
+  expect_regrows(world)
+}
+
+test "a river that was narrowed by a town is as narrow when that town has been razed" {
+  var world = founded(1), bare = World(1, landscape.generate(1))
+  pass_years(edit world, 30)
+  world.paint(:river, vec2(700, 560), vec2(1300, 560))
+  bare.paint(:river, vec2(700, 560), vec2(1300, 560))
+  expect world.razed().country != bare.country
+  expect_regrows(world.razed())
+}
+
+test "a journal that nobody could have written is refused" {
+  site = vec2(1000, 512)
+  founding = Deed { month: 0, act: :found(site) }
+  flood = Dab { brush: :river, at: site, rise: 9, room: 2048 }
+  second = journal.Act.found(vec2(1000, 300))
+  (deeds, month): (List<Deed>, Month) = each(
+    ([], 12),
+    ([Deed { ..founding, month: 5 }], 12),
+    ([founding, founding], 12),
+    ([founding, Deed { month: 9, act: :paint(flood) }], 12),
+    ([founding, Deed { month: 4_000_000_000, act: second }], 12),
+    ([founding, Deed { month: 9, act: second }, Deed { month: 8, act: second }], 12),
+  )
+
+  var forged = Journal {}
+  for deed in deeds { forged.add(deed) }
+  expect World.regrown(1, forged, month) is none
+}
+
+test "the fingerprint notices a year's growth, a dab and a market" {
+  var world = founded(1), seen = Set.of([world.fingerprint()])
+  pass_years(edit world, 1)
+  seen.add(world.fingerprint())
+  world.paint(:hill, vec2(200, 200), vec2(200, 200))
+  seen.add(world.fingerprint())
+  world.found_market(vec2(1000, 300))
+  seen.add(world.fingerprint())
+  expect seen.size == 4
+}
