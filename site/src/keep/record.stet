@@ -54,6 +54,22 @@ pub fn Record.title(self) -> Text {
 
 pub fn Record.file_name(self) -> Text { "{@title()} {era.year_of(@shown)}.town" }
 
+// Whether everything that was painted or founded in the other is in this one too.
+pub fn Record.has_work_of(self, other: Record) -> Bool {
+  claim result == (@seed == other.seed and @journal.bytes.starts_with(other.journal.bytes))
+
+  @seed == other.seed and @journal.starts_with(other.journal)
+}
+
+// Whether the other is this town as it once was. Work that's dated before the other's latest month
+// would have changed its past.
+pub fn Record.continues(self, earlier: Record) -> Bool {
+  next_deed = @journal.get(earlier.journal.size())
+  @has_work_of(earlier)
+    and earlier.reached <= @reached
+    and (next_deed is none or next_deed is some(deed) and earlier.reached <= deed.month)
+}
+
 // This takes as long as the town's growth did.
 pub fn Record.reopen(self) -> World {
   claim if succeeds { Record.of(result, @shown) == self }
