@@ -62,6 +62,11 @@ main {
 .hint.brief { animation: fade 1s 7s forwards; }
 @keyframes fade { to { opacity: 0; } }
 
+.opening { grid-area: hint; display: flex; align-items: center; gap: 0.7rem; padding: 0.4rem 0.9rem; font-style: italic; }
+.opening p { margin: 0; }
+
+.trouble { margin: 0.4rem 0 0.1rem; padding: 0.3rem 0.5rem; color: var(--paper); background: #8a3b24; font-size: 0.85rem; line-height: 1.3; }
+
 .cartouche { grid-area: cartouche; width: 100%; max-height: 100%; padding: 0.6rem 0.9rem; overflow: auto; }
 .cartouche h1 { display: flex; justify-content: space-between; font-size: 1.35rem; font-variant: small-caps; }
 .cartouche h1 span { color: var(--primary-text); font-variant-numeric: lining-nums tabular-nums; }

@@ -5,6 +5,7 @@ import ./page/card { Card }
 import ./page/cartouche { Cartouche }
 import ./page/commands
 import ./page/map { TownMap }
+import ./page/opening
 import ./page/session
 import ./page/timeline { Timeline }
 import ./page/toolbar { Toolbar }
@@ -24,7 +25,13 @@ view Page() {
 }
 
 view Hint() {
-  if map.has_gpu == false {
+  if opening.open.running {
+    <div class="panel opening">
+      <span class="spinner"></span>
+      <p role="status">"Opening the town…"</p>
+      <button class="small" on.click={opening.open.stop()}>"Cancel"</button>
+    </div>
+  } else if map.has_gpu == false {
     <p class="hint" role="alert">"This page needs WebGPU."</p>
   } else if session.world.is_stranded() {
     <p class="hint" role="alert">

@@ -2,7 +2,7 @@ import shading { Vec2, vec2 }
 import test_tabs { BrowserTab, css, open_tab, role, wait }
 import ./helpers {
   color_at, drag, draw_frame, found_market, is_leaf, is_paving, is_red_roof, is_water, open_map,
-  site, tap, town_after,
+  open_penden, site, tap, tap_in_penden, town_after,
 }
 
 import ./draw/traffic
@@ -456,15 +456,6 @@ test "however a person starts over, each town can be had back while the notices 
   }
 }
 
-test "the browser asks before a reload would lose a town or painted land, and not otherwise" {
-  (keys, is_replaced) = (each("", "x", "rx", "hx", "ex"), each(false, true))
-  tab = open_tab("/?seed=1")
-  for key in keys.chars { tab.press("{key}") }
-  if is_replaced { tab.click("New land") }
-  tab.reload()
-  expect tab.browser_messages().has("Leave site?") == not keys.is_empty()
-}
-
 test "the link to this land opens without asking, since it loses nothing" {
   tab = open_founded()
   tab.press("?")
@@ -489,22 +480,6 @@ test "someone who steers by the keys can see where the tool will land" {
 }
 
 // ## Names
-
-// The whole map is in view, at 1.6 meters to a pixel.
-fn open_penden() -> BrowserTab {
-  tab = test_tabs.open_blank_tab()
-  tab.add_gpu()
-  tab.resize(1280, 800)
-  tab.set_frame_rate(4)
-  tab.visit("/?seed=7")
-  tab.set_gpu_drawing(false)
-  wait(500ms)
-  tap_in_penden(tab, towns.usual_site)
-  tab.click("Follow")
-  tab
-}
-
-fn tap_in_penden(tab: BrowserTab, place: Vec2) { tap(tab, place * 1.25) }
 
 // The title and the address on the card of what's there.
 fn read_card(tab: BrowserTab, place: Vec2) -> List<Text> {

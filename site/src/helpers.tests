@@ -4,6 +4,7 @@ import shading { Vec2, vec2 }
 import test_tabs { BrowserTab, TestColor, css, open_blank_tab, wait }
 import ./grow/world { World }
 import ./land/landscape
+import ./story/helpers as towns
 
 pub const site: Vec2 = vec2(1000, 512)
 
@@ -85,3 +86,44 @@ pub fn drag(tab: BrowserTab, from: Vec2, to: Vec2) {
 }
 
 pub fn is_crop(color: TestColor) -> Bool { color.r > 185 and color.g > 190 and color.b < 152 }
+
+// ## Penden
+
+// The whole map is in view, at 1.6 meters to a pixel.
+pub fn open_wide(address: Str, browser: Str = "tab") -> BrowserTab {
+  tab = open_blank_tab(browser: browser)
+  tab.add_gpu()
+  tab.resize(1280, 800)
+  tab.set_frame_rate(4)
+  tab.visit(address)
+  tab.set_gpu_drawing(false)
+  wait(500ms)
+  tab
+}
+
+pub fn open_penden() -> BrowserTab {
+  tab = open_wide("/?seed=7")
+  tap_in_penden(tab, towns.usual_site)
+  tab.click("Follow")
+  tab
+}
+
+pub fn tap_in_penden(tab: BrowserTab, place: Vec2) { tap(tab, place * 1.25) }
+
+// The page grows 16 years to a second here.
+pub fn run_to(tab: BrowserTab, year: Int) {
+  tab.type("Year", "{year}")
+  expect test_tabs.becomes_true(60s, () => tab.texts(css("h1 span")) == ["{year}"])
+}
+
+pub fn reload(tab: BrowserTab) {
+  tab.reload()
+  tab.set_gpu_drawing(false)
+  wait(500ms)
+}
+
+// The title, the count of lots and the treasury, as in "Penden 1600, 2,175 lots, 5,834 crowns".
+pub fn on_table(tab: BrowserTab) -> Text {
+  (_, some(lots)) = tab.texts(css(".subtitle"))[0].cut_text(" · ") else return "no town"
+  "{tab.texts(css("h1"))[0]}, {lots}, {tab.texts(css(".ledger dd"))[3]} crowns"
+}

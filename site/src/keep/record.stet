@@ -32,6 +32,7 @@ pub table Refusal | reason: Str {
   damaged         | "That town is damaged, so it can't be opened."
   other_version   | "That town is from a version of this page that grows towns differently."
   inexact         | "That town can't be brought back exactly, so it wasn't opened."
+  missing         | "That town isn't kept in this browser."
   unreadable      | "That town couldn't be read."
 }
 

@@ -1,5 +1,4 @@
 import shading { vec2 }
-import ../grow/world { World }
 import ../story/helpers as towns { run_to }
 
 type Move = wait | found | paint

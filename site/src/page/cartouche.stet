@@ -2,6 +2,7 @@
 import ../rules/era { Era }
 import ../story/chronicle
 import ./session
+import ./shelf
 
 pub view Cartouche() {
   <section class="panel cartouche">
@@ -18,6 +19,7 @@ pub view Cartouche() {
         "Paint rivers and hills if you like. Then tap a market onto the land, and watch eight centuries go by."
       </p>
     }
+    if shelf.trouble is some(trouble) { <p class="trouble" role="alert">{trouble.notice}</p> }
   </section>
 }
 

@@ -1,12 +1,18 @@
 // The world that's on the table, and what a person can do to it.
+import page
 import router
 import shading { Vec2 }
 import widgets/toasts
 import ../grow/world { Brush, World }
+import ../keep/record { Record }
 import ../land/landscape
 import ../rules/era { Month, last_month }
 import ../story/gazetteer { Place }
+import ./lens
+import ./opening
 import ./playhead { Playhead, Speed }
+import ./shelf
+import ./tools
 
 pub var world = if router.query("seed")?.to_int() is some(seed) {
   world_from(seed)
@@ -43,7 +49,7 @@ pub fn any_world() -> World { world_from(Random.below(100_000)) }
 // ## Time
 
 pub fn pass_time(seconds: F64) {
-  if not @is_founded { return }
+  if not @is_founded or opening.open.running { return }
 
   @time.advance(seconds)
   for _ in 0..@time.months_to_grow(@world.month) { @world.pass_month() }
@@ -76,13 +82,47 @@ pub fn found_market(at: Vec2) -> Bool {
 
 pub fn paint(brush: Brush, from: Vec2, to: Vec2) { @world.paint(brush, from, to) }
 
+// ## Keeping
+
+live progress = (@edition, @world.journal.size(), @world.month, @month)
+var progress_kept = (0, 0, 0, 0)
+
+pub fn keep() {
+  if @progress == @progress_kept { return }
+
+  @progress_kept = @progress
+  if not @world.is_untouched() { shelf.offer(Record.of(@world, @month)) }
+}
+
+task keep_up {
+  loop {
+    await until @progress != @progress_kept
+    keep()
+    await sleep(500ms)
+  }
+}
+
+task guard_work {
+  run while shelf.has_unkept or @world.journal.size() > shelf.deeds_offered
+
+  await router.ask_before_leaving("Leave, and lose what hasn't been kept?")
+}
+
+// Puts a town that has been opened on the table. `kept` is what its entry holds, if it has one.
+pub fn put_back(take opened: World, shown: Month, id: Text, kept: Record?) {
+  paused = Playhead { wanted: F64(shown), is_playing: false }
+  _ = swap_in(Scene { world: opened, time: paused, id }, kept: kept)
+  tools.pick(if @is_founded { :look } else { :market })
+  lens.set_mode(:whole_map)
+}
+
 // ## Starting over
 
-// A world, and where its story had got to.
-data Scene { world: World, time: Playhead = Playhead {} }
+// A world, where its story had got to, and the id of its entry.
+data Scene { world: World, time: Playhead = Playhead {}, id: Text }
 
 pub fn start_over(take fresh: World, notice: Text) {
-  before = swap_in(Scene { world: fresh })
+  before = swap_in(Scene { world: fresh, id: page.uuid() })
   if before.world.is_untouched() {
     offer_land_back(before, notice)
   } else {
@@ -96,17 +136,15 @@ fn bring_back(take earlier: Scene) {
 }
 
 // Returns the scene that was on the table.
-fn swap_in(take other: Scene) -> Scene {
-  before = Scene { world: @world, time: @time }
+fn swap_in(take other: Scene, kept: Record? = none) -> Scene {
+  opening.open.stop()
+  keep()
+  before = Scene { world: @world, time: @time, id: shelf.id }
+  shelf.begin(other.id, other.world.seed, kept)
   (@world, @time, @tapped_place) = (other.world, other.time, none)
   @edition += 1
+  keep()
   before
-}
-
-task guard_work {
-  run while not @world.is_untouched() or offer_work_back.running
-
-  await router.ask_before_leaving("Leave, and lose this map?")
 }
 
 // Each offer of a person's work runs its course, whatever they do meanwhile.

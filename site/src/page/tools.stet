@@ -3,6 +3,7 @@ import shading { Vec2, vec2 }
 import extra/gestures
 import ../grow/world { Brush }
 import ./lens
+import ./opening
 import ./session
 
 pub table Tool | label: Str | brush: Brush? | hint: Str {
@@ -28,7 +29,7 @@ pub fn pick(tool: Tool) { @in_hand = tool }
 
 pub fn press(event: PointerEvent) {
   @pointers.press(event)
-  @is_using_tool = event.button == 0 and @pointers.count() == 1
+  @is_using_tool = event.button == 0 and @pointers.count() == 1 and not opening.open.running
 }
 
 pub fn move(event: PointerEvent) {
@@ -47,6 +48,7 @@ pub fn move(event: PointerEvent) {
 
 pub fn lift(event: PointerEvent) {
   if @pointers.lift(event) and @is_using_tool { use_at(place_at(event.x, event.y)) }
+  session.keep()
 }
 
 pub fn cancel(event: PointerEvent) { @pointers.cancel(event) }
@@ -54,6 +56,8 @@ pub fn cancel(event: PointerEvent) { @pointers.cancel(event) }
 pub fn leave() { @hover = none }
 
 pub fn use_at(place: Vec2) {
+  if opening.open.running { return }
+
   if @in_hand.brush is some(brush) {
     session.paint(brush, place, place)
   } else if @in_hand == :look {
@@ -62,6 +66,8 @@ pub fn use_at(place: Vec2) {
     @in_hand = :look
     lens.set_mode(:following)
   }
+
+  session.keep()
 }
 
 fn pixel_at(x: F64, y: F64) -> Vec2 { vec2(F32(x), F32(y)) }

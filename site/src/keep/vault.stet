@@ -1,0 +1,66 @@
+// The browser's storage, where each entry is a file like the one that "Save the town" downloads.
+import browser
+import ./record { Record }
+import ./versions
+
+pub const folder = "town/"
+
+// `failed` says nothing about the entry, only that the browser wouldn't tell.
+pub type Found = town(Record) | damaged | missing | failed
+
+pub type Receipt = stored(Record) | needs_new_entry | deleted | failed
+
+// Every tab shares the storage, so they take turns from reading an entry to writing it. A browser
+// that refuses the lock will most likely refuse the storage too, but the work finds that out.
+pub fn take_turn(work: fn()) {
+  _ = await navigator.locks.request(folder, _ => await work()) catch _ { await work() }
+}
+
+// Without `may_create`, an entry that's missing stays so.
+pub fn put(id: Str, offered: Record, may_create: Bool) -> Receipt {
+  next = match await read(id) {
+    :failed => return :failed
+    :damaged => return :needs_new_entry
+    :missing => if may_create { offered } else { return :deleted }
+    :town(kept) => match versions.reconcile(kept, offered) {
+      :keep_both => return :needs_new_entry
+      :replace(changed) if changed != kept => changed
+      else => return :stored(kept)
+    }
+  }
+
+  if await write(id, next) { :stored(next) } else { :failed }
+}
+
+pub fn file_at(id: Str) -> File? {
+  if await Storage.get_file("{folder}{id}") is :found(file) { file } else { none }
+}
+
+// The entries whose ids start so. One that can't be read has no record.
+pub fn entries(prefix: Str) -> Map<Text, Record?>? {
+  var found = Map<Text, Record?>()
+  for (key, file) in try await Storage.files("{folder}{prefix}") {
+    found[key[folder.size..]] = if await read_file(file) is :town(kept) { kept } else { none }
+  }
+
+  found
+}
+
+fn read(id: Str) -> Found {
+  match await Storage.get_file("{folder}{id}") {
+    :found(file) => await read_file(file)
+    :missing => :missing
+    :failed(_) => :failed
+  }
+}
+
+fn read_file(file: File) -> Found {
+  contents = await Files.read_bytes(file) else return :failed
+  :town(Record.from_file(contents) catch _ { return :damaged })
+}
+
+fn write(id: Str, next: Record) -> Bool { await Storage.set_file("{folder}{id}", file_of(next)) }
+
+pub fn file_of(kept: Record) -> File {
+  Files.from_bytes(kept.file_name(), "application/octet-stream", kept.to_file())
+}

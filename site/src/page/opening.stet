@@ -1,0 +1,78 @@
+// Brings a town back, from the browser or from a file. It's grown again in a worker, so that the
+// page goes on meanwhile, and what's on the table stays there until it has come out right.
+import page
+import router
+import tasks
+import worker
+import widgets/toasts
+import ../grow/world { World }
+import ../keep/record { Record, Refusal }
+import ./session
+import ./shelf
+
+pub type Source = last_on_table | reloaded(Text) | entry(Text) | file(File)
+
+type Outcome = opened(Record, World) | refused(Refusal)
+
+task resume {
+  if router.query("town") is some(id) {
+    open(:reloaded(id))
+  } else if router.query("seed")?.to_int() is none {
+    open(:last_on_table)
+  }
+}
+
+pub action open(source: Source) {
+  restart if running
+
+  session.keep()
+  _ = await bring(source) catch refusal { toasts.show(refusal.reason, kind: :error, duration: 10s) }
+}
+
+fn bring(source: Source) {
+  match source {
+    :last_on_table => {
+      await shelf.look_again("")
+      if shelf.entries.first() is some(last) { await bring_entry(last.id, none) }
+    }
+    :reloaded(id) => await bring_entry(id, shelf.shown_in_this_tab(id))
+    :entry(id) => await bring_entry(id, none)
+    :file(file) => {
+      (saved, grown) = await regrow(file)
+      session.put_back(grown, saved.shown, page.uuid(), none)
+    }
+  }
+}
+
+fn bring_entry(id: Text, shown: Int?) {
+  file = await shelf.file_at(id) else fail Refusal.missing
+  (kept, grown) = await regrow(file)
+  session.put_back(grown, (shown else kept.shown).clamp(0, kept.reached), id, kept)
+}
+
+fn regrow(file: File) -> (Record, World) {
+  // Someone may choose a film, so nothing is read whole unless it starts as a town does.
+  start =
+    await Files.read_bytes(Files.slice(file, 0, record.signature.size)) else fail Refusal.unreadable
+  if not start.starts_with(record.signature) { fail Refusal.not_a_town }
+
+  contents = await Files.read_bytes(file) else fail Refusal.unreadable
+  outcome = await tasks.isolated(() => await worker.run(() => outcome_of(contents))) catch _ {
+    fail Refusal.inexact
+  }
+
+  match take outcome {
+    some(:opened(kept, grown)) => (kept, grown)
+    some(:refused(refusal)) => fail refusal
+    none => fail Refusal.unreadable
+  }
+}
+
+fn outcome_of(contents: [u8]) -> Outcome {
+  {
+    kept = Record.from_file(contents)
+    Outcome.opened(kept, kept.reopen())
+  } catch refusal {
+    :refused(refusal)
+  }
+}
