@@ -109,6 +109,18 @@ main {
 
 dialog footer { display: flex; align-items: center; justify-content: space-between; }
 
+.library { border: 3px double #6b5238; }
+.library h2 { font-variant: small-caps; }
+.library ul { max-height: 55dvh; overflow: auto; }
+.library li { gap: 0.3rem; padding: 0.2rem; border-color: #6b523840; }
+.library footer { justify-content: end; }
+.entry { display: flex; flex: 1; flex-wrap: wrap; align-items: baseline; gap: 0 0.6rem; min-width: 0; padding: 0.5rem; }
+.entry:hover { background: #3d2c1e14; }
+.entry[aria-current="true"] { color: var(--paper); background: var(--ink); }
+.entry b { flex: 1; font-size: 1.05rem; font-variant: small-caps; }
+.entry span { font-variant-numeric: lining-nums tabular-nums; }
+.entry i { flex-basis: 100%; font-size: 0.85rem; }
+
 @media (max-width: 62rem) {
   main {
     grid-template:

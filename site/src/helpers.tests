@@ -1,8 +1,10 @@
 // Steps for the tests that look at the picture. They grow the same town as the page does, to learn
 // where things should be.
+import json
 import shading { Vec2, vec2 }
 import test_tabs { BrowserTab, TestColor, css, open_blank_tab, wait }
 import ./grow/world { World }
+import ./keep/record { Record }
 import ./land/landscape
 import ./story/helpers as towns
 
@@ -126,4 +128,31 @@ pub fn reload(tab: BrowserTab) {
 pub fn on_table(tab: BrowserTab) -> Text {
   (_, some(lots)) = tab.texts(css(".subtitle"))[0].cut_text(" · ") else return "no town"
   "{tab.texts(css("h1"))[0]}, {lots}, {tab.texts(css(".ledger dd"))[3]} crowns"
+}
+
+// ## My towns
+
+pub fn listed(tab: BrowserTab) -> List<Text> {
+  tab.click(test_tabs.role(:button, "My towns"))
+  entries = tab.texts(css(".entry"))
+  tab.click("Done")
+  entries
+}
+
+pub fn choose(tab: BrowserTab, entry: Str) {
+  tab.click(test_tabs.role(:button, "My towns"))
+  tab.click(css(".entry", text: entry))
+  wait(500ms)
+}
+
+// A tab with no GPU, in which no time passes, whose browser has kept these towns. The first is on
+// the table, under the id "0".
+pub fn open_keeping(towns_kept: [Record]) -> BrowserTab {
+  tab = test_tabs.open_tab("/?seed=7")
+  for k, kept in towns_kept { tab.store_file("town/{k}", kept.to_file()) }
+  ids = List.filled_by(towns_kept.size, k => "{k}")
+  tab.store(:local, "recent", json.fill(`{"ids": ?}`, ids))
+  tab.visit("/")
+  wait(500ms)
+  tab
 }

@@ -32,6 +32,21 @@ pub fn put(id: Str, offered: Record, may_create: Bool) -> Receipt {
   if await write(id, next) { :stored(next) } else { :failed }
 }
 
+// `condemned` is the town as the person saw it, or none if it couldn't be read. Work that another
+// tab has added to that isn't theirs to remove. Gives what's left.
+pub fn remove(id: Str, condemned: Record?) -> Found {
+  found = await read(id)
+  if is_condemned(found, condemned) and await erase(id) { :missing } else { found }
+}
+
+fn is_condemned(found: Found, condemned: Record?) -> Bool {
+  match found {
+    :town(kept) => condemned?.has_work_of(kept) == true
+    :damaged => true
+    :missing | :failed => false
+  }
+}
+
 pub fn file_at(id: Str) -> File? {
   if await Storage.get_file("{folder}{id}") is :found(file) { file } else { none }
 }
@@ -60,6 +75,8 @@ fn read_file(file: File) -> Found {
 }
 
 fn write(id: Str, next: Record) -> Bool { await Storage.set_file("{folder}{id}", file_of(next)) }
+
+fn erase(id: Str) -> Bool { await Storage.set_file("{folder}{id}", none) }
 
 pub fn file_of(kept: Record) -> File {
   Files.from_bytes(kept.file_name(), "application/octet-stream", kept.to_file())

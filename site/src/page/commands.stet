@@ -1,6 +1,5 @@
 // Everything that a button or a key can ask for.
 import widgets/shortcuts { Command }
-import ../grow/world { World }
 import ./lens
 import ./map
 import ./session
@@ -14,6 +13,7 @@ pub type Order =
   | whole_map
   | raze
   | new_land
+  | my_towns
   | save
   | help
 
@@ -27,11 +27,13 @@ pub live all: List<Command<Order>> = [
   Command { id: :play_or_pause, label: "Play or pause", keys: "p" },
   Command { id: :follow, label: "Follow the town", keys: "f" },
   Command { id: :whole_map, label: "Fill the window with the map", keys: "w" },
+  Command { id: :my_towns, label: "My towns", keys: "t" },
   Command { id: :save, label: "Save a picture", keys: "s" },
   Command { id: :help, label: "Help", keys: "?" },
 ]
 
 pub var shows_help = false
+pub var shows_towns = false
 var listener = shortcuts.Listener()
 
 pub fn press(event: KeyEvent) {
@@ -45,18 +47,10 @@ pub fn obey(order: Order) {
     :play_or_pause => session.play_or_pause()
     :follow => lens.toggle_following()
     :whole_map => lens.set_mode(:whole_map)
-    :raze => start_over(session.world.razed())
-    :new_land => start_over(session.any_world())
+    :raze => session.raze()
+    :new_land => session.take_new_land()
+    :my_towns => @shows_towns = not @shows_towns
     :save => map.save_picture()
     :help => @shows_help = not @shows_help
   }
-}
-
-fn start_over(take fresh: World) {
-  session.start_over(
-    fresh,
-    if session.is_founded { "The town is gone." } else { "Here is new land." },
-  )
-  tools.pick(:market)
-  lens.set_mode(:whole_map)
 }

@@ -14,6 +14,9 @@ pub type Source = last_on_table | reloaded(Text) | entry(Text) | file(File)
 
 type Outcome = opened(Record, World) | refused(Refusal)
 
+// The entry that's being opened, if any is.
+pub var entry: Text? = none
+
 task resume {
   if router.query("town") is some(id) {
     open(:reloaded(id))
@@ -26,6 +29,7 @@ pub action open(source: Source) {
   restart if running
 
   session.keep()
+  @entry = none
   _ = await bring(source) catch refusal { toasts.show(refusal.reason, kind: :error, duration: 10s) }
 }
 
@@ -45,6 +49,7 @@ fn bring(source: Source) {
 }
 
 fn bring_entry(id: Text, shown: Int?) {
+  @entry = copy id
   file = await shelf.file_at(id) else fail Refusal.missing
   (kept, grown) = await regrow(file)
   session.put_back(grown, (shown else kept.shown).clamp(0, kept.reached), id, kept)

@@ -11,7 +11,7 @@ import ../story/gazetteer { Place }
 import ./lens
 import ./opening
 import ./playhead { Playhead, Speed }
-import ./shelf
+import ./shelf { Entry }
 import ./tools
 
 pub var world = if router.query("seed")?.to_int() is some(seed) {
@@ -44,7 +44,7 @@ pub live chosen_place = if @tapped_place is some(place) and place.built(@world) 
 
 fn world_from(seed: Int) -> World { World(seed, landscape.generate(seed)) }
 
-pub fn any_world() -> World { world_from(Random.below(100_000)) }
+fn any_world() -> World { world_from(Random.below(100_000)) }
 
 // ## Time
 
@@ -121,13 +121,21 @@ pub fn put_back(take opened: World, shown: Month, id: Text, kept: Record?) {
 // A world, where its story had got to, and the id of its entry.
 data Scene { world: World, time: Playhead = Playhead {}, id: Text }
 
-pub fn start_over(take fresh: World, notice: Text) {
-  before = swap_in(Scene { world: fresh, id: page.uuid() })
+pub fn take_new_land() {
+  notice = if @is_founded { "The town is in My towns." } else { "Here is new land." }
+  before = start_over(any_world())
   if before.world.is_untouched() {
     offer_land_back(before, notice)
   } else {
     offer_work_back(before, notice, "Undo")
   }
+}
+
+// Returns the scene that was on the table.
+fn start_over(take fresh: World) -> Scene {
+  tools.pick(:market)
+  lens.set_mode(:whole_map)
+  swap_in(Scene { world: fresh, id: page.uuid() })
 }
 
 fn bring_back(take earlier: Scene) {
@@ -138,6 +146,7 @@ fn bring_back(take earlier: Scene) {
 // Returns the scene that was on the table.
 fn swap_in(take other: Scene, kept: Record? = none) -> Scene {
   opening.open.stop()
+  remove.stop_for(other.id)
   keep()
   before = Scene { world: @world, time: @time, id: shelf.id }
   shelf.begin(other.id, other.world.seed, kept)
@@ -159,4 +168,46 @@ action offer_land_back(take scene: Scene, notice: Text) {
   restart if running
 
   if await toasts.show_with_button(notice, "Undo") { bring_back(scene) }
+}
+
+// ## Removing a town
+
+// `scene` is what went from the table, and `leftover` is the entry that a razed town's paint
+// became.
+data Undo { scene: Scene? = none, leftover: Entry? = none }
+
+pub fn raze() {
+  razed = Record.of(@world, @month)
+  before = start_over(@world.razed())
+  leftover = copy shelf.entries.first_where(entry => entry.id == shelf.id)
+  remove(before.id, razed, "The town is gone.", Undo { scene: before, leftover })
+}
+
+pub fn delete(entry: Entry) {
+  if opening.entry == entry.id { opening.open.stop() }
+
+  scene: Scene? = if entry.id == shelf.id { start_over(world_from(@world.seed)) } else { none }
+  remove(entry.id, entry.record, "{entry.title()} is deleted.", Undo { scene })
+}
+
+// Storage isn't touched until the ten seconds are up, so a page that's closed sooner loses nothing.
+pub action remove(id: Text, condemned: Record?, notice: Text, take undo: Undo) {
+  restart if running for id
+
+  is_undone = await race(
+    () => await toasts.show_with_button(notice, "Undo"),
+    () => {
+      await sleep(10s)
+      false
+    },
+  )
+
+  if is_undone { take_back(undo) } else { await shelf.remove(id, condemned) }
+}
+
+action take_back(take undo: Undo) {
+  overlap if running
+
+  if undo.scene is some(scene) { bring_back(scene) }
+  if undo.leftover is some(entry) { await shelf.remove(entry.id, entry.record) }
 }

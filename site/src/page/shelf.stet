@@ -160,6 +160,9 @@ fn branch_off(entry: Str, version: Record) {
 // An entry whose `record` is none can't be read.
 pub data Entry { key id: Text, record: Record?, is_kept: Bool }
 
+pub fn Entry.title(self) -> Text { @record?.title() else "An unreadable town" }
+
+// One whose place wasn't recorded, as after a crash, is most likely the newest.
 pub live entries = {
   waiting = @drafts.map((entry, draft) => Entry {
     id: entry,
@@ -173,7 +176,7 @@ pub live entries = {
   )
 }
 
-action refresh(prefix: Text) {
+pub action refresh(prefix: Text) {
   queue if running
 
   await look_again(prefix)
@@ -191,4 +194,16 @@ pub fn look_again(prefix: Str) {
 pub fn file_at(entry: Str) -> File? {
   if @drafts.get(entry) is some(draft) { return vault.file_of(draft.record) }
   await vault.file_at(entry)
+}
+
+// It stays if it has work that `condemned` lacks.
+pub fn remove(entry: Str, condemned: Record?) {
+  await vault.take_turn(() => {
+    @drafts.retain((other, draft) => other != entry or condemned?.has_work_of(draft.record) != true)
+    if await vault.remove(entry, condemned) is not :missing { return }
+
+    gone = Text(entry)
+    _ = @stored.swap_remove(gone)
+    @recent.change(it => it.ids.retain(other => other != gone))
+  })
 }

@@ -3,6 +3,7 @@ import icons { Icon }
 import widgets/dialog
 import widgets/shortcuts
 import ./commands { Order }
+import ./library { Library }
 import ./session
 import ./tools { Tool }
 
@@ -27,9 +28,11 @@ pub view Toolbar() {
       <OrderButton order={:raze} icon={icons.flame} label="Raze the town"/>
     }
     <OrderButton order={:new_land} icon={icons.dices} label="New land"/>
+    <OrderButton order={:my_towns} icon={icons.library} label="My towns"/>
     <OrderButton order={:save} icon={icons.image_down} label="Save a picture"/>
     <OrderButton order={:help} icon={icons.info} label="Help"/>
   </div>
+  if commands.shows_towns { <Library on.close={commands.obey(:my_towns)}/> }
   if commands.shows_help { <Help/> }
 }
 

@@ -1,0 +1,71 @@
+// My towns: the list of every town that this browser keeps.
+import icons { Icon }
+import storage
+import widgets/dialog
+import ../keep/vault
+import ../rules/era
+import ./opening
+import ./session
+import ./shelf { Entry }
+
+pub view Library(on.close) {
+  var is_loaded = false
+  live other_tabs = storage.watch(vault.folder, on.outside_change: shelf.refresh(""))
+  live listed = shelf.entries.filter(entry => not session.remove.running_for(entry.id))
+
+  task load {
+    session.keep()
+    shelf.move_to_front()
+    await shelf.look_again("")
+    @is_loaded = true
+  }
+
+  <dialog.Dialog class="library" aria-label="My towns" on.close={on.close()}>
+    <h2>"My towns"</h2>
+    <ul class="list" tabindex="-1" aria-busy={not @is_loaded}>
+      if @is_loaded {
+        for place, entry in @listed {
+          <Row
+            entry={entry}
+            is_first={place == 0}
+            on.open={
+              on.close()
+              opening.open(:entry(entry.id))
+            }
+          />
+        }
+      }
+    </ul>
+    if @is_loaded and @listed.is_empty() {
+      <p class="subtitle">"There are none yet. Any map that you paint or found is kept here."</p>
+    }
+    <footer><button class="primary" on.click={on.close()}>"Done"</button></footer>
+  </dialog.Dialog>
+}
+
+view Row(entry: Entry, is_first: Bool, on.open) {
+  title = entry.title()
+  facts =
+    entry.record.map(kept => "{era.year_of(kept.reached)} · {kept.lots.with_noun("lot", "lots")}")
+
+  <li>
+    <button
+      class="plain entry"
+      autofocus={is_first}
+      aria-current={entry.id == shelf.id}
+      on.click={on.open()}
+    >
+      <b>{title}</b>" "
+      if facts is some(known) { <span>{known}</span>" " }
+      if not entry.is_kept { <i>"Not being kept"</i> }
+    </button>
+    <button
+      class="ghost icon"
+      aria-label={if facts is some(known) { "Delete {title}, {known}" } else { "Delete {title}" }}
+      data-tip="Delete"
+      on.click={session.delete(entry)}
+    >
+      <Icon name={icons.trash_2}/>
+    </button>
+  </li>
+}
