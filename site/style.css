@@ -137,7 +137,7 @@ dialog footer { display: flex; align-items: center; justify-content: space-betwe
   .cartouche h1 { font-size: 1.15rem; }
   .ledger { margin: 0.2rem 0; font-size: 0.8rem; line-height: 1.3; }
   .chronicle ol { max-height: 2.4rem; }
-  .actions { flex-direction: column; }
+  .actions { display: grid; grid-template-columns: auto auto; }
   .place { align-self: end; max-width: 24rem; }
   .hint { font-size: 0.85rem; }
   .tools button { flex-direction: column; gap: 0; height: auto; padding: 0.3rem 0.8rem; font-size: 0.8rem; }

@@ -11,8 +11,8 @@ import ./story/helpers as towns
 pub const site: Vec2 = vec2(1000, 512)
 
 // The window shows the whole map, at two meters to a pixel.
-pub fn open_map() -> BrowserTab {
-  tab = open_blank_tab()
+pub fn open_map(browser: Str = "tab") -> BrowserTab {
+  tab = open_blank_tab(browser: browser)
   tab.add_gpu()
   tab.resize(1024, 640)
   tab.set_frame_rate(4)
@@ -92,8 +92,8 @@ pub fn is_crop(color: TestColor) -> Bool { color.r > 185 and color.g > 190 and c
 // ## Penden
 
 // The whole map is in view, at 1.6 meters to a pixel.
-pub fn open_wide(address: Str, browser: Str = "tab") -> BrowserTab {
-  tab = open_blank_tab(browser: browser)
+pub fn open_wide(address: Str) -> BrowserTab {
+  tab = open_blank_tab()
   tab.add_gpu()
   tab.resize(1280, 800)
   tab.set_frame_rate(4)

@@ -14,6 +14,7 @@ pub type Order =
   | raze
   | new_land
   | my_towns
+  | save_town
   | save
   | help
 
@@ -28,6 +29,7 @@ pub live all: List<Command<Order>> = [
   Command { id: :follow, label: "Follow the town", keys: "f" },
   Command { id: :whole_map, label: "Fill the window with the map", keys: "w" },
   Command { id: :my_towns, label: "My towns", keys: "t" },
+  Command { id: :save_town, label: "Save the town", keys: "d" },
   Command { id: :save, label: "Save a picture", keys: "s" },
   Command { id: :help, label: "Help", keys: "?" },
 ]
@@ -50,6 +52,7 @@ pub fn obey(order: Order) {
     :raze => session.raze()
     :new_land => session.take_new_land()
     :my_towns => @shows_towns = not @shows_towns
+    :save_town => session.download()
     :save => map.save_picture()
     :help => @shows_help = not @shows_help
   }

@@ -5,6 +5,7 @@ import shading { Vec2 }
 import widgets/toasts
 import ../grow/world { Brush, World }
 import ../keep/record { Record }
+import ../keep/vault
 import ../land/landscape
 import ../rules/era { Month, last_month }
 import ../story/gazetteer { Place }
@@ -106,6 +107,11 @@ task guard_work {
   run while shelf.has_unkept or @world.journal.size() > shelf.deeds_offered
 
   await router.ask_before_leaving("Leave, and lose what hasn't been kept?")
+}
+
+pub fn download() {
+  if @world.is_untouched() { return toasts.show("Paint or found something first.") }
+  Files.download(vault.file_of(Record.of(@world, @month)))
 }
 
 // Puts a town that has been opened on the table. `kept` is what its entry holds, if it has one.

@@ -1,9 +1,11 @@
 // The buttons along the top of the map.
 import icons { Icon }
+import uploads
 import widgets/dialog
 import widgets/shortcuts
 import ./commands { Order }
 import ./library { Library }
+import ./opening
 import ./session
 import ./tools { Tool }
 
@@ -29,6 +31,16 @@ pub view Toolbar() {
     }
     <OrderButton order={:new_land} icon={icons.dices} label="New land"/>
     <OrderButton order={:my_towns} icon={icons.library} label="My towns"/>
+    <OrderButton order={:save_town} icon={icons.save} label="Save the town"/>
+    <uploads.FileButton
+      class="ghost icon"
+      aria-label="Open a town"
+      data-tip="Open a town"
+      multiple={false}
+      on.files={for file in value { opening.open(:file(file)) }}
+    >
+      <Icon name={icons.folder_open}/>
+    </uploads.FileButton>
     <OrderButton order={:save} icon={icons.image_down} label="Save a picture"/>
     <OrderButton order={:help} icon={icons.info} label="Help"/>
   </div>
@@ -52,6 +64,16 @@ view Help() {
     <p>
       "Drag to move the map, and scroll or pinch to zoom. With a brush in hand, move it with two "
       "fingers or the right button. While the map has the focus, the arrow keys, + and − work too."
+    </p>
+    <p>
+      "Whatever you paint or found is kept in this browser, and comes back paused at the year that "
+      "was on show. My towns lists it all. Only Delete or Raze removes a town, and you have ten "
+      "seconds to undo that, which F8 reaches. If two tabs change one town, both versions are kept."
+    </p>
+    <p>
+      "Save the town downloads a file that Open a town can read in any browser, as a new entry. A "
+      "damaged town, or one from a version that grows towns differently, is refused. If the "
+      "browser has no room for a town, the page says so, and you can still save it."
     </p>
     <shortcuts.Sheet commands={commands.all}/>
     <footer>
