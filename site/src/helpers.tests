@@ -156,3 +156,9 @@ pub fn open_keeping(towns_kept: [Record]) -> BrowserTab {
   wait(500ms)
   tab
 }
+
+// It's on open ground, well to the east of Penden.
+pub fn paint_a_hill(tab: BrowserTab) {
+  for _ in 0..5 { tab.press_in(css("canvas"), "right") }
+  for key in ["h", "x"] { tab.press(key) }
+}

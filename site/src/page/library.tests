@@ -1,7 +1,7 @@
 import shading { vec2 }
 import test_tabs { BrowserTab, css, open_tab, role, wait }
 import ../helpers {
-  choose, listed, on_table, open_keeping, open_penden, reload, run_to, tap_in_penden,
+  choose, listed, on_table, open_keeping, open_penden, paint_a_hill, reload, run_to, tap_in_penden,
 }
 import ../keep/helpers as records { penden_in }
 import ../keep/record { Record, Refusal }
@@ -63,16 +63,6 @@ test "untouched land has no entry, and painted land is unsettled until it's foun
   expect listed(tab) == ["Unsettled land 1200 · 0 lots"]
   for key in ["m", "x"] { tab.press_in(css("canvas"), key) }
   expect listed(tab) == ["Penham 1200 · 0 lots"]
-}
-
-// The middle of the window is then open ground, far from Penden.
-fn steer_to_open_ground(tab: BrowserTab) {
-  for _ in 0..5 { tab.press_in(css("canvas"), "right") }
-}
-
-fn paint_a_hill(tab: BrowserTab) {
-  steer_to_open_ground(tab)
-  for key in ["h", "x"] { tab.press(key) }
 }
 
 test "a razed town's paint stays, and Undo leaves the list as it was" {

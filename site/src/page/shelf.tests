@@ -1,6 +1,11 @@
 import shading { vec2 }
 import test_tabs { BrowserTab, css, open_tab, wait }
-import ../helpers { color_at, draw_frame, on_table, open_penden, reload, run_to, tap_in_penden }
+import ../helpers {
+  color_at, draw_frame, listed, on_table, open_keeping, open_penden, open_wide, paint_a_hill,
+  reload, run_to, tap_in_penden,
+}
+import ../keep/helpers as records { penden_in }
+import ../land/landscape
 
 with test_tabs
 
@@ -107,4 +112,126 @@ test "a town that there was no room for is kept once there is" {
   wait(3s)
   expect not tab.is_visible(Trouble.refused.notice)
   expect title_after(tab, none) == "Penham 1200" and tab.browser_messages().is_empty()
+}
+
+// ## Two tabs
+
+// What the entry that this tab has open holds.
+fn kept_for(tab: BrowserTab) -> Record {
+  (_, some(entry)) = tab.address().cut_text("town=") else panic("it has no entry")
+  Record.from_file((tab.stored_file("town/{entry}") else panic("it isn't stored")).body)
+}
+
+fn has_osterbury(tab: BrowserTab) -> Bool { tab.has_text(css(".chronicle"), "Osterbury") }
+
+fn found_second_market(tab: BrowserTab) {
+  tab.click("Market")
+  tap_in_penden(tab, vec2(1600, 640))
+}
+
+// Both have a GPU, and this town on the table.
+fn two_tabs(town: Record) -> (BrowserTab, BrowserTab) {
+  one = open_wide("/?seed=7")
+  one.store_file("town/0", town.to_file())
+  one.visit("/")
+  one.set_gpu_drawing(false)
+  (one, open_wide("/"))
+}
+
+test "two tabs that both change a town keep both versions, and each reloads to its own" {
+  set_time_limit(10m)
+  (one, other) = two_tabs(penden_in(1600))
+  found_second_market(one)
+  one.click("Pause")
+  other.click("Hill")
+  tap_in_penden(other, vec2(1800, 1000))
+  wait(2s)
+  expect listed(one).size == 2 and listed(other).size == 2
+  for tab in [one, other] { reload(tab) }
+  expect has_osterbury(one) and not has_osterbury(other)
+
+  (with_market, with_hill) = (kept_for(one).reopen(), kept_for(other).reopen())
+  bare = landscape.generate(7)
+  expect with_market.markets.size == 2 and with_market.country == bare
+  expect with_hill.markets.size == 1 and with_hill.country != bare
+}
+
+test "a tab that only turns the years makes no entry, and loses nothing of the other's" {
+  set_time_limit(10m)
+  (one, other) = two_tabs(penden_in(1230))
+  found_second_market(one)
+  one.click("Pause")
+  run_to(other, 1260)
+  wait(2s)
+  expect listed(other) == ["Penden 1230 · 152 lots"] and other.is_visible(Trouble.overtaken.notice)
+  expect one.count(css(".trouble")) == 0
+  reload(other)
+  expect other.texts(css(".chronicle li"))[0] == "1230 A market is chartered at Kingsworth."
+  expect other.browser_messages().is_empty()
+}
+
+test "paint in one tab doesn't cost the years that the other is running through" {
+  set_time_limit(10m)
+  (one, other) = two_tabs(penden_in(1230))
+  other.click("Play")
+  wait(3s)
+  for _ in 0..3 {
+    paint_a_hill(one)
+    wait(500ms)
+  }
+
+  other.click("Pause")
+  wait(2s)
+  expect listed(one).size == 2
+  expect (kept_for(one).journal.size(), kept_for(one).reached) == (4, 30 * 12)
+  expect kept_for(other).journal.size() == 1 and kept_for(other).reached > 40 * 12
+}
+
+fn two_quick_tabs() -> (BrowserTab, BrowserTab) {
+  (one, other) = (open_keeping([penden_in(1230)]), open_tab("/"))
+  wait(500ms)
+  (one, other)
+}
+
+test "tabs whose work is stored at the same moment keep every version" {
+  (one, other) = two_quick_tabs()
+  for tab in [one, other] { tab.set_storage_full(true) }
+  paint_a_hill(one)
+  for _ in 0..2 { paint_a_hill(other) }
+  one.press("x")
+  for tab in [one, other] { tab.set_storage_full(false) }
+  wait(3s)
+  expect listed(one).size == 2 and kept_for(one).journal != kept_for(other).journal
+  expect kept_for(one).journal.size() == 3 and kept_for(other).journal.size() == 3
+}
+
+test "each tab reloads to its own year" {
+  (one, other) = two_quick_tabs()
+  one.type("Year", "1210")
+  wait(1s)
+  other.type("Year", "1220")
+  wait(1s)
+  expect title_after(one, none) == "Penden 1210" and title_after(other, none) == "Penden 1220"
+  expect listed(one) == ["Penden 1230 · 152 lots"]
+}
+
+test "a Raze in one tab doesn't remove what the other has added, before or since" {
+  (one, other) = two_quick_tabs()
+  is_before = each(true, false)
+  if is_before { paint_a_hill(other) }
+  one.click("Raze the town")
+  if not is_before { paint_a_hill(other) }
+  wait(11s)
+  expect listed(one) == ["Penden 1230 · 152 lots"] and kept_for(other).journal.size() == 2
+}
+
+test "a town that another tab has razed comes back for paint, but not for turning the years" {
+  (one, other) = two_quick_tabs()
+  one.click("Raze the town")
+  wait(11s)
+  other.type("Year", "1210")
+  wait(2s)
+  expect other.is_visible(Trouble.deleted.notice) and listed(one).is_empty()
+  paint_a_hill(other)
+  expect other.count(css(".trouble")) == 0 and listed(one).size == 1
 }
