@@ -107,6 +107,7 @@ main {
 .toasts { --toasts-inset: auto 1rem 6rem auto; }
 .toast, dialog { color: var(--ink); background: var(--paper); }
 
+dialog h2:focus { outline: none; }
 dialog footer { display: flex; align-items: center; justify-content: space-between; }
 
 .library { border: 3px double #6b5238; }

@@ -162,7 +162,6 @@ pub data Entry { key id: Text, record: Record?, is_kept: Bool }
 
 pub fn Entry.title(self) -> Text { @record?.title() else "An unreadable town" }
 
-// One whose place wasn't recorded, as after a crash, is most likely the newest.
 pub live entries = {
   waiting = @drafts.map((entry, draft) => Entry {
     id: entry,
@@ -171,8 +170,9 @@ pub live entries = {
   })
 
   rest = @stored.map((entry, kept) => Entry { id: entry, record: kept, is_kept: true })
+  order = [@id] + @recent.value.ids
   (waiting + rest.filter(entry => not @drafts.has(entry.id))).sorted_by(
-    entry => @recent.value.ids.find(entry.id) else -1
+    entry => order.find(entry.id) else order.size
   )
 }
 

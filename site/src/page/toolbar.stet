@@ -56,7 +56,7 @@ view OrderButton(order: Order, icon: icons.Drawing, label: Str) {
 
 view Help() {
   <dialog.Dialog aria-label="How it works" on.close={commands.obey(:help)}>
-    <h2>"How it works"</h2>
+    <h2 tabindex="-1" autofocus>"How it works"</h2>
     <p>
       "Streets are paid for from the treasury, and cost more on slopes and over water. Each block "
       "that they close is divided into lots, whose taxes pay for more."
