@@ -1,6 +1,7 @@
 // The page: a map that fills the window, with a few panels laid over it.
 import widgets/toasts
 import widgets/tooltips
+import ./keep/vault
 import ./page/card { Card }
 import ./page/cartouche { Cartouche }
 import ./page/commands
@@ -10,6 +11,10 @@ import ./page/session
 import ./page/timeline { Timeline }
 import ./page/toolbar { Toolbar }
 import ./page/tools
+
+// The claims of put and remove say when a kept town may be written over or removed. The browser
+// counts its locks as storage too.
+claim never uses Storage.set_file except [vault.put, vault.remove, vault.take_turn]
 
 view Page() {
   <main class="light" on.keydown={commands.press(event)}>

@@ -11,22 +11,22 @@ pub fn World.regrown(seed: Int, journal: Journal, month: Month) -> World? {
   var world = World(seed, landscape.generate(seed))
   for position in 0..journal.size() {
     deed = try journal.get(position)
-    if deed.month > month or not world.reach(deed.month) { return none }
+    if deed.month > month or not reach(edit world, deed.month) { return none }
     match deed.act {
       :found(center) => world.found_market(center) catch _ { return none }
       :paint(dab) => world.dab_again(dab)
     }
   }
 
-  if world.reach(month) and world.journal == journal { world } else { none }
+  if reach(edit world, month) and world.journal == journal { world } else { none }
 }
 
 // Returns false if that month is past, or will never come.
-fn World.reach(edit self, month: Month) -> Bool {
-  claim result == (@month == month)
+fn reach(edit world: World, month: Month) -> Bool {
+  claim result == (world.month == month)
 
-  while @month < month and not @markets.is_empty() { @pass_month() }
-  @month == month
+  while world.month < month and not world.markets.is_empty() { world.pass_month() }
+  world.month == month
 }
 
 // Only bare land takes the journal's word for how much room there was, since it has nothing to

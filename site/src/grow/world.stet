@@ -75,7 +75,6 @@ pub type World {
     paint,
     dab,
     dab_again,
-    reach,
     pass_month,
     turn_calendar,
     give_up_routes_overdue_in,

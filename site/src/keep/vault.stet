@@ -18,6 +18,12 @@ pub fn take_turn(work: fn()) {
 
 // Without `may_create`, an entry that's missing stays so.
 pub fn put(id: Str, offered: Record, may_create: Bool) -> Receipt {
+  claim before write(written, next) {
+    last read(written) returned found and may_replace(found, next)
+  }
+
+  claim erase never called
+
   next = match await read(id) {
     :failed => return :failed
     :damaged => return :needs_new_entry
@@ -32,9 +38,20 @@ pub fn put(id: Str, offered: Record, may_create: Bool) -> Receipt {
   if await write(id, next) { :stored(next) } else { :failed }
 }
 
+// Nothing is written over a town but that town, with all its work and all its years.
+spec fn may_replace(found: Found, next: Record) -> Bool {
+  found is :missing or (found is :town(kept) and next.continues(kept))
+}
+
 // `condemned` is the town as the person saw it, or none if it couldn't be read. Work that another
 // tab has added to that isn't theirs to remove. Gives what's left.
 pub fn remove(id: Str, condemned: Record?) -> Found {
+  claim before erase(erased) {
+    last read(erased) returned was
+      and (was is :damaged
+        or (was is :town(kept) and condemned is some(seen) and seen.has_work_of(kept)))
+  }
+
   found = await read(id)
   if is_condemned(found, condemned) and await erase(id) { :missing } else { found }
 }
