@@ -11,7 +11,7 @@ import ../story/names
 // show that a town's future would differ.
 const growth_version = 1
 
-pub const signature = "Town From a Crossroads\n"
+const signature = "Town From a Crossroads\n"
 
 // `reached` is the latest month that the town has come to, and `lots` is how many it had then.
 pub data Record {
@@ -32,6 +32,7 @@ pub table Refusal | reason: Str {
   damaged         | "That town is damaged, so it can't be opened."
   other_version   | "That town is from a version of this page that grows towns differently."
   inexact         | "That town can't be brought back exactly, so it wasn't opened."
+  too_large       | "That file is too large to be opened as a town."
   missing         | "That town isn't kept in this browser."
   unreadable      | "That town couldn't be read."
 }

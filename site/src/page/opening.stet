@@ -10,11 +10,14 @@ import ../keep/record { Record, Refusal }
 import ./session
 import ./shelf
 
+// That's hours of unbroken painting. Keeping a much longer journal each second would hang the page.
+const largest_file = 32_000_000
+
 pub type Source = last_on_table | reloaded(Text) | entry(Text) | file(File)
 
 type Outcome = opened(Record, World) | refused(Refusal)
 
-// The entry that's being opened, if any is.
+// The entry that `open` was last asked for, unless that was a file.
 pub var entry: Text? = none
 
 task resume {
@@ -42,6 +45,7 @@ fn bring(source: Source) {
     :reloaded(id) => await bring_entry(id, shelf.shown_in_this_tab(id))
     :entry(id) => await bring_entry(id, none)
     :file(file) => {
+      if Files.size(file) > largest_file { fail Refusal.too_large }
       (saved, grown) = await regrow(file)
       session.put_back(grown, saved.shown, page.uuid(), none)
     }
@@ -56,11 +60,6 @@ fn bring_entry(id: Text, shown: Int?) {
 }
 
 fn regrow(file: File) -> (Record, World) {
-  // Someone may choose a film, so nothing is read whole unless it starts as a town does.
-  start =
-    await Files.read_bytes(Files.slice(file, 0, record.signature.size)) else fail Refusal.unreadable
-  if not start.starts_with(record.signature) { fail Refusal.not_a_town }
-
   contents = await Files.read_bytes(file) else fail Refusal.unreadable
   outcome = await tasks.isolated(() => await worker.run(() => outcome_of(contents))) catch _ {
     fail Refusal.inexact

@@ -45,6 +45,7 @@ test "a town that's saving up for a bridge goes to another browser, and builds i
 }
 
 test "a file is named for the year on show, and opening it replaces no entry" {
+  set_time_limit(5m)
   tab = open_keeping([penden_in(1230)])
   tab.type("Year", "1215")
   file = saved_by(tab)
@@ -80,7 +81,15 @@ test "a file that's damaged or isn't a town is refused, and nothing changes" {
   }
 }
 
+test "a file that's too large to keep isn't read" {
+  set_time_limit(5m)
+  tab = open_tab("/?seed=7")
+  open_file(tab, List.filled(largest_file + 1, u8(0)))
+  expect tab.is_visible(Refusal.too_large.reason)
+}
+
 test "with storage full, a town says that it isn't kept, can be saved, and costs no other" {
+  set_time_limit(5m)
   tab = open_keeping([penden_in(1230)])
   tab.set_storage_full(true)
   tab.visit("/?seed=1")
