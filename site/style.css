@@ -44,7 +44,7 @@ main {
 .panel button svg { color: inherit; }
 .tools { grid-area: tools; display: flex; }
 
-.actions { grid-area: actions; display: flex; justify-self: end; }
+.actions { grid-area: actions; display: flex; flex-wrap: wrap; justify-self: end; }
 
 .hint {
   grid-area: hint;

@@ -99,7 +99,7 @@ task keep_up {
   loop {
     await until @progress != @progress_kept
     keep()
-    await sleep(500ms)
+    await sleep(1s)
   }
 }
 
