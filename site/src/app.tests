@@ -458,6 +458,10 @@ test "however a person starts over, each town can be had back while the notices 
 
 test "the link to this land opens without asking, since it loses nothing" {
   tab = open_founded()
+  tab.set_storage_full(true)
+  tab.press_in(css("canvas"), "right")
+  for key in ["h", "x"] { tab.press(key) }
+  expect tab.is_visible(css(".trouble"))
   tab.press("?")
   tab.click("A link to this land")
   expect tab.browser_messages().is_empty()

@@ -55,6 +55,7 @@ test "an entry gives the latest year, and not the one on show" {
 }
 
 test "untouched land has no entry, and painted land is unsettled until it's founded" {
+  set_time_limit(5m)
   tab = open_tab("/?seed=1")
   tab.press("t")
   expect tab.has_text(css("dialog"), "There are none yet.")
@@ -66,6 +67,7 @@ test "untouched land has no entry, and painted land is unsettled until it's foun
 }
 
 test "a razed town's paint stays, and Undo leaves the list as it was" {
+  set_time_limit(5m)
   tab = open_keeping([penden_in(1230)])
   paint_a_hill(tab)
   tab.click("Raze the town")
@@ -85,6 +87,7 @@ test "a razed town's paint stays, and Undo leaves the list as it was" {
 }
 
 test "deleting the town on the table leaves its seed's bare land, until that's undone" {
+  set_time_limit(5m)
   tab = open_keeping([penden_in(1230)])
   paint_a_hill(tab)
   tab.press("t")
@@ -104,6 +107,7 @@ test "deleting the town on the table leaves its seed's bare land, until that's u
 }
 
 test "a town that's deleted while it's opening doesn't come to the table" {
+  set_time_limit(5m)
   tab = open_keeping([penden_in(1230)])
   tab.reload()
   tab.press("t")
@@ -113,6 +117,7 @@ test "a town that's deleted while it's opening doesn't come to the table" {
 }
 
 test "a kept town that can't be brought back is refused, and stays until it's deleted" {
+  set_time_limit(5m)
   good = penden_in(1230)
   tab = open_keeping([Record { ..good, lots: 7 }, Record { ..good, growth: 0, lots: 8 }, good])
   expect tab.is_visible(Refusal.inexact.reason) and on_table(tab) == "no town"

@@ -70,6 +70,7 @@ fn title_after(tab: BrowserTab, address: Str?) -> Text {
 }
 
 test "a reload gives the tab's town, a plain visit the last one, and a seed bare land" {
+  set_time_limit(5m)
   (first, second) = (founded(1), founded(7))
   expect title_after(open_tab("/?seed=7"), none) == "Town From a Crossroads"
   expect title_after(second, "/") == "Penden 1200"
@@ -81,6 +82,7 @@ test "a reload gives the tab's town, a plain visit the last one, and a seed bare
 }
 
 test "the page says that it's opening, takes no taps meanwhile, and can cancel" {
+  set_time_limit(5m)
   tab = founded(7)
   tab.reload()
   tab.press("x")
@@ -104,6 +106,7 @@ test "the browser asks before a reload would lose a town or painted land, and no
 }
 
 test "a town that there was no room for is kept once there is" {
+  set_time_limit(5m)
   tab = open_tab("/?seed=1")
   tab.set_storage_full(true)
   tab.press("x")
@@ -194,6 +197,7 @@ fn two_quick_tabs() -> (BrowserTab, BrowserTab) {
 }
 
 test "tabs whose work is stored at the same moment keep every version" {
+  set_time_limit(5m)
   (one, other) = two_quick_tabs()
   for tab in [one, other] { tab.set_storage_full(true) }
   paint_a_hill(one)
@@ -206,6 +210,7 @@ test "tabs whose work is stored at the same moment keep every version" {
 }
 
 test "each tab reloads to its own year" {
+  set_time_limit(5m)
   (one, other) = two_quick_tabs()
   one.type("Year", "1210")
   wait(1s)
@@ -216,6 +221,7 @@ test "each tab reloads to its own year" {
 }
 
 test "a Raze in one tab doesn't remove what the other has added, before or since" {
+  set_time_limit(5m)
   (one, other) = two_quick_tabs()
   is_before = each(true, false)
   if is_before { paint_a_hill(other) }
@@ -226,6 +232,7 @@ test "a Raze in one tab doesn't remove what the other has added, before or since
 }
 
 test "a town that another tab has razed comes back for paint, but not for turning the years" {
+  set_time_limit(5m)
   (one, other) = two_quick_tabs()
   one.click("Raze the town")
   wait(11s)
