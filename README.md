@@ -9,6 +9,14 @@ green stars of avenues, a blue grid and pink crescents.
     stet run    # serves it at http://127.0.0.1:8080, for a browser that has WebGPU
     stet prove --thorough && stet test --thorough --scripts
 
+## Open questions
+
+- One tab runs a town on to 2000, and another, still in 1600, then paints or founds in it. Is that
+  one entry or two? One would lose the town of 2000, so today it's two.
+- One tab paints or founds, and another then only turns the years of the older version. Those years
+  make no entry, so they aren't kept. That tab says that the town has been changed, and reloads to
+  the other's version. Should it ask before leaving? Today it doesn't.
+
 ## What you can do
 
 - **Paint** rivers and hills, or level them. A brush narrows as it nears the town.
@@ -36,21 +44,36 @@ The rest are these:
   and while the years run. A reload brings back that tab's town, and a plain visit the one that was
   last on the table. Choosing another, New land and a `?seed=` link leave it in My towns.
 - A town comes back paused, at the year that was on show, and remembers the latest that it reached.
-  Meanwhile the page says that it's opening, and you can cancel that.
+  Meanwhile the page says that it's opening, time and the tools wait, and you can cancel it.
 - My towns (the `t` key) gives each town's name, its latest year and its lots then, with the one last
   on the table first. Painted land with no market is "Unsettled land".
 - Delete and Raze can be undone for ten seconds, and if the page is closed sooner, the town is still
   kept. Deleting the town on the table leaves its seed's bare land. Raze leaves its paint, as
-  Unsettled land.
+  Unsettled land, which Undo takes away again unless it has been worked on.
+- Neither removes paint or a market that another tab has added and this one hasn't seen. A tab whose
+  town has been removed says so, and keeps it again only if you paint or found there.
 - If two tabs both paint or found in one town, both versions are kept, as separate entries. Only
   turning the years makes no new entry, and never loses what the other tab did.
-- Save the town downloads a file such as `Penden 1670.town`. Opening one always adds a new entry.
+- Save the town (the `d` key) downloads a file such as `Penden 1670.town`. Opening one always adds a
+  new entry. A file of over 32 MB, which is a million and a half dabs of a brush, is refused.
 - A file or a kept town is refused if it's damaged, isn't a town, is from a version that grows towns
   differently, or can't be brought back exactly. Nothing changes, and a kept one stays in the list
   until it's deleted. No file hangs the page, or opens as a town that breaks a rule here.
 - If storage is full or forbidden, the page says that the town isn't being kept. It drops no other
-  town, and Save the town still works.
-- The browser asks before leaving only when something would be lost.
+  town, and Save the town still works. Until the page is closed, such a town stays in the list, marked
+  "Not being kept", and is stored if room is made.
+- The browser asks before leaving only when something would be lost. The last second's years don't
+  count, since they grow again just the same. A stroke that's too near the town to change anything
+  isn't paint.
+
+What's kept is the seed and a journal of each dab and market, with a fingerprint of the result.
+Opening grows the town again in a worker, by the same steps as a person would take. So **whoever
+changes how towns grow, or what their cards say, must raise `growth_version`** in
+site/src/keep/record.stet, and older towns are then refused. A test that pins one town's fingerprint
+in 2000 is a reminder, but it doesn't cover the cards.
+
+The address names the tab's entry, as in `?seed=7&town=…`. In another browser it gives bare land, so
+send a friend the file.
 
 ## Names
 
@@ -117,6 +140,24 @@ These are proved of every `World` (site/src/grow/world.stet), whatever is painte
 That a name has no digit and is at most 32 characters is checked on every call of `Name.of`, and the
 register (site/src/rules/register.stet) holds nothing else.
 
+A town that's opened is a World too, so all of that holds of it, however its file was edited.
+
+These are proved of the towns that are kept (site/src/keep):
+
+- **A stored town is only written over by one that continues what was just read there:** the same
+  seed, all of its paint and markets, and at least its latest year. An entry that can't be read is
+  never written over.
+- **A tab's version is set apart as a new entry just when it has work that the stored town lacks, and
+  doesn't continue that town.** Otherwise what's stored has all of the tab's work. This is proved of
+  the decision, and carrying it out is only tested.
+- **One function alone erases an entry,** and only if it's unreadable, or has no paint or market
+  beyond the version that was condemned. That only Delete, Raze and Raze's Undo call it, and that
+  tabs take turns between reading and writing, are only tested.
+
+That a reopened town has the seed, journal, month, count of lots and fingerprint that were kept is
+checked on every opening. The fingerprint is 32 bits, and covers the land, streets, lots, walls,
+pegged routes, names and treasury.
+
 The proofs are about steps that finish. Only the Town's checks and `street_name` are also proved
 never to panic.
 
@@ -142,7 +183,12 @@ never to panic.
   Undo change none.
 - That the same steps give the same names, what a seed's first market is called, and how many inns
   there are.
-- That starting over can be undone, and that the browser asks before work is left.
+- That a journal grows the very same World again, field for field, after any paint, markets or razing,
+  and so has the same future.
+- That a damaged file is refused, and that an edited journal gives a sound town or none.
+- Keeping, reloading, My towns, files, two tabs and full storage. Forbidden storage and the speed of
+  opening were only tried by hand, and nothing has been run in a browser other than Chromium.
+- That starting over can be undone, and that the browser asks just when work would be lost.
 - The picture and the panels, including that the ledger on show is that of the year on show. The
   tests in site/src/app.tests run the shaders on a software GPU, and look for the land, woods,
   fields, streets, bridges, walls, yards, houses, churches, stalls, carts and boats. It hasn't been
@@ -190,10 +236,12 @@ It's all in site/src.
 | plan | Surveys routes, finds blocks and cuts lots |
 | grow | Runs the town month by month. Start with world.stet |
 | story | Makes up names, the chronicle and the rumors |
+| keep | A town as a file, and the browser's storage. Start with record.stet |
 | draw | The shaders. Start with painter.stet |
-| page | The camera, the tools and the panels |
+| page | The camera, the tools, the panels, and when a town is kept or opened |
 
-The page uses Stet's look, icons, dialog, toasts, tooltips, shortcuts and extra/gestures. It leaves
-out extra/zoomable, which scales a finished picture, since the map is drawn afresh at each zoom and
-a drag may be a brush stroke. It leaves out extra/data_table, since the ledger is one sum, with
-nothing to sort or filter.
+The page uses Stet's look, icons, dialog, toasts, tooltips, shortcuts, uploads' file button and
+extra/gestures. It leaves out extra/zoomable, which scales a finished picture, since the map is drawn
+afresh at each zoom and a drag may be a brush stroke. It leaves out extra/data_table, since the ledger
+is one sum, and My towns is a list of buttons in a fixed order, with nothing to sort or filter. It
+leaves out `storage.records`, where the later of two tabs' saves wins.
