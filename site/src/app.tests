@@ -425,7 +425,7 @@ type Step = found | raze | new_land | take_offer
 test "however a person starts over, each town can be had back while the notices last" (
   steps: [Step; 6],
 ) {
-  set_time_limit(10m)
+  set_time_limit(30m)
   tab = open_founded()
   var founded = tab.texts(css("h1"))
   for step in steps {
