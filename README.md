@@ -11,15 +11,17 @@ green stars of avenues, a blue grid and pink crescents.
 
 ## Open questions
 
-- One tab runs a town on to 2000, and another, still in 1600, then paints or founds in it. Is that
-  one entry or two? One would lose the town of 2000, so today it's two.
-- One tab paints or founds, and another then only turns the years of the older version. Those years
-  make no entry, so they aren't kept. That tab says that the town has been changed, and reloads to
-  the other's version. Should it ask before leaving? Today it doesn't.
+- Should Undo stroke take back a stroke that the town has since built on? That would flood lots or
+  move the ground under streets, or else pull them down and change their names, and the rules here
+  forbid all of those. So today it's refused, with the reason. A slip right beside a running town can
+  be built on within seconds.
+- Land whose every stroke has been taken back is still in My towns, as Unsettled land that opens
+  bare. Should that entry go? Today it stays, since only Delete or Raze removes one.
 
 ## What you can do
 
 - **Paint** rivers and hills, or level them. A brush narrows as it nears the town.
+- **Undo stroke,** or Ctrl+Z (⌘Z on a Mac), takes back the last stroke of a brush.
 - **Found** a market, and more of them later. They share one treasury, and grow into each other.
 - **Turn the years** forward or back, to see the map, the ledger and the chronicle of any year.
 - **Tap a house** for its date, its tax, who lives there and a rumor, or a street for its price.
@@ -28,7 +30,37 @@ green stars of avenues, a blue grid and pink crescents.
 - **Save the town** as a file for a friend, or **open a town** that you've been given.
 - **Save a picture** of the view. A fresh visit to `?seed=7` always gives the same bare land.
 
-Drag to move the map, scroll or pinch to zoom, and press `?` for the keys.
+Drag to move the map, scroll or pinch to zoom, and press `?` for the keys. Every panel and button
+fits a window of 360 pixels or wider, and none covers another.
+
+## Undoing a stroke
+
+Two rules always hold:
+
+- **A stroke that's taken back at once leaves no trace,** and the town grows as if it had never been
+  painted.
+- **Undo stroke takes back only paint,** and never a market or a year.
+
+The rest are these:
+
+- A stroke is all that River, Hill or Level paints from a press to its release. A tap is one, and so
+  is a press of X, however long it's held. One that changed no ground doesn't count.
+- Its ground is put back as it was, and earlier strokes stay, even where they cross it. Pressing again
+  takes back the one before, for the last twenty. There's no redo.
+- Only strokes painted since this map came to the table count. So a reload, opening a town, New land,
+  Raze and their Undo all start afresh.
+- It works with any tool in hand, before or after the founding, and while the years run. It leaves the
+  year on show, the view and the tool alone. In the middle of a drag, it takes back what's been
+  painted so far, and the rest is a new stroke.
+- Years that passed while the stroke was there stay as they were, so a street that turned away from a
+  painted river keeps its course.
+- A stroke can't be taken back once that would change the height of a street or the water beside or
+  under it, or bring water within 5 m of a lot, a market square or a wall. What's only pegged out or
+  planned counts too, even while you look back. The strokes before it then stay as well.
+- When there's no stroke that it can take back, or a town is opening, the button is dimmed, and the
+  key says why.
+- Taking a stroke back is kept as paint is, so the stroke doesn't return with a reload, a file or a
+  Raze. Below, it counts as painting.
 
 ## Keeping towns
 
@@ -54,6 +86,9 @@ The rest are these:
   town has been removed says so, and keeps it again only if you paint or found there.
 - If two tabs both paint or found in one town, both versions are kept, as separate entries. Only
   turning the years makes no new entry, and never loses what the other tab did.
+- Painting or founding in an older year than another tab has reached makes two entries too. A tab
+  that has only turned the years of an outdated version says that the town has been changed. Those
+  years aren't kept, and it doesn't ask before leaving.
 - Save the town (the `d` key) downloads a file such as `Penden 1670.town`. Opening one always adds a
   new entry. A file of over 32 MB, which is a million and a half dabs of a brush, is refused.
 - A file or a kept town is refused if it's damaged, isn't a town, is from a version that grows towns
@@ -222,8 +257,8 @@ to 2000.
   money.
 - The story ends in 2000. Looking back doesn't undo anything, so a new market is always founded in
   the latest year that the town has reached.
-- Paint shows in every year, and can't be undone. While you look back, brushes and markets still
-  keep clear of streets that aren't on show yet.
+- Paint shows in every year, and a stroke that's taken back shows in none. While you look back,
+  brushes and markets still keep clear of streets that aren't on show yet.
 
 ## The code
 
