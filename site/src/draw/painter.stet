@@ -18,9 +18,10 @@ import ./traffic
 import ./trees { Tree }
 import ./walls { WallMark }
 
+// The land only changes when the journal grows, so `deeds_surveyed` tells when `terrain` is stale.
 pub type Painter {
   terrain: Texture,
-  land_version: Int? = none,
+  deeds_surveyed: Size? = none,
   woods: gpu.Buffer<Tree>,
   moorings: gpu.Buffer<Vec2>,
   streets: Layer<StreetMark> = Layer(),
@@ -62,9 +63,9 @@ pub fn Painter.draw(edit self, canvas: HTMLCanvasElement, sheet: Sheet, world: W
 
 // Sends the GPU whatever has changed since the last frame.
 fn Painter.catch_up(edit self, world: World) {
-  if @land_version != world.country.version {
+  if @deeds_surveyed != world.journal.size() {
     ground.survey(world.country, @terrain)
-    @land_version = world.country.version
+    @deeds_surveyed = world.journal.size()
   }
 
   town = world.town

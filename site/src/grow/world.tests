@@ -80,7 +80,7 @@ test "no stroke floods a street or a lot, or takes the river from under a bridge
     world.paint(brush, vec2(600, 200 + F32(k) * 30), vec2(1400, 200 + F32(k) * 30))
   }
 
-  expect world.country.version > founded(4).country.version + 100
+  expect world.journal.size() > 101 and world.country != founded(4).country
 
   (town, country) = (world.town, world.country)
   expect town.streets.any(street => street.is_bridge)

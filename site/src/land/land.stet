@@ -21,9 +21,7 @@ pub fn Ground.height(self) -> F32 { @relief * valley_side(@valley) }
 
 fn valley_side(valley: F32) -> F32 { smoothstep(-20, valley_width, valley) }
 
-// `version` goes up at each change, so that a picture of the land can tell when it's stale.
-pub type Land { cells: List<Ground>, pub readonly version: Int = 0 }
-  where cells.size == columns * rows
+pub type Land { cells: List<Ground> } where cells.size == columns * rows
 
 pub fn Land.flat() -> Land { Land.shaped_by(_ => 0) }
 
@@ -156,6 +154,4 @@ fn Land.reshape(edit self, center: Vec2, reach: F32, change: fn(Vec2, edit Groun
       change(center_of(column, row), edit @cells[row * columns + column])
     }
   }
-
-  @version += 1
 }

@@ -57,10 +57,10 @@ test "a later market, a river and five centuries change no name" {
   set_time_limit(5m)
   var world = founded(7)
   run_to(edit world, 1450)
-  (named, entries, version) = (names_in(world), chronicle.of(world), world.country.version)
+  (named, entries, before) = (names_in(world), chronicle.of(world), copy world.country)
   world.found_market(vec2(1600, 900))
   world.paint(:river, vec2(300, 100), vec2(300, 1200))
-  expect world.country.version > version
+  expect world.country != before
   run_to(edit world, 2000)
   expect_kept(named, names_in(world))
   expect chronicle.of(world).filter(told => year_of(told.month) < 1450)
