@@ -7,15 +7,19 @@ import ./world { Brush }
 // how far it is from the nearest street.
 pub data Dab { brush: Brush, at: Vec2, rise: F32, room: F32 }
 
-pub type Act = found(Vec2) | paint(Dab)
+// `take_back` undoes all the paint since the journal had that many deeds. It's a deed of its own,
+// since the town may have grown around that paint meanwhile, and a kept journal only ever grows.
+pub type Act = found(Vec2) | paint(Dab) | take_back(since: Size)
 
 pub data Deed { month: Month, act: Act }
 
-// Each deed is a byte that says what was done, and then the month and four F32s. Every move of a
-// brush adds one, so they're kept as they're saved, which makes even a long journal quick to save.
+// Each deed is a byte that says what was done, and then the month and four numbers of 32 bits.
+// Every move of a brush adds one, so they're kept as they're saved, which makes even a long journal
+// quick to save.
 pub data Journal { bytes: List<u8> = [] }
 
 const deed_size = 21
+const take_back_kind = 255
 
 // In meters. No pointer reaches this far, and sums of such lengths stay finite.
 const farthest: F32 = 1e9
@@ -26,13 +30,15 @@ pub fn Journal.starts_with(self, earlier: Journal) -> Bool { @bytes.starts_with(
 
 pub fn Journal.add(edit self, deed: Deed) {
   (kind, numbers) = match deed.act {
-    :found(at) => (0, [at.x, at.y, 0, 0])
-    :paint(dab) => (1 + Int(dab.brush), [dab.at.x, dab.at.y, dab.rise, dab.room])
+    :found(at) => (0, [at.x.bits(), at.y.bits(), 0, 0])
+    :paint(Dab { brush, at, rise, room }) =>
+      (1 + Int(brush), [at.x.bits(), at.y.bits(), rise.bits(), room.bits()])
+    :take_back(since) => (take_back_kind, [u32(since), 0, 0, 0])
   }
 
   @bytes.push(u8(kind))
   @bytes.put_le32(u32(deed.month))
-  for number in numbers { @bytes.put_le32(number.bits()) }
+  for number in numbers { @bytes.put_le32(number) }
 }
 
 // A journal may come from a file, so this gives none for what nobody could have done.
@@ -41,6 +47,11 @@ pub fn Journal.get(self, position: Size) -> Deed? {
 
   line = @bytes[position * deed_size..]
   month = Int(try line.le32(1))
+  if line[0] == take_back_kind {
+    since = Int(try line.le32(5))
+    return if since < position { Deed { month, act: :take_back(since) } } else { none }
+  }
+
   at = vec2(try length_at(line, 5), try length_at(line, 9))
   (rise, room) = (try length_at(line, 13), try length_at(line, 17))
   if line[0] == 0 { return Deed { month, act: :found(at) } }
@@ -56,10 +67,16 @@ fn length_at(line: [u8], offset: Size) -> F32? {
 // What's left when the town is razed. Each dab remembers its room, so the same land can be painted
 // again without growing the streets that narrowed the brush.
 pub fn Journal.paint_alone(self) -> Journal {
-  var paint = Journal {}
+  var standing = List<(Size, Dab)>()
   for position in 0..@size() {
-    if @get(position)?.act is some(:paint(dab)) { paint.add(Deed { month: 0, act: :paint(dab) }) }
+    match @get(position)?.act {
+      some(:paint(dab)) => standing.push((position, dab))
+      some(:take_back(since)) => standing.truncate(standing.partition_point(it => it.0 < since))
+      else => {}
+    }
   }
 
+  var paint = Journal {}
+  for (_, dab) in standing { paint.add(Deed { month: 0, act: :paint(dab) }) }
   paint
 }

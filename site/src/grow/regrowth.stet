@@ -15,6 +15,7 @@ pub fn World.regrown(seed: Int, journal: Journal, month: Month) -> World? {
     match deed.act {
       :found(center) => world.found_market(center) catch _ { return none }
       :paint(dab) => world.dab_again(dab)
+      :take_back(_) => return none
     }
   }
 
