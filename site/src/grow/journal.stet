@@ -64,6 +64,15 @@ fn length_at(line: [u8], offset: Size) -> F32? {
   if length.abs() <= farthest { length } else { none }
 }
 
+pub fn Journal.positions_gone_back_to(self) -> Set<Size> {
+  var positions = Set<Size>()
+  for position in 0..@size() {
+    if @get(position)?.act is some(:take_back(since)) { positions.add(since) }
+  }
+
+  positions
+}
+
 // What's left when the town is razed. Each dab remembers its room, so the same land can be painted
 // again without growing the streets that narrowed the brush.
 pub fn Journal.paint_alone(self) -> Journal {

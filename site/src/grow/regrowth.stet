@@ -8,14 +8,18 @@ import ../land/landscape
 pub fn World.regrown(seed: Int, journal: Journal, month: Month) -> World? {
   claim if result is some(world) { world.journal == journal and world.month == month }
 
-  var world = World(seed, landscape.generate(seed))
+  marked = journal.positions_gone_back_to()
+  var world = World(seed, landscape.generate(seed)), marks = List<Mark>()
   for position in 0..journal.size() {
     deed = try journal.get(position)
     if deed.month > month or not reach(edit world, deed.month) { return none }
+    if marked.has(position) { marks.push(world.mark()) }
+    if marks.size > most_marks { return none }
+
     match deed.act {
       :found(center) => world.found_market(center) catch _ { return none }
       :paint(dab) => world.dab_again(dab)
-      :take_back(_) => return none
+      :take_back(_) => if not world.take_back(try marks.pop()) { return none }
     }
   }
 

@@ -26,6 +26,7 @@ part masons
 part naming
 part regrowth
 part squares
+part undoing
 
 pub const founding_purse = 25_000
 
@@ -75,6 +76,7 @@ pub type World {
     paint,
     dab,
     dab_again,
+    take_back,
     pass_month,
     turn_calendar,
     give_up_routes_overdue_in,

@@ -508,9 +508,13 @@ test "a church that's founded while the masons are at work leaves no hole in the
 
 // ## Growing a world again
 
-// This compares every field, and not the fingerprint.
 fn expect_regrows(world: World) {
   twin = World.regrown(world.seed, world.journal, world.month) else panic("it was refused")
+  expect_alike(twin, world)
+}
+
+// This compares every field but the journal, and not just the fingerprint.
+fn expect_alike(twin: World, world: World) {
   expect (twin.seed, twin.month, twin.road_count) == (world.seed, world.month, world.road_count)
   expect twin.country == world.country and twin.town == world.town
   expect twin.markets == world.markets and twin.crews == world.crews
@@ -572,4 +576,110 @@ test "the fingerprint notices a year's growth, a dab and a market" {
   world.found_market(vec2(1000, 300))
   seen.add(world.fingerprint())
   expect seen.size == 4
+}
+
+// ## Taking paint back
+
+// Returns the mark from before the stroke.
+fn stroke(edit world: World, brush: Brush, from: Vec2, to: Vec2) -> Mark {
+  mark = world.mark()
+  world.paint(brush, from, to)
+  mark
+}
+
+test "a stroke that's taken back at once leaves no trace, however near the town it was" (
+  years: u8,
+  brush: Brush,
+  from: (u8, u8),
+  to: (u8, u8),
+) {
+  set_time_limit(10m)
+  var world = founded(7)
+  pass_years(edit world, years)
+  var twin = copy world
+  mark = stroke(edit world, brush, scattered(from), scattered(to))
+  expect world.take_back(mark)
+  pass_years(edit world, 30)
+  pass_years(edit twin, 30)
+  expect_alike(twin, world)
+}
+
+test "a stroke that the town has kept away from is taken back, and every market and year stays" {
+  var world = founded(7)
+  mark = stroke(edit world, :river, vec2(100, 100), vec2(300, 100))
+  pass_years(edit world, 20)
+  world.found_market(vec2(1600, 640))
+  pass_years(edit world, 20)
+  before = copy world
+  expect world.take_back(mark) and world.country == landscape.generate(7)
+  expect (world.month, world.markets.size) == (40 * 12, 2) and world.town == before.town
+  expect_regrows(world)
+  expect world.razed().is_untouched()
+}
+
+fn expect_refused(edit world: World, mark: Mark) {
+  before = copy world
+  expect not world.take_back(mark) and world.journal == before.journal
+  expect_alike(before, world)
+}
+
+test "a river isn't let back over a market, even one that's only pegged out" {
+  var world = World(1, Land.flat())
+  world.paint(:river, vec2(1000, 100), vec2(1000, 1100))
+  mark = stroke(edit world, :level, vec2(1000, 400), vec2(1000, 800))
+  world.found_market(vec2(1000, 600))
+  pass_years(edit world, each(0, 30))
+  expect_refused(edit world, mark)
+}
+
+test "a hill isn't taken from under a street, nor a river from under a bridge" {
+  var world = World(1, Land.flat())
+  brush = each(Brush.hill, Brush.river)
+  mark = stroke(edit world, brush, vec2(1200, 100), vec2(1200, 1100))
+  world.found_market(vec2(1000, 600))
+  expect world.can_take_back(mark)
+  pass_years(edit world, 150)
+  expect world.town.streets.any(street => street.line.to.meters().x > 1200)
+  expect_refused(edit world, mark)
+}
+
+test "a pond isn't let back under a lot, a wall or a well, though no street would notice" {
+  set_time_limit(2m)
+  var world = World(1, Land.flat())
+  bare = world.mark()
+  world.found_market(vec2(1000, 600))
+  pass_years(edit world, 186)
+  church = world.town.lots.first_where(lot => lot.is_church) else panic("there's no church")
+  far = world.wall_plan.max_by(wall => world.distance_to_streets(wall.line.from.meters()))
+    else panic("there's no wall")
+  outside = far.footing.meters().max_by(at => world.distance_to_streets(at)) else panic("no corner")
+  at = each(church.behind_door(18), outside, vec2(1000, 600))
+
+  var wet = Land.flat()
+  wet.dig_river(at, at, 1)
+  expect world.town.streets.all(street => keeps_its_bed(street.line, world.country, wet))
+  expect world.can_take_back(bare)
+  expect_refused(edit world, Mark { ..bare, country: wet })
+}
+
+fn with_deeds(acts: [journal.Act]) -> World? {
+  var forged = Journal {}
+  for act in acts { forged.add(Deed { month: 0, act }) }
+  World.regrown(1, forged, 0)
+}
+
+test "a journal is refused if it takes back what nobody could have" {
+  site = vec2(1000, 512)
+  hill = journal.Act.paint(Dab { brush: :hill, at: site, rise: 9, room: 2048 })
+  expect with_deeds([hill, :take_back(0), :found(site)]) is not none
+  expect with_deeds([hill, :found(site), :take_back(0)]) is none
+
+  // These would bring back what had been taken back already.
+  expect with_deeds([hill, :take_back(0), :take_back(0)]) is none
+  expect with_deeds([hill, hill, :take_back(0), :take_back(1)]) is none
+
+  // Each stroke that's still to be taken back costs memory.
+  count = each(20, 21)
+  acts = List.filled(count, hill) + List.filled_by(count, k => journal.Act.take_back(count - 1 - k))
+  expect (with_deeds(acts) is none) == (count == 21)
 }

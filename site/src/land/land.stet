@@ -58,6 +58,19 @@ fn Land.cell(self, column: Int, row: Int) -> Ground {
   @cells[row.clamp(0, rows - 1) * columns + column.clamp(0, columns - 1)]
 }
 
+// Whether the two lands are the same all over the smallest box that holds these places.
+pub fn Land.is_alike_around(self, other: Land, places: [Vec2]) -> Bool {
+  var low = places.first() else return true, high = low
+  for place in places { (low, high) = (low.min(place), high.max(place)) }
+
+  (first, last) = (low / cell_size - 0.5, high / cell_size + 0.5)
+  every row in first.y.to_int_clamped(0, rows - 1)..=last.y.to_int_clamped(0, rows - 1) {
+    every column in first.x.to_int_clamped(0, columns - 1)..=last.x.to_int_clamped(0, columns - 1) {
+      @cells[row * columns + column] == other.cells[row * columns + column]
+    }
+  }
+}
+
 // Whether a place is far enough from the water to build on.
 pub fn Land.is_dry(self, at: Vec2) -> Bool { @ground(at).shore > 5 }
 

@@ -69,3 +69,11 @@ test "after any digging and filling, dry ground knows how far it is from water" 
 test "that holds when all but a sliver of a river's end is filled, or part of a pond" {
   expect_true_shores([(0, 0, 0, 0), each((0, 0, 0, 8), (181, 81, 131, 40))])
 }
+
+test "lands are alike around a place just when none of the cells that it blends differs" {
+  (flat, center) = (Land.flat(), center_of(50, 40))
+  bumped = Land.shaped_by(at => if at == center { 9 } else { 0 })
+  at = center + vec2(F32(each(-9, -7, 0, 7, 9)), F32(each(-9, -7, 0, 7, 9)))
+  expect flat.is_alike_around(bumped, [at]) == (bumped.ground(at).relief == 0)
+  expect not flat.is_alike_around(bumped, [center + vec2(50, -50), center + vec2(-50, 50)])
+}
