@@ -145,6 +145,12 @@ pub fn choose(tab: BrowserTab, entry: Str) {
   wait(500ms)
 }
 
+// What the entry that this tab has open holds.
+pub fn kept_for(tab: BrowserTab) -> Record {
+  (_, some(entry)) = tab.address().cut_text("town=") else panic("it has no entry")
+  Record.from_file((tab.stored_file("town/{entry}") else panic("it isn't stored")).body)
+}
+
 // A tab with no GPU, in which no time passes, whose browser has kept these towns. The first is on
 // the table, under the id "0".
 pub fn open_keeping(towns_kept: [Record]) -> BrowserTab {

@@ -8,6 +8,7 @@ import ./tools { Tool }
 pub type Order =
   | pick(Tool)
   | use_tool
+  | undo_stroke
   | play_or_pause
   | follow
   | whole_map
@@ -25,6 +26,7 @@ pub live all: List<Command<Order>> = [
   Command { id: :pick(:level), label: "Level brush", keys: "e" },
   Command { id: :pick(:look), label: "Look tool", keys: "l" },
   Command { id: :use_tool, label: "Use the tool in the middle of the window", keys: "x" },
+  Command { id: :undo_stroke, label: "Undo stroke", keys: "mod+z" },
   Command { id: :play_or_pause, label: "Play or pause", keys: "p" },
   Command { id: :follow, label: "Follow the town", keys: "f" },
   Command { id: :whole_map, label: "Fill the window with the map", keys: "w" },
@@ -39,13 +41,16 @@ pub var shows_towns = false
 var listener = shortcuts.Listener()
 
 pub fn press(event: KeyEvent) {
-  if @listener.press(event, @all) is some(order) { obey(order) }
+  order = @listener.press(event, @all) else return
+  if order == :use_tool { tools.press_key(event.repeat) }
+  obey(order)
 }
 
 pub fn obey(order: Order) {
   match order {
     :pick(tool) => tools.pick(tool)
     :use_tool => tools.use_at(lens.camera.center)
+    :undo_stroke => session.undo_stroke()
     :play_or_pause => session.play_or_pause()
     :follow => lens.toggle_following()
     :whole_map => lens.set_mode(:whole_map)

@@ -3,6 +3,7 @@ import page
 import router
 import shading { Vec2 }
 import widgets/toasts
+import ../grow/strokes { Strokes }
 import ../grow/world { Brush, World }
 import ../keep/record { Record }
 import ../keep/vault
@@ -23,6 +24,9 @@ pub var world = if router.query("seed")?.to_int() is some(seed) {
 
 pub var time = Playhead {}
 var tapped_place: Place? = none
+
+// What has been painted since this world came to the table.
+var painted = Strokes()
 
 // This goes up whenever one world is swapped for another.
 pub var edition = 0
@@ -81,7 +85,20 @@ pub fn found_market(at: Vec2) -> Bool {
   true
 }
 
-pub fn paint(brush: Brush, from: Vec2, to: Vec2) { @world.paint(brush, from, to) }
+pub fn begin_stroke() { @painted.begin() }
+
+pub fn paint(brush: Brush, from: Vec2, to: Vec2) { @painted.paint(edit @world, brush, from, to) }
+
+pub live can_undo_stroke = not opening.open.running and @painted.can_undo(@world)
+
+pub fn undo_stroke() {
+  if opening.open.running {
+    return toasts.show("No stroke can be taken back while a town opens.")
+  }
+
+  @painted.undo(edit @world) catch refusal { return toasts.show(refusal.reason) }
+  keep()
+}
 
 // ## Keeping
 
@@ -156,7 +173,7 @@ fn swap_in(take other: Scene, kept: Record? = none) -> Scene {
   keep()
   before = Scene { world: @world, time: @time, id: shelf.id }
   shelf.begin(other.id, other.world.seed, kept)
-  (@world, @time, @tapped_place) = (other.world, other.time, none)
+  (@world, @time, @tapped_place, @painted) = (other.world, other.time, none, Strokes())
   @edition += 1
   keep()
   before

@@ -1,8 +1,8 @@
 import shading { vec2 }
 import test_tabs { BrowserTab, css, open_tab, wait }
 import ../helpers {
-  color_at, draw_frame, listed, on_table, open_keeping, open_penden, open_wide, paint_a_hill,
-  reload, run_to, tap_in_penden,
+  color_at, draw_frame, kept_for, listed, on_table, open_keeping, open_penden, open_wide,
+  paint_a_hill, reload, run_to, tap_in_penden,
 }
 import ../keep/helpers as records { penden_in }
 import ../land/landscape
@@ -118,12 +118,6 @@ test "a town that there was no room for is kept once there is" {
 }
 
 // ## Two tabs
-
-// What the entry that this tab has open holds.
-fn kept_for(tab: BrowserTab) -> Record {
-  (_, some(entry)) = tab.address().cut_text("town=") else panic("it has no entry")
-  Record.from_file((tab.stored_file("town/{entry}") else panic("it isn't stored")).body)
-}
 
 fn has_osterbury(tab: BrowserTab) -> Bool { tab.has_text(css(".chronicle"), "Osterbury") }
 

@@ -24,6 +24,12 @@ pub view Toolbar() {
         <Icon name={icon_for(tool)}/>{tool.label}
       </button>
     }
+    <OrderButton
+      order={:undo_stroke}
+      icon={icons.undo_2}
+      label="Undo stroke"
+      disabled={not session.can_undo_stroke}
+    />
   </div>
   <div class="panel actions">
     if session.is_founded {
@@ -48,8 +54,14 @@ pub view Toolbar() {
   if commands.shows_help { <Help/> }
 }
 
-view OrderButton(order: Order, icon: icons.Drawing, label: Str) {
-  <button class="ghost icon" aria-label={label} data-tip={label} on.click={commands.obey(order)}>
+view OrderButton(order: Order, icon: icons.Drawing, label: Str, ...button) {
+  <button
+    class="ghost icon"
+    aria-label={label}
+    data-tip={label}
+    on.click={commands.obey(order)}
+    ...
+  >
     <Icon name={icon}/>
   </button>
 }
@@ -64,6 +76,12 @@ view Help() {
     <p>
       "Drag to move the map, and scroll or pinch to zoom. With a brush in hand, move it with two "
       "fingers or the right button. While the map has the focus, the arrow keys, + and − work too."
+    </p>
+    <p>
+      "Undo stroke, beside the tools, takes back the last stroke of River, Hill or Level, and then "
+      "the one before, for up to twenty painted since this map came to the table. It never takes "
+      "back a market or a year, so it's dimmed once the town has spread onto that stroke's ground. "
+      "There's no redo."
     </p>
     <p>
       "Whatever you paint or found is kept in this browser, and comes back paused at the year that "

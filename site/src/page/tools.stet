@@ -30,6 +30,13 @@ pub fn pick(tool: Tool) { @in_hand = tool }
 pub fn press(event: PointerEvent) {
   @pointers.press(event)
   @is_using_tool = event.button == 0 and @pointers.count() == 1 and not opening.open.running
+  if @is_using_tool { session.begin_stroke() }
+}
+
+// A key that's held down, or pressed in the middle of a drag, carries on the stroke.
+pub fn press_key(is_repeat: Bool) {
+  is_dragging = @is_using_tool and @pointers.count() > 0
+  if not is_repeat and not is_dragging { session.begin_stroke() }
 }
 
 pub fn move(event: PointerEvent) {

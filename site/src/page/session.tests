@@ -1,0 +1,200 @@
+import shading { vec2 }
+import test_tabs { BrowserTab, css, open_tab, role, wait }
+import ../helpers {
+  choose, draw_frame, kept_for, listed, on_table, open_keeping, open_penden, open_wide,
+  paint_a_hill, run_to,
+}
+import ../land/land { Land }
+import ../story/helpers as towns
+
+with test_tabs
+
+const no_stroke = "There's no stroke to take back."
+const plain_penden = "Penden 2000, 5,122 lots, 582,527 crowns"
+
+// The path is in pixels, and one place is a tap.
+fn stroke(tab: BrowserTab, tool: Str, path: [(F64, F64)]) {
+  tab.click(tool)
+  for k, (x, y) in path {
+    tab.point_at(css("canvas"), x, y)
+    if k == 0 { tab.pointer_down() }
+  }
+
+  tab.pointer_up()
+}
+
+fn the_river(tab: BrowserTab) { stroke(tab, "River", [(900, 500), (1100, 500)]) }
+
+fn the_hill(tab: BrowserTab) { stroke(tab, "Hill", [(1100, 650)]) }
+
+fn found_penden(tab: BrowserTab) { stroke(tab, "Market", [(640, 347)]) }
+
+fn undo(tab: BrowserTab) { tab.click(role(:button, "Undo stroke")) }
+
+fn is_dimmed(tab: BrowserTab) -> Bool { tab.is_disabled(role(:button, "Undo stroke")) }
+
+fn kept_land(tab: BrowserTab) -> Land { kept_for(tab).reopen().country }
+
+// The kept town, run on without the page, which is much quicker.
+fn figures_in_2000(tab: BrowserTab) -> (Int, Int) {
+  var kept = kept_for(tab).reopen()
+  towns.run_to(edit kept, 2000)
+  (kept.town.lots.size, kept.town.treasury.balance)
+}
+
+fn penden_of_1300() -> BrowserTab {
+  tab = open_penden()
+  run_to(tab, 1300)
+  tab.press("w")
+  wait(500ms)
+  expect on_table(tab) == "Penden 1300, 524 lots, 1,595 crowns"
+  tab
+}
+
+fn color_at(tab: BrowserTab, x: F64) -> test_tabs.TestColor { tab.color_at(css("canvas"), x, 500) }
+
+test "a river that's undone on bare land leaves the map as it was, and Penden as it would be" {
+  set_time_limit(10m)
+  tab = open_wide("/?seed=7")
+  expect is_dimmed(tab)
+  tab.press("ctrl+z")
+  expect tab.is_visible(no_stroke)
+
+  draw_frame(tab)
+  meadow = color_at(tab, 1000)
+  the_river(tab)
+  draw_frame(tab)
+  expect helpers.is_water(color_at(tab, 1000)) and not is_dimmed(tab)
+  undo(tab)
+  draw_frame(tab)
+  expect color_at(tab, 1000) == meadow and is_dimmed(tab)
+
+  found_penden(tab)
+  run_to(tab, 2000)
+  expect on_table(tab) == plain_penden
+}
+
+test "undoing Level makes the river that it crossed whole again" {
+  set_time_limit(10m)
+  tab = open_wide("/?seed=7")
+  the_river(tab)
+  stroke(tab, "Level", [(1000, 450), (1000, 550)])
+  expect kept_land(tab).is_dry(vec2(1600, 800))
+  undo(tab)
+  expect not kept_land(tab).is_dry(vec2(1600, 800))
+  found_penden(tab)
+  expect figures_in_2000(tab) == (5134, 604_028)
+}
+
+test "a drag is taken back whole, and taps one at a time" {
+  set_time_limit(10m)
+  tab = penden_of_1300()
+  var lands = List<Land>()
+  for _ in 0..3 {
+    lands.push(kept_land(tab))
+    the_hill(tab)
+  }
+
+  lands.push(kept_land(tab))
+  stroke(tab, "River", List.filled_by(11, k => (900 + F64(k) * 20, 500.0)))
+  for earlier in reverse lands {
+    expect kept_land(tab) != earlier
+    tab.press("ctrl+z")
+    expect kept_land(tab) == earlier
+  }
+
+  expect on_table(tab) == "Penden 1300, 524 lots, 1,595 crowns" and is_dimmed(tab)
+  expect figures_in_2000(tab) == (5122, 582_527)
+}
+
+test "a hill is undone ten years on, and the year and the tool stay" {
+  set_time_limit(10m)
+  tab = penden_of_1300()
+  the_hill(tab)
+  run_to(tab, 1310)
+  expect figures_in_2000(tab) == (5092, 651_134)
+  tab.click("Look")
+  undo(tab)
+  expect kept_land(tab) == landscape.generate(7)
+  expect on_table(tab) == "Penden 1310, 557 lots, 2,903 crowns" and tab.is_visible("Play")
+  expect tab.attribute("Look", "aria-pressed") == "true"
+  expect figures_in_2000(tab) == (5122, 582_527)
+}
+
+test "a tap that changes nothing doesn't count, and nor does a market" {
+  set_time_limit(10m)
+  tab = penden_of_1300()
+  the_hill(tab)
+  stroke(tab, "River", [(640, 347)])
+  undo(tab)
+  expect kept_land(tab) == landscape.generate(7) and is_dimmed(tab)
+  tab.press("ctrl+z")
+  expect tab.is_visible(no_stroke) and on_table(tab) == "Penden 1300, 524 lots, 1,595 crowns"
+}
+
+test "twenty strokes are undone, and New land has none to undo" {
+  set_time_limit(10m)
+  tab = open_wide("/?seed=7")
+  for _ in 0..20 { the_hill(tab) }
+  for _ in 0..20 { tab.press("ctrl+z") }
+  expect kept_land(tab) == landscape.generate(7) and is_dimmed(tab)
+  the_hill(tab)
+  expect not is_dimmed(tab)
+  tab.click("New land")
+  expect is_dimmed(tab)
+}
+
+test "the years run on through an undo, and the button dims when the town reaches a stroke" {
+  set_time_limit(10m)
+  tab = open_wide("/?seed=7")
+  the_river(tab)
+  found_penden(tab)
+  tab.click("Follow")
+  the_hill(tab)
+  wait(2s)
+  tab.press("meta+z")
+  expect tab.is_visible("Pause") and not is_dimmed(tab)
+
+  run_to(tab, 1500)
+  (before, country) = (on_table(tab), kept_land(tab))
+  tab.type("Year", "1200")
+  expect is_dimmed(tab)
+  tab.type("Year", "1500")
+  tab.press("ctrl+z")
+  expect tab.is_visible(strokes.Refusal.built_on.reason)
+  expect on_table(tab) == before and kept_land(tab) == country
+  expect country.ground(vec2(1760, 1040)) == landscape.generate(7).ground(vec2(1760, 1040))
+}
+
+test "a press of X is one stroke, however long it's held" {
+  set_time_limit(5m)
+  tab = open_tab("/?seed=7")
+  for key in ["h", "x"] { tab.press(key) }
+  one_hill = kept_land(tab)
+  tab.key_down("x")
+  for _ in 0..3 { tab.key_repeat("x") }
+  tab.key_up("x")
+  undo(tab)
+  expect kept_land(tab) == one_hill
+  undo(tab)
+  expect is_dimmed(tab)
+}
+
+test "an undo in the middle of a drag takes what's painted so far, and the rest is a stroke" {
+  set_time_limit(5m)
+  tab = open_wide("/?seed=7")
+  the_hill(tab)
+  one_hill = kept_land(tab)
+  tab.click("River")
+  tab.point_at(css("canvas"), 900, 500)
+  tab.pointer_down()
+  tab.point_at(css("canvas"), 1000, 500)
+  tab.press("ctrl+z")
+  expect kept_land(tab) == one_hill
+  tab.point_at(css("canvas"), 1100, 500)
+  tab.press("x")
+  tab.pointer_up()
+  expect kept_land(tab) != one_hill
+  undo(tab)
+  expect kept_land(tab) == one_hill
+}
