@@ -91,6 +91,14 @@ test "a file that was saved by the first version still opens" {
   expect Record.of(Record.from_file(file).reopen(), 30 * 12) == penden_in(1230)
 }
 
+test "a file with paint from before strokes could be undone still opens" {
+  file = codec.from_base64(
+    "VG93biBGcm9tIGEgQ3Jvc3Nyb2FkcwqIji8FQT+JtI//nunsQvr3/gEBGHgYeIG1tVhUAQAAAAAAALREAABIRAAAEEEAAABFAAAAAAAAAIBEzcwKRAAAAAAAAAAAAngAAAAAANxEAACCRAAAEEHGkC1EA3gAAAAAQLpEAABIRAAAEEHMD7pDBxg3G90fpEKk7jvg"
+  ) else panic("that isn't base64")
+  world = Record.from_file(file).reopen()
+  expect world.month == 10 * 12 and world.country != landscape.generate(7)
+}
+
 // ## Refusals
 
 test "a file that's cut short, or has any byte changed, is refused" {
@@ -136,6 +144,9 @@ test "however a journal is edited, it's refused or gives a sound town" (edits: [
   world.paint(:river, vec2(1024, 380), vec2(1030, 380))
   world.paint(:hill, vec2(1200, 555), vec2(1200, 555))
   world.found_market(vec2(1600, 640))
+  mark = world.mark()
+  world.paint(:level, vec2(200, 200), vec2(200, 200))
+  expect world.take_back(mark)
 
   var forged = copy world.journal
   for (at, byte) in edits { forged.bytes[Int(at) * 37 % forged.bytes.size] ^= byte }
