@@ -42,7 +42,7 @@ main {
 
 .panel button[aria-pressed="true"] { color: var(--paper); background: var(--ink); }
 .panel button svg { color: inherit; }
-.tools { grid-area: tools; display: flex; }
+.tools { grid-area: tools; display: flex; align-items: center; }
 
 .actions { grid-area: actions; display: flex; flex-wrap: wrap; justify-self: end; }
 
@@ -122,11 +122,16 @@ dialog footer { display: flex; align-items: center; justify-content: space-betwe
 .entry span { font-variant-numeric: lining-nums tabular-nums; }
 .entry i { flex-basis: 100%; font-size: 0.85rem; }
 
+/* With their labels beside their icons, the tools would push the right-hand panels out of the window. */
+@media (max-width: 72rem) {
+  .tools button:not(.icon) { flex-direction: column; gap: 0; height: auto; padding: 0.3rem 0.7rem; font-size: 0.8rem; }
+}
+
 @media (max-width: 62rem) {
   main {
     grid-template:
       "cartouche actions" auto
-      "card      card" 1fr
+      "card      card" minmax(0, 1fr)
       "hint      hint" auto
       "tools     tools" auto
       "timeline  timeline" auto / minmax(0, 17rem) 1fr;
@@ -139,10 +144,23 @@ dialog footer { display: flex; align-items: center; justify-content: space-betwe
   .ledger { margin: 0.2rem 0; font-size: 0.8rem; line-height: 1.3; }
   .chronicle ol { max-height: 2.4rem; }
   .actions { display: grid; grid-template-columns: auto auto; }
-  .place { align-self: end; max-width: 24rem; }
+  .place { align-self: end; max-width: 24rem; max-height: 100%; overflow: auto; }
   .hint { font-size: 0.85rem; }
-  .tools button { flex-direction: column; gap: 0; height: auto; padding: 0.3rem 0.8rem; font-size: 0.8rem; }
   .timeline { flex-wrap: wrap; justify-content: space-between; gap: 0.2rem; }
   .years { order: 1; flex-basis: 100%; }
   .years li { font-size: 0.62rem; }
+}
+
+/* A phone on its side has no room to stack the panels. */
+@media (min-width: 34rem) and (max-width: 62rem) and (max-height: 34rem) {
+  main {
+    grid-template:
+      "cartouche actions" auto
+      "cartouche card" minmax(0, 1fr)
+      "hint      tools" auto
+      "timeline  timeline" auto / minmax(0, 17rem) 1fr;
+  }
+
+  .actions { display: flex; flex-wrap: nowrap; }
+  .tools, .place { justify-self: end; }
 }

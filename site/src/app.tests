@@ -6,6 +6,7 @@ import ./helpers {
 }
 
 import ./draw/traffic
+import ./keep/helpers as records { penden_in }
 import ./rules/era { Era }
 import ./rules/geometry { Point }
 import ./story/helpers as towns
@@ -289,6 +290,42 @@ test "on a phone, the panels fit and leave the middle of the map clear" {
   for panel in tab.bounding_boxes(css(".panel")) {
     expect panel.x >= 0 and panel.x + panel.width <= 375 and panel.y + panel.height <= 700
     expect not panel.overlaps(middle)
+  }
+}
+
+fn expect_apart_in_window(boxes: [test_tabs.BoundingBox], width: Int, height: Int) {
+  for k, box in boxes {
+    expect box.x >= 0 and box.x + box.width <= F64(width)
+    expect box.y >= 0 and box.y + box.height <= F64(height)
+    expect not boxes[..k].any(other => other.overlaps(box))
+  }
+}
+
+test "on a touch screen, every panel and button is in the window, and none covers another" {
+  set_time_limit(10m)
+  tab = test_tabs.open_blank_tab()
+  tab.add_touch_screen()
+  tab.visit("/?seed=7")
+  tab.store_file("town/0", penden_in(1300).to_file())
+  tab.visit("/")
+  wait(500ms)
+
+  // The panels are at their largest with a card open, and a warning.
+  if each(false, true) {
+    tab.set_storage_full(true)
+    tab.type("Year", "1290")
+    for key in ["up", "left", "x"] { tab.press_in(css("canvas"), key) }
+    wait(2s)
+    expect tab.is_visible(css(".place")) and tab.is_visible(css(".trouble"))
+  }
+
+  upright = [(360, 640), (390, 844), (768, 1024)]
+  on_its_side = [(568, 320), (640, 360), (844, 390), (1000, 600), (1000, 800), (1280, 800)]
+  beside_a_change_of_layout = [(992, 545), (993, 545), (1152, 800), (1153, 800)]
+  for (width, height) in upright[..] + on_its_side[..] + beside_a_change_of_layout[..] {
+    tab.resize(width, height)
+    expect_apart_in_window(tab.bounding_boxes(css(".panel, .hint")), width, height)
+    expect_apart_in_window(tab.bounding_boxes(css(".panel button, .panel .icon")), width, height)
   }
 }
 
