@@ -76,16 +76,20 @@ pub fn Journal.positions_gone_back_to(self) -> Set<Size> {
 // What's left when the town is razed. Each dab remembers its room, so the same land can be painted
 // again without growing the streets that narrowed the brush.
 pub fn Journal.paint_alone(self) -> Journal {
-  var standing = List<(Size, Dab)>()
+  var paint = Journal {}, sources = List<Size>()
   for position in 0..@size() {
     match @get(position)?.act {
-      some(:paint(dab)) => standing.push((position, dab))
-      some(:take_back(since)) => standing.truncate(standing.partition_point(it => it.0 < since))
+      some(:paint(dab)) => {
+        paint.add(Deed { month: 0, act: :paint(dab) })
+        sources.push(position)
+      }
+      some(:take_back(since)) => {
+        sources.truncate(sources.partition_point(source => source < since))
+        paint.bytes.truncate(sources.size * deed_size)
+      }
       else => {}
     }
   }
 
-  var paint = Journal {}
-  for (_, dab) in standing { paint.add(Deed { month: 0, act: :paint(dab) }) }
   paint
 }
