@@ -1,6 +1,6 @@
 // The strokes that a person has painted on one world, so that they can be taken back in turn.
 import shading { Vec2 }
-import ./world { Brush, Mark, World, most_marks }
+import ./world { Brush, Mark, World, differ_only_in_paint, most_marks }
 
 pub table Refusal | reason: Str {
   no_stroke       | "There's no stroke to take back."
@@ -9,6 +9,7 @@ pub table Refusal | reason: Str {
 
 // `is_open` is whether more paint would belong to the last of them.
 pub type Strokes { marks: List<Mark> = [], is_open: Bool = false }
+  claim @marks.size <= most_marks
 
 pub fn Strokes.new() -> Strokes { Strokes {} }
 
@@ -17,6 +18,13 @@ pub fn Strokes.begin(edit self) { @is_open = false }
 
 // A stroke only counts from when it first changes the ground.
 pub fn Strokes.paint(edit self, edit world: World, brush: Brush, from: Vec2, to: Vec2) {
+  claim differ_only_in_paint(world, old world)
+  claim if old @is_open or world.country == (old world).country {
+    identical(self, old self)
+  } else {
+    @is_open and @marks.last() is some(last) and identical(last.country, (old world).country)
+  }
+
   if @is_open { return world.paint(brush, from, to) }
 
   mark = world.mark()
@@ -33,6 +41,15 @@ pub fn Strokes.can_undo(self, world: World) -> Bool {
 }
 
 pub fn Strokes.undo(edit self, edit world: World) {
+  claim differ_only_in_paint(world, old world)
+  claim succeeds == (old self).can_undo(old world)
+  claim if fails { identical(self, old self) and identical(world, old world) }
+  claim if succeeds {
+    (old @marks).last() is some(last)
+      and identical(world.country, last.country)
+      and identical(@marks, (old @marks)[..old @marks.size - 1])
+  }
+
   mark = @marks.last() else fail Refusal.no_stroke
   if not world.take_back(mark) { fail Refusal.built_on }
   _ = @marks.pop()

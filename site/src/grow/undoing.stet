@@ -16,6 +16,8 @@ pub type Mark {
 }
 
 pub fn World.mark(self) -> Mark {
+  claim identical(result.country, @country)
+
   Mark {
     country: @country,
     deeds: @journal.size(),
@@ -27,11 +29,20 @@ pub fn World.mark(self) -> Mark {
 
 // Takes back all the paint since the mark. Returns false if it's refused.
 pub fn World.take_back(edit self, mark: Mark) -> Bool {
+  claim result == (old self).can_take_back(mark)
+  claim if result { identical(@country, mark.country) } else { identical(self, old self) }
+  claim differ_only_in_paint(self, old self)
+
   if not @can_take_back(mark) { return false }
 
   @journal.add(Deed { month: @month, act: :take_back(mark.deeds) })
   @country = mark.country
   true
+}
+
+// The town, its markets, its date, its names, its plans and its dice are all the same.
+pub spec fn differ_only_in_paint(world: World, other: World) -> Bool {
+  identical(world, World { ..other, country: world.country, journal: world.journal })
 }
 
 // Whatever was there at the mark would only get its own ground back, so this looks at what has come
@@ -47,6 +58,14 @@ pub fn World.can_take_back(self, mark: Mark) -> Bool {
     and @markets[mark.markets..].all(square => stays_dry(square.outline, today, earlier))
     and (not is_wall_new
       or (@town.walls + @wall_plan).all(wall => stays_dry(wall.footing, today, earlier)))
+}
+
+// However much is painted after a mark, it can be taken back while nothing else has happened.
+pub proof fn fresh_paint_can_be_taken_back(before: World, painted: World) {
+  require differ_only_in_paint(painted, before)
+  claim if before.mark() returns mark {
+    if painted.can_take_back(mark) returns is_allowed { is_allowed }
+  }
 }
 
 // In meters. Leveling nearby ground rounds a height by less than this.
