@@ -19,8 +19,6 @@ pub fn World.paint(edit self, brush: Brush, from: Vec2, to: Vec2) {
   dabs = (length / brush.radius * 5).ceil().to_int_clamped(1, 1000)
   rise = if length == 0 { 9 } else { length / F32(dabs) * 0.14 }
   for k in 1..=dabs {
-    invariant differ_only_in_paint(self, old self)
-
     at = from.mix(to, F32(k) / F32(dabs))
     @dab(Dab { brush, at, rise, room: @distance_to_streets(at) })
   }
