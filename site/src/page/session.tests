@@ -4,6 +4,7 @@ import ../helpers {
   choose, draw_frame, kept_for, listed, on_table, open_keeping, open_penden, open_wide,
   paint_a_hill, run_to,
 }
+import ../keep/helpers as records
 import ../land/land { Land }
 import ../story/helpers as towns
 
@@ -164,6 +165,21 @@ test "the years run on through an undo, and the button dims when the town reache
   expect tab.is_visible(strokes.Refusal.built_on.reason)
   expect on_table(tab) == before and kept_land(tab) == country
   expect country.ground(vec2(1760, 1040)) == landscape.generate(7).ground(vec2(1760, 1040))
+}
+
+test "an undo leaves an earlier year on show, and the view where it was" {
+  set_time_limit(5m)
+  tab = helpers.open_keeping([records.penden_in(1230)])
+  helpers.paint_a_hill(tab)
+  with_hill = kept_land(tab)
+  tab.type("Year", "1210")
+  undo(tab)
+  expect kept_land(tab) == landscape.generate(7) and on_table(tab).starts_with("Penden 1210")
+  expect helpers.listed(tab) == ["Penden 1230 · 152 lots"]
+
+  // X lands in the middle of the view.
+  tab.press("x")
+  expect kept_land(tab) == with_hill
 }
 
 test "a press of X is one stroke, however long it's held" {
