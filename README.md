@@ -31,14 +31,14 @@ green stars of avenues, a blue grid and pink crescents.
 - **Save a picture** of the view. A fresh visit to `?seed=7` always gives the same bare land.
 
 Drag to move the map, scroll or pinch to zoom, and press `?` for the keys. Every panel and button
-fits a window of 360 pixels or wider, and none covers another.
+fits a window that's 360 pixels wide or more, and none covers another, though a passing notice may.
 
 ## Undoing a stroke
 
 Two rules always hold:
 
 - **A stroke that's taken back at once leaves no trace,** and the town grows as if it had never been
-  painted.
+  painted. At once means before the town has grown another month or been given a market.
 - **Undo stroke takes back only paint,** and never a market or a year.
 
 The rest are these:
@@ -101,7 +101,7 @@ The rest are these:
   count, since they grow again just the same. A stroke that's too near the town to change anything
   isn't paint.
 
-What's kept is the seed and a journal of each dab and market, with a fingerprint of the result.
+What's kept is the seed and a journal of each dab, market and undo, with a fingerprint of the result.
 Opening grows the town again in a worker, by the same steps as a person would take. So **whoever
 changes how towns grow, or what their cards say, must raise `growth_version`** in
 site/src/keep/record.stet, and older towns are then refused. A test that pins one town's fingerprint
@@ -177,11 +177,21 @@ register (site/src/rules/register.stet) holds nothing else.
 
 A town that's opened is a World too, so all of that holds of it, however its file was edited.
 
+These are proved of strokes (site/src/grow/strokes.stet and undoing.stet):
+
+- **Painting and undoing change nothing in a World but its land and its journal.** So no market, month,
+  street, lot, name, plan or roll of the dice is taken back. That the journal has no say in how a town
+  grows is only tested.
+- **An undo gives back exactly the land that there was when that stroke first changed it,** and one
+  that's refused changes nothing. It's refused just when `can_undo` is false, which dims the button.
+- **Paint can always be taken back if nothing else has happened since,** however near the town it is.
+  Which later undos are safe is measured in floats, and is only tested.
+
 These are proved of the towns that are kept (site/src/keep):
 
 - **A stored town is only written over by one that continues what was just read there:** the same
-  seed, all of its paint and markets, and at least its latest year. An entry that can't be read is
-  never written over.
+  seed, its whole journal of paint, markets and undos, and at least its latest year. An entry that
+  can't be read is never written over.
 - **A tab's version is set apart as a new entry just when it has work that the stored town lacks, and
   doesn't continue that town.** Otherwise what's stored has all of the tab's work. This is proved of
   the decision, and carrying it out is only tested.
@@ -211,6 +221,10 @@ never to panic.
 - That a wall's footing covers the wall, so that the wall itself keeps off the lots.
 - That lots stay dry and no street's height changes, whatever is painted, and that leveled ground
   knows how far it is from water.
+- That an undo is refused if it would flood the town or change a street's height or water, and that
+  it's allowed where the town has kept away.
+- Where a stroke begins and ends, that twenty are remembered, and that an undone one stays undone in
+  a kept or a razed town.
 - That no wall starts or ends in water, and that the chronicle's counts of households are right.
 - That names don't run out, in a town with more places than the map could hold, and that an era's
   first streets are named in its words. How real they sound was only judged by reading them.
@@ -224,6 +238,7 @@ never to panic.
 - Keeping, reloading, My towns, files, two tabs and full storage. Forbidden storage and the speed of
   opening were only tried by hand, and nothing has been run in a browser other than Chromium.
 - That starting over can be undone, and that the browser asks just when work would be lost.
+- That the panels and buttons fit, on a touch screen in thirteen sizes from 360 to 1,280 pixels wide.
 - The picture and the panels, including that the ledger on show is that of the year on show. The
   tests in site/src/app.tests run the shaders on a software GPU, and look for the land, woods,
   fields, streets, bridges, walls, yards, houses, churches, stalls, carts and boats. It hasn't been
