@@ -1,10 +1,10 @@
 import shading { vec2 }
 import test_tabs { BrowserTab, css, open_tab, role, wait }
 import ../helpers {
-  choose, draw_frame, kept_for, listed, on_table, open_keeping, open_penden, open_wide,
-  paint_a_hill, run_to,
+  draw_frame, kept_for, listed, on_table, open_keeping, open_penden, open_wide, paint_a_hill,
+  run_to,
 }
-import ../keep/helpers as records
+import ../keep/helpers as records { penden_in }
 import ../land/land { Land }
 import ../story/helpers as towns
 
@@ -169,13 +169,13 @@ test "the years run on through an undo, and the button dims when the town reache
 
 test "an undo leaves an earlier year on show, and the view where it was" {
   set_time_limit(5m)
-  tab = helpers.open_keeping([records.penden_in(1230)])
-  helpers.paint_a_hill(tab)
+  tab = open_keeping([penden_in(1230)])
+  paint_a_hill(tab)
   with_hill = kept_land(tab)
   tab.type("Year", "1210")
   undo(tab)
   expect kept_land(tab) == landscape.generate(7) and on_table(tab).starts_with("Penden 1210")
-  expect helpers.listed(tab) == ["Penden 1230 · 152 lots"]
+  expect listed(tab) == ["Penden 1230 · 152 lots"]
 
   // X lands in the middle of the view.
   tab.press("x")
