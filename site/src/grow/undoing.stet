@@ -87,12 +87,8 @@ fn stays_dry(shape: Polygon, today: Land, earlier: Land) -> Bool {
 
   // The shape is convex, so lines from one corner to all the edges cover it.
   rim = List.filled_by(corners.size - 1, k => soundings(corners[k], corners[k + 1]))
-  rim
-    .flat_map(edge => edge)
-    .all(
-      end => soundings(corners[0], end)
-        .all(at => earlier.is_dry(at) or earlier.ground(at).shore >= today.ground(at).shore)
-    )
+  places = rim.flat_map(edge => edge.flat_map(end => soundings(corners[0], end)))
+  places.all(at => earlier.is_dry(at) or earlier.ground(at).shore >= today.ground(at).shore)
 }
 
 // Places along a line, no more than two meters apart, with its ends and its middle.
