@@ -158,19 +158,21 @@ These are proved of every `World` (site/src/grow/world.stet), whatever is painte
 - **The ledger of any month agrees with the dates on the map.** Its construction is the price of the
   streets and walls that had been built by then, and its taxes are each lot's tax, once for each new
   year since it was laid out. That month's count of lots is right too, and no lot is older than its
-  street. The proof stops at `treasury_in` and `lot_count_in`, which the page calls.
+  street.
 - **No lot overlaps a market square,** finished or not, or the footing of a wall that's planned.
 - **Nothing but a market square is still pegged out 40 years after its pegging.** A street or a
-  bridge that isn't finished by then is given up. A route's date is always a month when it really
-  was pegged out, and it only counts as a square if it leaves a market's corner and returns to it.
+  bridge that isn't finished by then is given up. It can't gain time by changing its date, or by
+  passing for a square.
 - **A market square is never given up for want of money.** Each new market gets one pegged out. It
   stays so until it's built, unless the ground, a street or a lot rules out its next stretch at any
-  price. In a month when one of its stretches is built, that the rest stays pegged out is proved of
-  its crew's turn, and only tested of what else happens that month.
+  price. Building one stretch leaves the rest pegged out. That nothing else drops them later in that
+  same month is only tested.
 - **Every street, bridge, church, market and inn has a name, and no two share one.** Two stretches
   have the same name just when they're of one road and one era, and neither is a bridge.
-- **A name, once given, never changes.** Razing starts a new World. The proofs about names stop at
-  `name_of` and `street_name`, which the page calls.
+- **A name, once given, never changes.** Razing starts a new World.
+
+Those proofs stop at the sums and names that a World gives out. That the page shows the right ones is
+only tested.
 
 That a name has no digit and is at most 32 characters is checked on every call of `Name.of`, and the
 register (site/src/rules/register.stet) holds nothing else.
@@ -179,25 +181,31 @@ A town that's opened is a World too, so all of that holds of it, however its fil
 
 These are proved of strokes (site/src/grow/strokes.stet and undoing.stet):
 
-- **Painting and undoing change nothing in a World but its land and its journal.** So no market, month,
-  street, lot, name, plan or roll of the dice is taken back. That the journal has no say in how a town
-  grows is only tested.
-- **An undo gives back exactly the land that there was when that stroke first changed it,** and one
-  that's refused changes nothing. It's refused just when `can_undo` is false, which dims the button.
-- **Paint can always be taken back if nothing else has happened since,** however near the town it is.
-  Which later undos are safe is measured in floats, and is only tested.
+- **Painting and undoing change only the land and the journal,** which is the list of what you've
+  done. So no market, month, street, lot, name or plan is taken back. That the journal itself has no
+  effect on how the town grows is only tested.
+- **An undo gives back exactly the land as it was before that stroke.** That's proved for the stroke
+  that you've just painted. That the earlier ones are remembered, each with its own land and in the
+  right order, is only tested.
+- **An undo that's refused changes nothing.**
+- **Paint can be taken back until the town has grown another month or been given a market,** however
+  near the town it is. While the years run, that's only an instant. Noting when each stroke began is
+  only tested. So are which later undos are allowed, and that they do no harm.
 
 These are proved of the towns that are kept (site/src/keep):
 
-- **A stored town is only written over by one that continues what was just read there:** the same
-  seed, its whole journal of paint, markets and undos, and at least its latest year. An entry that
-  can't be read is never written over.
-- **A tab's version is set apart as a new entry just when it has work that the stored town lacks, and
-  doesn't continue that town.** Otherwise what's stored has all of the tab's work. This is proved of
-  the decision, and carrying it out is only tested.
-- **One function alone erases an entry,** and only if it's unreadable, or has no paint or market
-  beyond the version that was condemned. That only Delete, Raze and Raze's Undo call it, and that
-  tabs take turns between reading and writing, are only tested.
+- **A kept town is only written over by a version that has all of it:** the same seed, all its paint,
+  markets and undos, and at least its latest year. That this version also leaves the years already
+  grown as they were is only tested. An entry that can't be read is never written over.
+- **When two tabs' versions differ, neither one's paint or markets are dropped.** Either one version
+  has them all, or the two are to be kept as separate entries. Only turning the years makes no new
+  entry.
+- **Removing a town never erases paint or a market that this tab hasn't seen,** unless the entry
+  can't be read. It does erase any later years that another tab has grown.
+
+Those three are proved of what a tab decides, given what it has just read from storage. The rest is
+only tested: the reading and writing themselves, making the separate entry, that tabs take turns, and
+that only Delete, Raze and Raze's Undo ask for a removal, each of the version that this tab has seen.
 
 That a reopened town has the seed, journal, month, count of lots and fingerprint that were kept is
 checked on every opening. The fingerprint is 32 bits, and covers the land, streets, lots, walls,
