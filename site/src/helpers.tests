@@ -112,6 +112,17 @@ pub fn open_penden() -> BrowserTab {
 
 pub fn tap_in_penden(tab: BrowserTab, place: Vec2) { tap(tab, place * 1.25) }
 
+// The path is in pixels, and one place is a tap.
+pub fn stroke(tab: BrowserTab, tool: Str, path: [(F64, F64)]) {
+  tab.click(tool)
+  for k, (x, y) in path {
+    tab.point_at(css("canvas"), x, y)
+    if k == 0 { tab.pointer_down() }
+  }
+
+  tab.pointer_up()
+}
+
 // The page grows 16 years to a second here.
 pub fn run_to(tab: BrowserTab, year: Int) {
   tab.type("Year", "{year}")
@@ -149,6 +160,13 @@ pub fn choose(tab: BrowserTab, entry: Str) {
 pub fn kept_for(tab: BrowserTab) -> Record {
   (_, some(entry)) = tab.address().cut_text("town=") else panic("it has no entry")
   Record.from_file((tab.stored_file("town/{entry}") else panic("it isn't stored")).body)
+}
+
+// The kept town, run on without the page, which is much quicker.
+pub fn figures_in_2000(tab: BrowserTab) -> (Int, Int) {
+  var kept = kept_for(tab).reopen()
+  towns.run_to(edit kept, 2000)
+  (kept.town.lots.size, kept.town.treasury.balance)
 }
 
 // A tab with no GPU, in which no time passes, whose browser has kept these towns. The first is on

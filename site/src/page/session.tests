@@ -1,28 +1,16 @@
 import shading { vec2 }
 import test_tabs { BrowserTab, css, open_tab, role, wait }
 import ../helpers {
-  draw_frame, kept_for, listed, on_table, open_keeping, open_penden, open_wide, paint_a_hill,
-  run_to,
+  draw_frame, figures_in_2000, kept_for, listed, on_table, open_keeping, open_penden, open_wide, paint_a_hill,
+  run_to, stroke,
 }
 import ../keep/helpers as records { penden_in }
 import ../land/land { Land }
-import ../story/helpers as towns
 
 with test_tabs
 
 const no_stroke = "There's no stroke to take back."
 const plain_penden = "Penden 2000, 5,122 lots, 582,527 crowns"
-
-// The path is in pixels, and one place is a tap.
-fn stroke(tab: BrowserTab, tool: Str, path: [(F64, F64)]) {
-  tab.click(tool)
-  for k, (x, y) in path {
-    tab.point_at(css("canvas"), x, y)
-    if k == 0 { tab.pointer_down() }
-  }
-
-  tab.pointer_up()
-}
 
 fn the_river(tab: BrowserTab) { stroke(tab, "River", [(900, 500), (1100, 500)]) }
 
@@ -35,13 +23,6 @@ fn undo(tab: BrowserTab) { tab.click(role(:button, "Undo stroke")) }
 fn is_dimmed(tab: BrowserTab) -> Bool { tab.is_disabled(role(:button, "Undo stroke")) }
 
 fn kept_land(tab: BrowserTab) -> Land { kept_for(tab).reopen().country }
-
-// The kept town, run on without the page, which is much quicker.
-fn figures_in_2000(tab: BrowserTab) -> (Int, Int) {
-  var kept = kept_for(tab).reopen()
-  towns.run_to(edit kept, 2000)
-  (kept.town.lots.size, kept.town.treasury.balance)
-}
 
 fn penden_of_1300() -> BrowserTab {
   tab = open_penden()
