@@ -1,5 +1,6 @@
-import test_tabs { BrowserTab, css, role, wait }
-import ../helpers { figures_in_2000, listed, on_table, open_wide, run_to, stroke }
+import test_tabs { BoundingBox, BrowserTab, css, role, wait }
+import ../helpers { figures_in_2000, listed, on_table, open_keeping, open_wide, run_to, stroke }
+import ../keep/helpers as records { penden_in }
 
 with test_tabs
 
@@ -22,8 +23,7 @@ fn Pointer.tap(self, tab: BrowserTab, x: F64, y: F64) {
   }
 }
 
-fn middle_of(tab: BrowserTab, target: Str) -> (F64, F64) {
-  box = tab.bounding_box(target)
+fn middle_of(box: BoundingBox) -> (F64, F64) {
   ((box.x + box.width / 2).round(), (box.y + box.height / 2).round())
 }
 
@@ -36,7 +36,7 @@ test "a double click on Undo brings Penden back as it was, with Look in hand" {
   run_to(tab, 1300)
   tab.click(order)
   wait(1s)
-  (x, y) = middle_of(tab, "Undo")
+  (x, y) = middle_of(tab.bounding_box("Undo"))
   pointer.tap(tab, x, y)
   wait(150ms)
   pointer.tap(tab, x, y)
@@ -62,4 +62,61 @@ test "a double click on Unsettled land opens it with no market, and a later tap 
   expect listed(tab) == ["Unsettled land 1200 · 0 lots"]
   Pointer.mouse.tap(tab, 510, 391)
   expect on_table(tab).starts_with("Penden 1200")
+}
+
+// The link in Help and Open a town are left out, since they lead off the page.
+table Part | buttons: Str {
+  panels   | ".panel button:not([aria-label='Open a town'])"
+  card     | ".place button"
+  notice   | ".toast button"
+  my_towns | "dialog button"
+  help     | "dialog footer button"
+}
+
+fn Part.bring_up(self, tab: BrowserTab) {
+  match self {
+    :panels => {}
+    :card => for key in ["up", "left", "x"] { tab.press_in(css("canvas"), key) }
+    :notice => tab.click("Raze the town")
+    :my_towns => tab.press("t")
+    :help => {
+      tab.press("?")
+      tab.focus("Done")
+    }
+  }
+}
+
+// Whatever a tool does to the map shows in one of these.
+fn marks_of_tools(tab: BrowserTab) -> List<Int> {
+  [
+    tab.count(css(".chronicle li"), showing: "A market is chartered"),
+    tab.count(css(".toast"), showing: "market"),
+    tab.count(css("[aria-label='Undo stroke']:enabled")),
+    tab.count(css(".place")),
+  ]
+}
+
+test "whichever button is double-clicked, the second press does nothing to the map" {
+  (part, (pointer, width, height, tool_key)) =
+    (each(Part.all), each((Pointer.mouse, 1280, 800, "m"), (Pointer.finger, 390, 844, "h")))
+  set_time_limit(20m)
+  tab = open_keeping([penden_in(1230), penden_in(1210)])
+  tab.resize(width, height)
+  var index = 0
+  loop {
+    part.bring_up(tab)
+    buttons = tab.bounding_boxes(css(part.buttons))
+    (x, y) = middle_of(buttons[index])
+    if part is not :my_towns | :help { tab.press(tool_key) }
+    pointer.tap(tab, x, y)
+    wait(450ms)
+    before = marks_of_tools(tab)
+    pointer.tap(tab, x + 3, y - 4)
+    expect marks_of_tools(tab) == before
+
+    index += 1
+    if index == buttons.size { return }
+    tab.visit("/?seed=7&town=0")
+    wait(500ms)
+  }
 }
