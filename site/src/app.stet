@@ -5,6 +5,7 @@ import ./keep/vault
 import ./page/card { Card }
 import ./page/cartouche { Cartouche }
 import ./page/commands
+import ./page/double_click
 import ./page/map { TownMap }
 import ./page/opening
 import ./page/session
@@ -17,7 +18,7 @@ import ./page/tools
 claim never uses Storage.set_file except [vault.put, vault.remove, vault.take_turn]
 
 view Page() {
-  <main class="light" on.keydown={commands.press(event)}>
+  <main class="light" on.keydown={commands.press(event)} on.pointerdown={double_click.note(event)}>
     <TownMap/>
     <Cartouche/>
     <Toolbar/>

@@ -4,6 +4,7 @@ import storage
 import widgets/dialog
 import ../keep/vault
 import ../rules/era
+import ./double_click
 import ./opening
 import ./session
 import ./shelf { Entry }
@@ -20,7 +21,7 @@ pub view Library(on.close) {
     @is_loaded = true
   }
 
-  <dialog.Dialog class="library" aria-label="My towns" on.close={on.close()}>
+  <dialog.Dialog class="library" aria-label="My towns" on.close={on.close()} on.pointerdown={double_click.note(event)}>
     <h2>"My towns"</h2>
     <ul class="list" tabindex="-1" aria-busy={not @is_loaded}>
       if @is_loaded {

@@ -163,6 +163,7 @@ fn start_over(take fresh: World) -> Scene {
 
 fn bring_back(take earlier: Scene) {
   before = swap_in(earlier)
+  if @is_founded { tools.pick(:look) }
   if not before.world.is_untouched() { offer_work_back(before, "The other map is back.", "Redo") }
 }
 

@@ -1,8 +1,8 @@
 import shading { vec2 }
 import test_tabs { BrowserTab, css, open_tab, role, wait }
 import ../helpers {
-  draw_frame, figures_in_2000, kept_for, listed, on_table, open_keeping, open_penden, open_wide, paint_a_hill,
-  run_to, stroke,
+  draw_frame, figures_in_2000, kept_for, listed, on_table, open_keeping, open_penden, open_wide,
+  paint_a_hill, run_to, stroke,
 }
 import ../keep/helpers as records { penden_in }
 import ../land/land { Land }

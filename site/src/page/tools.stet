@@ -2,6 +2,7 @@
 import shading { Vec2, vec2 }
 import extra/gestures
 import ../grow/world { Brush }
+import ./double_click
 import ./lens
 import ./opening
 import ./session
@@ -28,6 +29,8 @@ var is_using_tool = false
 pub fn pick(tool: Tool) { @in_hand = tool }
 
 pub fn press(event: PointerEvent) {
+  if double_click.is_second(event) { return }
+
   @pointers.press(event)
   @is_using_tool = event.button == 0 and @pointers.count() == 1 and not opening.open.running
   if @is_using_tool { session.begin_stroke() }

@@ -64,6 +64,15 @@ test "a double click on Unsettled land opens it with no market, and a later tap 
   expect on_table(tab).starts_with("Penden 1200")
 }
 
+test "a double click on Undo doesn't press the Redo that takes its place" {
+  set_time_limit(5m)
+  tab = open_keeping([penden_in(1230)])
+  helpers.paint_a_hill(tab)
+  tab.click("Raze the town")
+  tab.double_click("Undo")
+  expect on_table(tab).starts_with("Penden 1230") and tab.is_visible("Redo")
+}
+
 // The link in Help and Open a town are left out, since they lead off the page.
 table Part | buttons: Str {
   panels   | ".panel button:not([aria-label='Open a town'])"
@@ -119,4 +128,31 @@ test "whichever button is double-clicked, the second press does nothing to the m
     tab.visit("/?seed=7&town=0")
     wait(500ms)
   }
+}
+
+test "only a press within half a second and ten pixels of one on a button is ignored" {
+  (gap, dx, dy, is_ignored) = each(
+    (0ms, 0.0, 0.0, true),
+    (500ms, 6.0, 8.0, true),
+    (501ms, 0.0, 0.0, false),
+    (0ms, 8.0, 8.0, false),
+    (0ms, -11.0, 0.0, false),
+  )
+  set_time_limit(5m)
+  tab = open_keeping([penden_in(1230)])
+  tab.click("Raze the town")
+  tab.press("h")
+  (x, y) = middle_of(tab.bounding_box("Dismiss"))
+  each(Pointer.all).tap(tab, x, y)
+  wait(gap)
+  Pointer.mouse.tap(tab, x + dx, y + dy)
+  expect tab.is_disabled("Undo stroke") == is_ignored
+}
+
+test "two quick taps on the map are two taps" {
+  set_time_limit(5m)
+  (tab, pointer) = (test_tabs.open_tab("/?seed=7"), each(Pointer.all))
+  tab.click("Hill")
+  for _ in 0..2 { pointer.tap(tab, 900, 450) }
+  expect helpers.kept_for(tab).journal.size() == 2
 }
