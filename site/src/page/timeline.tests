@@ -1,0 +1,51 @@
+import test_tabs { BrowserTab, wait }
+import ../helpers { listed, on_table, open_penden, run_to }
+
+with test_tabs
+
+fn year_on(tab: BrowserTab) -> Int { tab.value("Year").to_int() else panic("there's no year") }
+
+// The town can't grow as fast as 16× asks at these frame rates.
+fn hurried(frames_a_second: Int, time: Duration) -> BrowserTab {
+  tab = open_penden()
+  tab.set_frame_rate(frames_a_second)
+  tab.click("16×")
+  wait(time)
+  tab
+}
+
+fn years_in_four_seconds(tab: BrowserTab) -> Int {
+  before = year_on(tab)
+  wait(4s)
+  year_on(tab) - before
+}
+
+test "on a slow device, Pause stops in the year on show, and Play goes on from there" {
+  set_time_limit(10m)
+  tab = hurried(6, 5s)
+  year = year_on(tab)
+  if each(true, false) { tab.click("Pause") } else { tab.press("p") }
+  wait(10s)
+  expect year_on(tab) == year and listed(tab)[0].starts_with("Penden {year} ·")
+  for label in ["1×", "Play"] { tab.click(label) }
+  expect 11 <= years_in_four_seconds(tab) <= 13
+}
+
+test "on a slow device, a lower speed applies at once" {
+  set_time_limit(10m)
+  tab = hurried(6, 5s)
+  tab.click("1×")
+  expect 11 <= years_in_four_seconds(tab) <= 13
+}
+
+test "on a slow device, Pause is offered while the town grows, and a chosen year is still reached" {
+  set_time_limit(10m)
+  tab = hurried(4, 18s)
+  year = year_on(tab)
+  expect year < 2000 and tab.is_visible("Pause")
+  tab.click("Pause")
+  wait(5s)
+  expect year_on(tab) == year
+  run_to(tab, 2000)
+  expect on_table(tab) == "Penden 2000, 5,122 lots, 582,527 crowns"
+}
