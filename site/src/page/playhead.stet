@@ -12,18 +12,36 @@ pub table Speed | factor: Int {
   headlong      | 16
 }
 
-// `wanted` is in months, and may be ahead of what has been grown so far.
+// `wanted` is in months. Between frames, it's only ahead of the town on the way to a chosen year.
 pub data Playhead { wanted: F64 = 0, speed: Speed = :gentle, is_playing: Bool = true }
 
-pub fn Playhead.advance(edit self, seconds: F64) {
-  if @is_playing { @wanted += seconds * months_per_second * F64(@speed.factor) }
-  if @wanted >= F64(last_month) { (@wanted, @is_playing) = (F64(last_month), false) }
+// The moment on show, for a town of this age. The fraction makes its drawing smooth.
+pub fn Playhead.shown(self, age: Month) -> F64 { min(@wanted, F64(age) + 0.99) }
+
+// It goes no further than the town can grow in this frame, so a slow device just plays slower.
+pub fn Playhead.advance(edit self, seconds: F64, age: Month) {
+  claim if not old @is_playing { identical(self, old self) }
+
+  reach = F64(min(age + most_new_months, last_month))
+  if not @is_playing or @wanted > reach { return }
+
+  @wanted = min(@wanted + seconds * months_per_second * F64(@speed.factor), reach)
+  @is_playing = @wanted < F64(last_month)
 }
 
 // Playing from the end starts the story again.
-pub fn Playhead.toggle(edit self) {
-  if @wanted >= F64(last_month) { @wanted = 0 }
+pub fn Playhead.toggle(edit self, age: Month) {
+  claim if old @is_playing and age <= last_month { not @is_playing and @months_to_grow(age) == 0 }
+
+  if @is_playing { @wanted = @shown(age) } else if @shown(age) >= F64(last_month) { @wanted = 0 }
+
   @is_playing = not @is_playing
+}
+
+// Slowing down also ends any hurry to a chosen year, if Play was pressed on the way.
+pub fn Playhead.set_speed(edit self, speed: Speed, age: Month) {
+  if @is_playing and speed.factor < @speed.factor { @wanted = @shown(age) }
+  @speed = speed
 }
 
 pub fn Playhead.go_to(edit self, year: Int) {

@@ -1,11 +1,11 @@
 test "three years pass in a second, or more at speed, and none while it's paused" {
   var playhead = Playhead {}
-  playhead.advance(1)
+  playhead.advance(1, 200)
   expect playhead.months_to_grow(30) == 6
   playhead.speed = :brisk
-  playhead.advance(1)
-  playhead.toggle()
-  playhead.advance(1)
+  playhead.advance(1, 200)
+  playhead.toggle(200)
+  playhead.advance(1, 200)
   expect playhead.wanted == 180
 }
 
@@ -17,9 +17,9 @@ test "the past needs no growing, and the future is grown a little at a time" {
 
 test "it stops at the end, and plays again from the founding" {
   var playhead = Playhead {}
-  playhead.advance(999)
+  playhead.advance(999, 9600)
   expect playhead == Playhead { wanted: 9600, is_playing: false }
-  playhead.toggle()
+  playhead.toggle(9600)
   expect playhead == Playhead {}
 }
 
@@ -44,7 +44,7 @@ test "at any frame rate, the years do just what the timeline shows and was last 
         if chosen is some(month) and month <= age { chosen = none }
       }
       :press_button => {
-        playhead.toggle()
+        playhead.toggle(age)
         is_replay = shown == 9600 and not was_playing
         expect playhead.is_playing != was_playing
         expect month_shown(playhead, age) == (if is_replay { 0 } else { shown })
@@ -52,7 +52,7 @@ test "at any frame rate, the years do just what the timeline shows and was last 
       }
       :set_speed(new_speed) => {
         if was_playing and new_speed.factor < playhead.speed.factor { chosen = none }
-        playhead.speed = new_speed
+        playhead.set_speed(new_speed, age)
         expect month_shown(playhead, age) == shown and playhead.is_playing == was_playing
       }
       :choose(year) => {
@@ -72,7 +72,7 @@ fn month_shown(playhead: Playhead, age: Month) -> Int {
 // Returns the town's new age. `chosen` is a month that it's still on its way to.
 fn watch_frame(edit playhead: Playhead, age: Month, rate: Int, chosen: Int?) -> Month {
   (before, was_playing) = (month_shown(playhead, age), playhead.is_playing)
-  playhead.advance(1 / F64(rate))
+  playhead.advance(1 / F64(rate), age)
   grown = age + playhead.months_to_grow(age)
   after = month_shown(playhead, grown)
   expect grown == max(age, after) and grown <= age + 48

@@ -33,8 +33,7 @@ pub var edition = 0
 
 pub live is_founded = not @world.markets.is_empty()
 
-// The moment that the map shows. The fraction makes its drawing smooth.
-pub live exact_month = min(@time.wanted, F64(@world.month) + 0.99)
+pub live exact_month = @time.shown(@world.month)
 pub live month: Month = @exact_month.floor().to_int_clamped(0, last_month)
 pub live year = era.year_of(@month)
 
@@ -56,13 +55,13 @@ fn any_world() -> World { world_from(Random.below(100_000)) }
 pub fn pass_time(seconds: F64) {
   if not @is_founded or opening.open.running { return }
 
-  @time.advance(seconds)
+  @time.advance(seconds, @world.month)
   for _ in 0..@time.months_to_grow(@world.month) { @world.pass_month() }
 }
 
-pub fn play_or_pause() { @time.toggle() }
+pub fn play_or_pause() { @time.toggle(@world.month) }
 
-pub fn set_speed(speed: Speed) { @time.speed = speed }
+pub fn set_speed(speed: Speed) { @time.set_speed(speed, @world.month) }
 
 pub fn go_to(wanted_year: Int) { @time.go_to(wanted_year) }
 
