@@ -1,0 +1,60 @@
+import shading
+import test_tabs { BrowserTab, css, role, wait }
+import ../keep/helpers as records { penden_in }
+import ../keep/record
+import ./shelf { Trouble }
+
+with test_tabs
+
+// Penden in 1300, on a touch screen. The test stands in for the other tab.
+fn open_in_trouble(trouble: Trouble) -> BrowserTab {
+  (tab, penden) = (test_tabs.open_blank_tab(), penden_in(1300))
+  tab.add_touch_screen()
+  tab.visit("/?seed=7")
+  tab.store_file("town/0", penden.to_file())
+  tab.visit("/")
+  wait(500ms)
+  match trouble {
+    :refused => tab.set_storage_full(true)
+    :deleted => tab.store_file("town/0", none)
+    :overtaken => {
+      var changed = penden.reopen()
+      changed.paint(:hill, shading.vec2(1760, 1040), shading.vec2(1760, 1040))
+      tab.store_file("town/0", record.Record.of(changed, changed.month).to_file())
+    }
+  }
+
+  tab.type("Year", "1290")
+  wait(2s)
+  expect tab.texts(css(".trouble")) == [trouble.notice]
+  tab
+}
+
+fn open_card(tab: BrowserTab) {
+  for key in ["up", "left", "x"] { tab.press_in(css("canvas"), key) }
+  expect tab.is_visible(css(".place"))
+}
+
+// Pointing fails if something else is there, and moves the target if it has to be scrolled to.
+fn expect_in_sight(tab: BrowserTab, target: Str, width: Int, height: Int) {
+  box = tab.bounding_box(target)
+  expect box.x >= 0 and box.x + box.width <= F64(width)
+  expect box.y >= 0 and box.y + box.height <= F64(height)
+  for (x, y) in [(3.0, 3.0), (box.width - 3, box.height - 3)] { tab.point_at(target, x, y) }
+  expect tab.bounding_box(target) == box and not tab.overflows_horizontally(target)
+}
+
+test "on a phone, each warning and Save the town can be seen without scrolling" {
+  set_time_limit(10m)
+  tab = open_in_trouble(each(Trouble.all))
+  for has_card in [false, true] {
+    if has_card { open_card(tab) }
+    for (width, height) in [
+      (844, 390), (740, 360), (667, 375), (568, 320), (360, 640), (390, 844),
+    ] {
+      tab.resize(width, height)
+      expect_in_sight(tab, css(".trouble"), width, height)
+      expect_in_sight(tab, role(:button, "Save the town"), width, height)
+    }
+  }
+}
