@@ -58,3 +58,36 @@ test "on a phone, each warning and Save the town can be seen without scrolling" 
     }
   }
 }
+
+// These are the shortest windows that the panels fit, at each end of each layout, and some roomier.
+const windows: List<(Int, Int)> = [
+  (360, 440), (543, 440), (360, 900),
+  (544, 260), (992, 250), (544, 544), (992, 545),
+  (993, 256), (1153, 245), (1280, 800),
+]
+
+type Clutter = nothing | scrolled_ledger | card | notices | my_towns | help
+
+test "in any window that the panels fit, a warning is whole, and it and the rest keep apart" {
+  set_time_limit(20m)
+  clutter = each(Clutter.all)
+
+  // Its warning is the longest.
+  tab = open_in_trouble(:overtaken)
+  match clutter {
+    :nothing | :scrolled_ledger => {}
+    :card => open_card(tab)
+    :notices => for key in ["ctrl+z", "m", "x", "x"] { tab.press(key) }
+    :my_towns => tab.press("t")
+    :help => tab.press("?")
+  }
+
+  for (width, height) in windows {
+    tab.resize(width, height)
+    if clutter == :scrolled_ledger { tab.focus(css(".chronicle ol")) }
+    if tab.count(css("dialog")) == 0 { expect_in_sight(tab, css(".trouble"), width, height) }
+    warning = tab.bounding_box(css(".trouble"))
+    others = tab.bounding_boxes(css(".panel:not(.cartouche), .hint, .toasts, dialog"))
+    expect not others.any(other => other.overlaps(warning))
+  }
+}
