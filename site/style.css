@@ -65,9 +65,15 @@ main {
 .opening { grid-area: hint; display: flex; align-items: center; gap: 0.7rem; padding: 0.4rem 0.9rem; font-style: italic; }
 .opening p { margin: 0; }
 
-.trouble { margin: 0.4rem 0 0.1rem; padding: 0.3rem 0.5rem; color: var(--paper); background: #8a3b24; font-size: 0.85rem; line-height: 1.3; }
+/* A warning heads the cartouche, whose contents scroll below it. */
+.trouble { margin: 0; padding: 0.3rem 0.5rem; color: var(--paper); background: #8a3b24; font-size: 0.85rem; line-height: 1.3; }
 
-.cartouche { grid-area: cartouche; width: 100%; max-height: 100%; padding: 0.6rem 0.9rem; overflow: auto; }
+/* Notices and dialogs stop short of it. The list of notices sets its own height inline. */
+:root:has(.trouble) .toasts { max-height: calc(100dvh - 11rem) !important; }
+:root:has(.trouble) dialog { top: 5rem; max-height: calc(100dvh - 6rem); }
+
+.cartouche { grid-area: cartouche; display: flex; flex-direction: column; width: 100%; max-height: 100%; padding: 0; overflow: hidden; }
+.cartouche .contents { padding: 0.6rem 0.9rem; overflow: auto; }
 .cartouche h1 { display: flex; justify-content: space-between; font-size: 1.35rem; font-variant: small-caps; }
 .cartouche h1 span { color: var(--primary-text); font-variant-numeric: lining-nums tabular-nums; }
 .subtitle { margin: 0.1rem 0 0; font-style: italic; }
@@ -139,7 +145,8 @@ dialog footer { display: flex; align-items: center; justify-content: space-betwe
     padding: 0.4rem;
   }
 
-  .cartouche { padding: 0.3rem 0.6rem; font-size: 0.85rem; }
+  .trouble { padding-block: 0.2rem; font-size: 0.8rem; }
+  .cartouche .contents { padding: 0.3rem 0.6rem; font-size: 0.85rem; }
   .cartouche h1 { font-size: 1.15rem; }
   .ledger { margin: 0.2rem 0; font-size: 0.8rem; line-height: 1.3; }
   .chronicle ol { max-height: 2.4rem; }

@@ -6,20 +6,22 @@ import ./shelf
 
 pub view Cartouche() {
   <section class="panel cartouche">
-    if session.is_founded {
-      <h1>{session.world.name_of(:market(0))} " " <span>"{session.year}"</span></h1>
-      <p class="subtitle">
-        "{Era.at(session.month).title} · {session.lot_count.with_noun("lot", "lots")}"
-      </p>
-      <Ledger/>
-      <Chronicle/>
-    } else {
-      <h1>"Town From a Crossroads"</h1>
-      <p class="subtitle">
-        "Paint rivers and hills if you like. Then tap a market onto the land, and watch eight centuries go by."
-      </p>
-    }
     if shelf.trouble is some(trouble) { <p class="trouble" role="alert">{trouble.notice}</p> }
+    <div class="contents">
+      if session.is_founded {
+        <h1>{session.world.name_of(:market(0))} " " <span>"{session.year}"</span></h1>
+        <p class="subtitle">
+          "{Era.at(session.month).title} · {session.lot_count.with_noun("lot", "lots")}"
+        </p>
+        <Ledger/>
+        <Chronicle/>
+      } else {
+        <h1>"Town From a Crossroads"</h1>
+        <p class="subtitle">
+          "Paint rivers and hills if you like. Then tap a market onto the land, and watch eight centuries go by."
+        </p>
+      }
+    </div>
   </section>
 }
 
