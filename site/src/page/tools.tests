@@ -156,3 +156,21 @@ test "two quick taps on the map are two taps" {
   for _ in 0..2 { pointer.tap(tab, 900, 450) }
   expect helpers.kept_for(tab).journal.size() == 2
 }
+
+// ## Resting
+
+test "a pointer that rests at the end of a drag of Hill raises no more ground" {
+  set_time_limit(10m)
+  tab = open_wide("/?seed=7")
+  stroke(tab, "Hill", [(900.0, 450.0)] + List.filled(13, (920.0, 450.0)))
+  stroke(tab, "Market", [(640, 347)])
+  expect figures_in_2000(tab) == (5186, 650_854)
+}
+
+test "a tap of Hill is one tap, however long it's held" {
+  set_time_limit(10m)
+  tab = open_wide("/?seed=7")
+  stroke(tab, "Hill", List.filled(13, (900.0, 450.0)))
+  stroke(tab, "Market", [(640, 347)])
+  expect figures_in_2000(tab) == (5194, 656_432)
+}
