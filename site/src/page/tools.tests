@@ -1,3 +1,4 @@
+import random
 import test_tabs { BoundingBox, BrowserTab, css, role, wait }
 import ../helpers { figures_in_2000, listed, on_table, open_keeping, open_wide, run_to, stroke }
 import ../keep/helpers as records { penden_in }
@@ -173,4 +174,41 @@ test "a tap of Hill is one tap, however long it's held" {
   stroke(tab, "Hill", List.filled(13, (900.0, 450.0)))
   stroke(tab, "Market", [(640, 347)])
   expect figures_in_2000(tab) == (5194, 656_432)
+}
+
+// Returns the dabs that it paints. It reports `rests` more times from each place on its path.
+fn Pointer.paint(self, tab: BrowserTab, path: [(F64, F64)], rests: Int) -> List<u8> {
+  (map, before) = (css("canvas"), helpers.kept_for(tab).journal.bytes.size)
+  for k, (x, y) in path {
+    for report in 0..=rests {
+      is_press = k == 0 and report == 0
+      match self {
+        :mouse => {
+          tab.point_at(map, x, y)
+          if is_press { tab.pointer_down() }
+        }
+        :finger if is_press => tab.finger_down(map, x, y)
+        :finger => tab.finger_move(map, x, y)
+      }
+    }
+  }
+
+  if self == :mouse { tab.pointer_up() } else { tab.finger_up() }
+  helpers.kept_for(tab).journal.bytes[before..]
+}
+
+test "wherever a stroke of any brush rests, it paints the same dabs as one that doesn't" {
+  set_time_limit(10m)
+  (tab, pointer) = (open_keeping([penden_in(1200)]), each(Pointer.all))
+  var rng = random.new(Int(pointer))
+  for tool in Tool.all.filter(tool => tool.brush is not none) {
+    tab.click(tool.label)
+
+    // A path may be a tap, a tremble or a sweep.
+    for spread in [1, 8, 200] {
+      path = List.filled_by(3, _ => (F64(800 + rng.below(spread)), F64(400 + rng.below(spread))))
+      dabs = pointer.paint(tab, path, 0)
+      expect not dabs.is_empty() and pointer.paint(tab, path, 1 + rng.below(2)) == dabs
+    }
+  }
 }
