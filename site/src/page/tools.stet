@@ -46,11 +46,11 @@ pub fn move(event: PointerEvent) {
   @hover = if event.touch { none } else { pixel_at(event.x, event.y) }
   motion = @pointers.move(event) else return
   if @is_using_tool and @in_hand.brush is some(brush) {
-    session.paint(
-      brush,
-      place_at(motion.x - motion.dx, motion.y - motion.dy),
-      place_at(motion.x, motion.y),
-    )
+    from = place_at(motion.x - motion.dx, motion.y - motion.dy)
+    to = place_at(motion.x, motion.y)
+
+    // A pen that's at rest goes on reporting, and paint that goes nowhere would be a tap.
+    if from != to { session.paint(brush, from, to) }
   } else {
     lens.move(motion)
   }
