@@ -568,3 +568,47 @@ test "a picture of bare land is saved under the name that its town would have" {
   expect test_tabs.becomes_true(5s, () => tab.downloads().size == 1)
   expect tab.downloads()[0].name == "Penham 1200.png"
 }
+
+// ## The advice to raze
+
+const try_other_ground =
+  "No block has closed here yet. You could raze the town, and try flatter, wider ground."
+
+const try_one_market =
+  "No block has closed here yet. You could raze the town, and start with one market."
+
+// The places are in pixels, with the whole map in view.
+fn founded_at(seed: Int, places: [(F64, F64)]) -> BrowserTab {
+  tab = helpers.open_wide("/?seed={seed}")
+  for place in places { helpers.stroke(tab, "Market", [place]) }
+  tab
+}
+
+fn advice_in(tab: BrowserTab, year: Int) -> List<Text> {
+  helpers.run_to(tab, year)
+  tab.texts(role(:alert))
+}
+
+test "Yargate, whose first block is waiting to be divided, gets no advice to raze" {
+  set_time_limit(10m)
+  tab = founded_at(10, [(429, 695)])
+  for year in 1239..=1250 { expect advice_in(tab, year).is_empty() }
+  expect helpers.on_table(tab).starts_with("Yargate 1250, 90 lots")
+  expect helpers.figures_in_2000(tab).0 == 5092
+}
+
+test "Elmwick is advised to try other ground from its fortieth year, until it recovers" {
+  set_time_limit(10m)
+  tab = founded_at(4, [(1188, 428)])
+  expect advice_in(tab, 1239).is_empty()
+  for year in [1240, 1241, 1700] { expect advice_in(tab, year) == [try_other_ground] }
+  expect advice_in(tab, 2000).is_empty()
+  expect helpers.on_table(tab).starts_with("Elmwick 2000, 3,323 lots")
+}
+
+test "Bramstead, whose four markets spent its purse, is advised to start with one" {
+  set_time_limit(10m)
+  tab = founded_at(2, [(356, 313), (1002, 615), (538, 623), (452, 410)])
+  expect advice_in(tab, 1241) == [try_one_market]
+  expect helpers.on_table(tab) == "Bramstead 1241, 0 lots, 240 crowns"
+}
