@@ -424,6 +424,36 @@ test "a town with no money gives up its pegged streets for good, and keeps what 
   watch_years(edit world, edit waits, 750)
 }
 
+// Five markets at once often leave a town short of money, with or without a block.
+test "a town is stranded just when it's forty, and will get no lot from the streets that it has" {
+  set_time_limit(10m)
+  seed = each(0..12)
+  country = landscape.generate(seed)
+  for draw in 0..20 {
+    var world = World(seed, country), rng = random.new(draw)
+    while world.markets.size < 5 {
+      world.found_market(vec2(F32(rng.below(2048)), F32(rng.below(1280)))) catch _ { continue }
+    }
+
+    var streets_when_stranded: Size? = none
+    while world.month < 90 * 12 and world.town.lots.is_empty() {
+      if world.is_stranded() { streets_when_stranded = world.town.streets.size }
+      idle_months = world.month - (world.town.streets.last()?.built else 0)
+      if world.month < 40 * 12 {
+        expect not world.is_stranded()
+      } else if idle_months >= 30 * 12 {
+        expect world.is_stranded()
+      }
+
+      world.pass_month()
+    }
+
+    if not world.town.lots.is_empty() {
+      expect not world.is_stranded() and streets_when_stranded != world.town.streets.size
+    }
+  }
+}
+
 test "a route that's given up after 40 years holds up no other street or bridge" {
   set_time_limit(5m)
   var (world, causeway) = with_causeway(6)
