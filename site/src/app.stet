@@ -41,7 +41,12 @@ view Hint() {
     <p class="hint" role="alert">"This page needs WebGPU."</p>
   } else if session.world.is_stranded() {
     <p class="hint" role="alert">
-      "No block could be closed here. Raze the town, and try flatter, wider ground."
+      "No block has closed here yet. You could raze the town, and "
+      if session.world.markets.size == 1 {
+        "try flatter, wider ground."
+      } else {
+        "start with one market."
+      }
     </p>
   } else {
     <p class="hint" class.brief={session.is_founded} role="status" key={tools.in_hand}>

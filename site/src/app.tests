@@ -342,7 +342,7 @@ test "a town that's stranded on an islet says so" {
   found_market(tab, islet)
   tab.type("Year", "1250")
   wait(5s)
-  expect tab.has_text(css(".hint"), "No block could be closed here.")
+  expect tab.texts(css(".hint")) == [try_other_ground]
 }
 
 test "a street that's given up loses its dotted line, and the ledger doesn't change" {
@@ -364,7 +364,7 @@ test "a street that's given up loses its dotted line, and the ledger doesn't cha
   expect color_at(tab, route.chord().to.meters()).g > 170
   expect is_paving(color_at(tab, route.stretches[0].middle()))
   expect tab.texts(css(".ledger div")) == ledger
-  expect tab.has_text(css(".hint"), "No block could be closed here.")
+  expect tab.texts(css(".hint")) == [try_one_market]
 }
 
 // Tells the eras' roofs apart by hue, whether they're in sun or in shade.

@@ -36,12 +36,17 @@ fn World.is_market_square(self, closed: Block) -> Bool {
   @markets.any(square => closed.sides.all(side => @town.streets[side.street].road == square.road))
 }
 
-// If a common has shrunk, then a street has cut it up, and the parts have been dealt with already.
+// Its block as it is today. If it has shrunk, then a street has cut it up, and the parts have been
+// dealt with already.
+fn Common.uncut(self, town: Town) -> Block? {
+  today = Block.beside(town, @block.sides[0])
+  if today.area() == @block.area() { today } else { none }
+}
+
 fn World.divide_old_commons(edit self) {
   while @commons.first() is some(oldest) and (oldest.due <= @month or @is_winding_up()) {
     common = @commons.remove(0)
-    today = Block.beside(@town, common.block.sides[0])
-    if today.area() == common.block.area() { @divide(today) }
+    if common.uncut(@town) is some(today) { @divide(today) }
   }
 }
 

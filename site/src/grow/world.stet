@@ -174,7 +174,11 @@ pub fn World.found_market(edit self, center: Vec2) {
 }
 
 // On a hillside or an islet, the purse or the room may run out before any lot can pay a tax.
-pub fn World.is_stranded(self) -> Bool { @town.lots.is_empty() and @month >= 40 * 12 }
+pub fn World.is_stranded(self) -> Bool {
+  @town.lots.is_empty()
+    and @month >= 40 * 12
+    and @commons.all(common => common.uncut(@town) is none)
+}
 
 // Streets that are only pegged out count too.
 pub fn World.distance_to_streets(self, at: Vec2) -> F32 {
