@@ -11,12 +11,10 @@ green stars of avenues, a blue grid and pink crescents.
 
 ## Open questions
 
-- Should Undo stroke take back a stroke that the town has since built on? That would flood lots or
-  move the ground under streets, or else pull them down and change their names, and the rules here
-  forbid all of those. So today it's refused, with the reason. A slip right beside a running town can
-  be built on within seconds.
-- Land whose every stroke has been taken back is still in My towns, as Unsettled land that opens
-  bare. Should that entry go? Today it stays, since only Delete or Raze removes one.
+- Should founding a market in a paused town set the years playing? Today it does, so it counts as
+  asking the town to grow.
+- Should a double click just outside a dialog be kept off the map too? Today the first press closes
+  the dialog and the second uses the tool, since the first wasn't on a button.
 
 ## What you can do
 
@@ -25,13 +23,33 @@ green stars of avenues, a blue grid and pink crescents.
 - **Found** a market, and more of them later. They share one treasury, and grow into each other.
 - **Turn the years** forward or back, to see the map, the ledger and the chronicle of any year.
 - **Tap a house** for its date, its tax, who lives there and a rumor, or a street for its price.
-- **Raze** the town or take **new land.** For ten seconds you can undo that, whatever else you do.
+- **Raze** the town or take **new land.** You can undo that for ten seconds, from its notice.
 - **Come back** to any town in **My towns,** since the browser keeps them all.
 - **Save the town** as a file for a friend, or **open a town** that you've been given.
 - **Save a picture** of the view. A fresh visit to `?seed=7` always gives the same bare land.
 
 Drag to move the map, scroll or pinch to zoom, and press `?` for the keys. Every panel and button
-fits a window that's 360 pixels wide or more, and none covers another, though a passing notice may.
+fits a window of 360 by 560 pixels or more, or 544 by 320 on its side. One that's over 992 wide needs
+to be 400 high. No panel covers another, though a passing notice may.
+
+## Pressing and pausing
+
+Two rules always hold:
+
+- **A double click on a button or an entry never paints or founds anything.** The map ignores a press
+  within half a second and ten pixels of one on a button, by mouse, pen or finger. Any other press
+  works at once, so two quick taps on the map are two taps.
+- **Once you pause, the town grows no further until you ask it to,** by Play, by choosing a later
+  year or by founding a market.
+
+The rest are these:
+
+- A founded town that Undo brings back has Look in hand, as an opened one does.
+- A pen, finger or mouse that stays in one place paints nothing more.
+- Pause stops in the year on show, and Play goes on from there. A lower speed applies at once. The
+  button offers Pause until 2000 is on show, and a device that can't keep up just plays slower.
+- Choosing a year runs to that year and stops, and the button offers Play meanwhile. If that's
+  pressed, the years play on once they get there, and Pause or a lower speed ends the run early.
 
 ## Undoing a stroke
 
@@ -44,7 +62,7 @@ Two rules always hold:
 The rest are these:
 
 - A stroke is all that River, Hill or Level paints from a press to its release. A tap is one, and so
-  is a press of X, however long it's held. One that changed no ground doesn't count.
+  is a press of X, however long it's held. One that changed no ground doesn't count, but see Limits.
 - Its ground is put back as it was, and earlier strokes stay, even where they cross it. Pressing again
   takes back the one before, for the last twenty. There's no redo.
 - Only strokes painted since this map came to the table count. So a reload, opening a town, New land,
@@ -56,7 +74,8 @@ The rest are these:
   painted river keeps its course.
 - A stroke can't be taken back once that would change the height of a street or the water beside or
   under it, or bring water within 5 m of a lot, a market square or a wall. What's only pegged out or
-  planned counts too, even while you look back. The strokes before it then stay as well.
+  planned counts too, even while you look back. The strokes before it then stay as well. Beside a
+  running town, that can happen within seconds.
 - When there's no stroke that it can take back, or a town is opening, the button is dimmed, and the
   key says why.
 - Taking a stroke back is kept as paint is, so the stroke doesn't return with a reload, a file or a
@@ -64,11 +83,14 @@ The rest are these:
 
 ## Keeping towns
 
-Two rules always hold:
+Three rules always hold:
 
 - **A town that's reopened, from the browser or a file, is exactly the town that was kept,** and has
   the same future.
 - **Only Delete or Raze removes a kept town.**
+- **When your town isn't being kept, you can see that it isn't.** Each warning about keeping heads the
+  ledger's panel for as long as it's true. In any window that the panels fit, it's whole without
+  scrolling and covers no button, and notices and dialogs keep below it.
 
 The rest are these:
 
@@ -78,12 +100,14 @@ The rest are these:
 - A town comes back paused, at the year that was on show, and remembers the latest that it reached.
   Meanwhile the page says that it's opening, time and the tools wait, and you can cancel it.
 - My towns (the `t` key) gives each town's name, its latest year and its lots then, with the one last
-  on the table first. Painted land with no market is "Unsettled land".
-- Delete and Raze can be undone for ten seconds, and if the page is closed sooner, the town is still
-  kept. Deleting the town on the table leaves its seed's bare land. Raze leaves its paint, as
-  Unsettled land, which Undo takes away again unless it has been worked on.
+  on the table first. Painted land with no market is "Unsettled land", and stays listed even if all
+  its strokes are undone.
+- Delete and Raze can be undone for ten seconds, unless their notice is dismissed. If the page is
+  closed sooner, the town is still kept. Deleting the town on the table leaves its seed's bare land.
+  Raze leaves its paint, as Unsettled land, which Undo takes away again unless it has been worked on.
 - Neither removes paint or a market that another tab has added and this one hasn't seen. A tab whose
-  town has been removed says so, and keeps it again only if you paint or found there.
+  town has been removed says so, and keeps it again if you paint or found there, but not for turning
+  the years.
 - If two tabs both paint or found in one town, both versions are kept, as separate entries. Only
   turning the years makes no new entry, and never loses what the other tab did.
 - Painting or founding in an older year than another tab has reached makes two entries too. A tab
@@ -109,6 +133,24 @@ in 2000 is a reminder, but it doesn't cover the cards.
 
 The address names the tab's entry, as in `?seed=7&town=…`. In another browser it gives bare land, so
 send a friend the file.
+
+## Limits
+
+- In a window that's smaller than those above, panels may overlap, and the timeline may be off the
+  bottom, out of reach.
+- The last year for a new market is 1987.
+- Several markets at the very start can spend the purse before any block closes.
+- Dismissing the notice of a Raze or a Delete removes the town at once.
+- A double click on Delete can delete two towns. Each has its own Undo.
+- Raze in a forgotten tab removes the years that another tab has grown since, with no warning.
+- Opening a town needs the connection to the page's server. Without it, a sound town or file gives
+  "That town couldn't be read", so don't delete it for that.
+- A Level tap just outside the map can count as a stroke, though it changes no ground.
+- If you take New land, reopen the town from My towns, change it and then press that Undo, the older
+  version comes back, and the page blames another tab. The newer one is safe in My towns.
+- New land says "The town is in My towns" even if another tab has removed it, and its Undo keeps that
+  town again.
+- A picture that's saved with the S key has the pointer's ring in it.
 
 ## Names
 
@@ -211,6 +253,10 @@ That a reopened town has the seed, journal, month, count of lots and fingerprint
 checked on every opening. The fingerprint is 32 bits, and covers the land, streets, lots, walls,
 pegged routes, names and treasury.
 
+Of the years (site/src/page/playhead.stet), it's proved that **pausing leaves no month waiting to be
+grown, and passing time doesn't move a paused timeline.** That the page grows only the months that are
+waiting is only tested. So are the year that Pause stops in, the speeds, and what the button offers.
+
 The proofs are about steps that finish. Only the Town's checks and `street_name` are also proved
 never to panic.
 
@@ -246,7 +292,11 @@ never to panic.
 - Keeping, reloading, My towns, files, two tabs and full storage. Forbidden storage and the speed of
   opening were only tried by hand, and nothing has been run in a browser other than Chromium.
 - That starting over can be undone, and that the browser asks just when work would be lost.
-- That the panels and buttons fit, on a touch screen in thirteen sizes from 360 to 1,280 pixels wide.
+- That the panels and buttons fit, on a touch screen in sixteen sizes from 360 to 1,280 pixels wide,
+  and that a warning about keeping stays in sight.
+- That a double click on a button leaves the map alone, and that a resting pointer paints nothing.
+  Those use Chromium's mouse and touch, and no pen.
+- When the advice to raze is given.
 - The picture and the panels, including that the ledger on show is that of the year on show. The
   tests in site/src/app.tests run the shaders on a software GPU, and look for the land, woods,
   fields, streets, bridges, walls, yards, houses, churches, stalls, carts and boats. It hasn't been
@@ -276,8 +326,11 @@ to 2000.
 - A route that's given up isn't tried again.
 - Streets and walls are drawn with round ends, which may lie under lots. Only their square-ended
   ground is kept clear. A street that goes through a tower passes for a gate.
-- On an islet or a hillside, a town may never close a block. The page says so, and gives it no more
-  money.
+- On an islet or a hillside, or with too many markets to pay for, a town may close no block, and it
+  gets no more money. The page suggests razing it once it's forty years old, if it has no lots and no
+  enclosed ground that's waiting to be divided. It suggests flatter, wider ground to a town with one
+  market, and otherwise starting with one. Such a town may still recover, even centuries later. The
+  advice goes by the latest year that the town has reached, and not the one on show.
 - The story ends in 2000. Looking back doesn't undo anything, so a new market is always founded in
   the latest year that the town has reached.
 - Paint shows in every year, and a stroke that's taken back shows in none. While you look back,

@@ -322,7 +322,9 @@ test "on a touch screen, every panel and button is in the window, and none cover
   upright = [(360, 640), (390, 844), (768, 1024)]
   on_its_side = [(568, 320), (640, 360), (844, 390), (1000, 600), (1000, 800), (1280, 800)]
   beside_a_change_of_layout = [(992, 545), (993, 545), (1152, 800), (1153, 800)]
-  for (width, height) in upright[..] + on_its_side[..] + beside_a_change_of_layout[..] {
+  smallest = [(360, 560), (544, 320), (993, 400)]
+  sizes = upright[..] + on_its_side[..] + beside_a_change_of_layout[..] + smallest[..]
+  for (width, height) in sizes {
     tab.resize(width, height)
     expect_apart_in_window(tab.bounding_boxes(css(".panel, .hint")), width, height)
     expect_apart_in_window(tab.bounding_boxes(css(".panel button, .panel .icon")), width, height)
