@@ -21,7 +21,12 @@ pub view Library(on.close) {
     @is_loaded = true
   }
 
-  <dialog.Dialog class="library" aria-label="My towns" on.close={on.close()} on.pointerdown={double_click.note(event)}>
+  <dialog.Dialog
+    class="library"
+    aria-label="My towns"
+    on.close={on.close()}
+    on.pointerdown={double_click.note(event)}
+  >
     <h2>"My towns"</h2>
     <ul class="list" tabindex="-1" aria-busy={not @is_loaded}>
       if @is_loaded {

@@ -68,7 +68,11 @@ view OrderButton(order: Order, icon: icons.Drawing, label: Str, ...button) {
 }
 
 view Help() {
-  <dialog.Dialog aria-label="How it works" on.close={commands.obey(:help)} on.pointerdown={double_click.note(event)}>
+  <dialog.Dialog
+    aria-label="How it works"
+    on.close={commands.obey(:help)}
+    on.pointerdown={double_click.note(event)}
+  >
     <h2 tabindex="-1" autofocus>"How it works"</h2>
     <p>
       "Streets are paid for from the treasury, and cost more on slopes and over water. Each block "
