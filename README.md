@@ -9,13 +9,6 @@ green stars of avenues, a blue grid and pink crescents.
     stet run    # serves it at http://127.0.0.1:8080, for a browser that has WebGPU
     stet prove --thorough && stet test --thorough --scripts
 
-## Open questions
-
-- Should founding a market in a paused town set the years playing? Today it does, so it counts as
-  asking the town to grow.
-- Should a double click just outside a dialog be kept off the map too? Today the first press closes
-  the dialog and the second uses the tool, since the first wasn't on a button.
-
 ## What you can do
 
 - **Paint** rivers and hills, or level them. A brush narrows as it nears the town.
@@ -44,6 +37,7 @@ Two rules always hold:
 
 The rest are these:
 
+- Founding a market in a paused town sets the years playing.
 - A founded town that Undo brings back has Look in hand, as an opened one does.
 - A pen, finger or mouse that stays in one place paints nothing more.
 - Pause stops in the year on show, and Play goes on from there. A lower speed applies at once. The
@@ -141,6 +135,7 @@ send a friend the file.
 - The last year for a new market is 1987.
 - Several markets at the very start can spend the purse before any block closes.
 - Dismissing the notice of a Raze or a Delete removes the town at once.
+- A double click just outside a dialog closes it and then uses the tool.
 - A double click on Delete can delete two towns. Each has its own Undo.
 - Raze in a forgotten tab removes the years that another tab has grown since, with no warning.
 - Opening a town needs the connection to the page's server. Without it, a sound town or file gives
