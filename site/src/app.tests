@@ -2,14 +2,13 @@ import shading { Vec2, vec2 }
 import test_tabs { BrowserTab, css, open_tab, role, wait }
 import ./helpers {
   color_at, drag, draw_frame, found_market, is_leaf, is_paving, is_red_roof, is_water, open_map,
-  open_penden, site, tap, tap_in_penden, town_after,
+  open_penden, tap, tap_in_penden,
 }
 
 import ./draw/traffic
-import ./keep/helpers as records { penden_in }
+import ./helpers/towns { grown, kept_penden, overspent_in, penden, penham_in, penham_site }
 import ./rules/era { Era }
 import ./rules/geometry { Point }
-import ./story/helpers as towns
 
 with test_tabs
 
@@ -27,7 +26,7 @@ test "the landscape has a river, a meadow, a hill and a wood" {
 
 test "a tap grows streets and houses, just where the town has them" {
   set_time_limit(10m)
-  (tab, town) = (open_map(), town_after(20).town)
+  (tab, town) = (open_map(), penham_in(1220).town)
   found_market(tab)
   wait(10s)
   tab.resize(1024, 640, pixel_ratio: 2)
@@ -42,7 +41,7 @@ test "a tap grows streets and houses, just where the town has them" {
   expect town.lots[..40].count(lot => is_red_roof(color_at(tab, lot.behind_door(4)))) > 35
 
   // The square has a well in its middle, and the church has a lead roof.
-  expect is_water(color_at(tab, site))
+  expect is_water(color_at(tab, penham_site))
   church = town.lots.first_where(lot => lot.is_church) else panic("there's no church")
   lead = color_at(tab, church.behind_door(20))
   expect lead.r < lead.b < 150
@@ -106,7 +105,7 @@ test "time can be paused, hurried, and turned back to an earlier map" {
   wait(2s)
   expect tab.value("Year") == "1254"
 
-  late_lots = town_after(48).town.lots.filter(lot => lot.built > 20 * 12)
+  late_lots = penham_in(1248).town.lots.filter(lot => lot.built > 20 * 12)
   draw_frame(tab)
   expect late_lots[..10].count(lot => is_red_roof(color_at(tab, lot.behind_door(4)))) > 7
   tab.type("Year", "1220")
@@ -114,9 +113,9 @@ test "time can be paused, hurried, and turned back to an earlier map" {
   expect late_lots[..10].count(lot => is_red_roof(color_at(tab, lot.behind_door(4)))) == 0
 }
 
-fn expect_accounts(tab: BrowserTab, years: Int, title: Str = "Charter lanes") {
-  town = town_after(years).town
-  taxes = town.lots.sum(lot => lot.tax * (years - lot.built / 12))
+fn expect_accounts(tab: BrowserTab, year: Int, title: Str = "Charter lanes") {
+  town = penham_in(year).town
+  taxes = town.lots.sum(lot => lot.tax * (year - 1200 - lot.built / 12))
   spent = town.streets.sum(street => street.price) + town.walls.sum(wall => wall.price)
   expect tab.texts(css(".subtitle")) == ["{title} · {town.lots.size.with_commas()} lots"]
   expect tab.texts(css(".ledger div")) == [
@@ -133,10 +132,10 @@ test "the ledger and the chronicle are those of the year that's shown" {
   found_market(tab)
   tab.type("Year", "1260")
   wait(5s)
-  expect_accounts(tab, 60)
+  expect_accounts(tab, 1260)
   expect tab.has_text(css(".chronicle"), "The first block is closed")
   tab.type("Year", "1231")
-  expect_accounts(tab, 31)
+  expect_accounts(tab, 1231)
 
   tab.type("Year", "1200")
   expect tab.texts(css("h1")) == ["Penham 1200"]
@@ -149,14 +148,14 @@ test "the ledger counts the wall only as far as it had been built" {
   found_market(tab)
   tab.type("Year", "1600")
   wait(30s)
-  expect_accounts(tab, 400, title: "Crown avenues")
-  expect 0 < town_after(190).town.walls.size < town_after(250).town.walls.size
+  expect_accounts(tab, 1600, title: "Crown avenues")
+  expect 0 < penham_in(1390).town.walls.size < penham_in(1450).town.walls.size
   tab.type("Year", "1450")
-  expect_accounts(tab, 250, title: "Guild rings")
+  expect_accounts(tab, 1450, title: "Guild rings")
   tab.type("Year", "1390")
-  expect_accounts(tab, 190)
+  expect_accounts(tab, 1390)
   tab.type("Year", "1384")
-  expect_accounts(tab, 184)
+  expect_accounts(tab, 1384)
 }
 
 test "a market in the river is refused, with the reason" {
@@ -169,7 +168,7 @@ test "a market in the river is refused, with the reason" {
 
 test "the wall and the bridges are drawn" {
   set_time_limit(10m)
-  (tab, town) = (open_map(), town_after(230).town)
+  (tab, town) = (open_map(), penham_in(1430).town)
   found_market(tab)
   tab.type("Year", "1435")
   wait(20s)
@@ -182,7 +181,7 @@ test "the wall and the bridges are drawn" {
 
 test "a tap on a house or a street tells its past, but not before it was built" {
   set_time_limit(10m)
-  (tab, twin) = (open_map(), town_after(30))
+  (tab, twin) = (open_map(), penham_in(1230))
   found_market(tab)
   tab.type("Year", "1230")
   wait(3s)
@@ -206,7 +205,7 @@ test "a tap on a house or a street tells its past, but not before it was built" 
 test "the camera closes in on a new market, and shows its stalls" {
   set_time_limit(10m)
   tab = open_map()
-  tap(tab, site)
+  tap(tab, penham_site)
   tab.type("Year", "1201")
   wait(10s)
   draw_frame(tab)
@@ -216,13 +215,14 @@ test "the camera closes in on a new market, and shows its stalls" {
   expect [319, 320, 321].any(y => is_red_roof(tab.color_at(css("canvas"), 537, F64(y))))
 
   // Most of the square is only pegged out so far.
-  peg = vec2(512, 320) + (town_after(1).markets[0].outline.corners[2].meters() - site) * 2.33
+  peg = vec2(512, 320)
+    + (penham_in(1201).markets[0].outline.corners[2].meters() - penham_site) * 2.33
   expect tab.color_at(css("canvas"), peg.x, peg.y).g < 150
 }
 
 test "carts and boats move while the town stands still" {
   set_time_limit(10m)
-  (tab, twin) = (open_map(), town_after(150))
+  (tab, twin) = (open_map(), penham_in(1350))
   found_market(tab)
   tab.type("Year", "1350")
   wait(12s)
@@ -257,13 +257,13 @@ test "razing leaves bare land, and the town survives both an undo and the loss o
   tab.click("Raze the town")
   wait(1s)
   draw_frame(tab)
-  expect tab.is_visible("Town From a Crossroads") and not is_water(color_at(tab, site))
+  expect tab.is_visible("Town From a Crossroads") and not is_water(color_at(tab, penham_site))
 
   tab.click("Undo")
   tab.lose_gpu(missing_for: 1s)
   wait(5s)
   draw_frame(tab)
-  expect is_water(color_at(tab, site))
+  expect is_water(color_at(tab, penham_site))
 }
 
 test "the keys found a town and save its picture" {
@@ -306,7 +306,7 @@ test "on a touch screen, every panel and button is in the window, and none cover
   tab = test_tabs.open_blank_tab()
   tab.add_touch_screen()
   tab.visit("/?seed=7")
-  tab.store_file("town/0", penden_in(1300).to_file())
+  tab.store_file("town/0", kept_penden(1300).to_file())
   tab.visit("/")
   wait(500ms)
 
@@ -349,7 +349,7 @@ test "a town that's stranded on an islet says so" {
 
 test "a street that's given up loses its dotted line, and the ledger doesn't change" {
   set_time_limit(10m)
-  (tab, twin) = (open_map(), helpers.overspent_town_after(40))
+  (tab, twin) = (open_map(), overspent_in(1240))
   for square in twin.markets { found_market(tab, square.center()) }
   tab.type("Year", "1240")
   wait(3s)
@@ -381,7 +381,7 @@ fn era_of_roof(color: test_tabs.TestColor) -> Era {
 
 test "the finished map shows each era in its own ink, as the key does" {
   set_time_limit(10m)
-  (tab, town) = (open_map(), town_after(790).town)
+  (tab, town) = (open_map(), penham_in(1990).town)
   found_market(tab)
   tab.type("Year", "2000")
   wait(52s)
@@ -532,7 +532,7 @@ fn read_card(tab: BrowserTab, place: Vec2) -> List<Text> {
 
 test "a church, its street and the chronicle agree, in every year and after an undo" {
   set_time_limit(10m)
-  (tab, town) = (open_penden(), towns.finished(7).town)
+  (tab, town) = (open_penden(), grown(penden, 2000).town)
   church = town.lots.first_where(lot => lot.is_church and lot.built / 12 == 217)
     else panic("no church was founded in 1417")
   places = [church.behind_door(10), town.streets[church.street].line.middle()]

@@ -3,12 +3,8 @@
 import json
 import shading { Vec2, vec2 }
 import test_tabs { BrowserTab, TestColor, css, open_blank_tab, wait }
-import ./grow/world { World }
 import ./keep/record { Record }
-import ./land/landscape
-import ./story/helpers as towns
-
-pub const site: Vec2 = vec2(1000, 512)
+import ./helpers/towns
 
 // The window shows the whole map, at two meters to a pixel.
 pub fn open_map(browser: Str = "tab") -> BrowserTab {
@@ -42,7 +38,7 @@ pub fn tap(tab: BrowserTab, place: Vec2) {
 }
 
 // This also stops the camera from following the town, so that places stay where they are.
-pub fn found_market(tab: BrowserTab, place: Vec2 = site) {
+pub fn found_market(tab: BrowserTab, place: Vec2 = towns.penham_site) {
   tab.click("Market")
   tap(tab, place)
   tab.click("Follow")
@@ -50,24 +46,6 @@ pub fn found_market(tab: BrowserTab, place: Vec2 = site) {
 
 pub fn color_at(tab: BrowserTab, place: Vec2) -> TestColor {
   tab.color_at(css("canvas"), place.x / 2, place.y / 2)
-}
-
-pub fn town_after(years: Int) -> World {
-  var twin = World(1, landscape.generate(1))
-  twin.found_market(site)
-  for _ in 0..years * 12 { twin.pass_month() }
-  twin
-}
-
-// It has so many squares to pay for that its purse runs out before any block is closed.
-pub fn overspent_town_after(years: Int) -> World {
-  var twin = World(1, landscape.generate(1))
-  for k in 0..16 {
-    twin.found_market(vec2(600, 360) + vec2(F32(k % 6), F32(k / 6)) * 140) catch _ { continue }
-  }
-
-  for _ in 0..years * 12 { twin.pass_month() }
-  twin
 }
 
 pub fn is_water(color: TestColor) -> Bool { color.b > color.r + 30 and color.g > color.r + 30 }
@@ -165,7 +143,7 @@ pub fn kept_for(tab: BrowserTab) -> Record {
 // The kept town, run on without the page, which is much quicker.
 pub fn figures_in_2000(tab: BrowserTab) -> (Int, Int) {
   var kept = kept_for(tab).reopen()
-  towns.run_to(edit kept, 2000)
+  towns.grow_to(edit kept, 2000)
   (kept.town.lots.size, kept.town.treasury.balance)
 }
 

@@ -1,6 +1,6 @@
 import random
 import shading { vec2 }
-import ../rules/helpers { point }
+import ../helpers/shapes { point }
 
 fn markets() -> List<Market> {
   var rng = random.new(1)

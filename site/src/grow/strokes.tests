@@ -1,9 +1,9 @@
 import shading { vec2 }
+import ../helpers/measures { expect_sound }
+import ../helpers/towns { bare, grown, penden, usual_site }
 import ../land/land { Land }
 import ../land/landscape
 import ../plan/price
-import ../story/helpers as towns { run_to }
-import ./helpers as measures { expect_sound }
 
 fn Strokes.drag(edit self, edit world: World, brush: Brush, path: [Vec2]) {
   @begin()
@@ -15,17 +15,17 @@ fn Strokes.tap(edit self, edit world: World, brush: Brush, at: Vec2) {
 }
 
 test "a stroke that changes no ground doesn't count, and goes with the one before it" {
-  var world = towns.founded(7), strokes = Strokes()
+  var world = grown(penden, 1200), strokes = Strokes()
   pond = vec2(200, 200)
   strokes.tap(edit world, :river, pond)
-  for at in [pond, towns.usual_site, vec2(-900, 0)] { strokes.tap(edit world, :river, at) }
+  for at in [pond, usual_site, vec2(-900, 0)] { strokes.tap(edit world, :river, at) }
   strokes.undo(edit world)
   expect world.country == landscape.generate(7) and world.razed().is_untouched()
   expect strokes.undo(edit world) fails Refusal.no_stroke
 }
 
 test "the last twenty strokes can be taken back, and that town opens again" {
-  var world = World(7, landscape.generate(7)), strokes = Strokes(), lands = List<Land>()
+  var world = bare(penden), strokes = Strokes(), lands = List<Land>()
   for k in 0..23 {
     lands.push(world.country)
     strokes.tap(edit world, :hill, vec2(200 + F32(k) * 20, 200))
@@ -106,7 +106,7 @@ test "whatever is painted, founded and undone, the town is unharmed, and opens o
   steps: [Step; 10],
 ) {
   set_time_limit(20m)
-  var world = towns.founded(7), strokes = Strokes(), model = List<Earlier>()
+  var world = grown(penden, 1200), strokes = Strokes(), model = List<Earlier>()
   for step in steps[..] + [Step.undo_twice] {
     match step {
       :drag(brush, from, by, to) => {

@@ -1,37 +1,19 @@
 import shading { vec2 }
-import ../helpers { overspent_town_after }
+import ../helpers/measures { expect_balanced, expect_sound }
+import ../helpers/reading { Names, expect_kept, expect_well_named, names_in }
+import ../helpers/towns { bare, grow_to, grown, many_sites, overspent_in, penden, usual_site }
 import ../land/landscape
-import ../story/helpers as reading { Names, expect_kept, expect_well_named, names_in }
-import ./helpers as measures { expect_balanced, expect_sound }
-
-fn pass_years(edit world: World, years: Int) {
-  for _ in 0..years * 12 { world.pass_month() }
-}
-
-// Founds a town on the first good site south of the middle of the map, or else further east.
-fn founded(seed: Int) -> World {
-  var world = World(seed, landscape.generate(seed))
-  for k in 0..200 {
-    world.found_market(vec2(1000 + F32(k / 20) * 100, 560 + F32(k % 20) * 25)) catch _ { continue }
-    return world
-  }
-
-  panic("there's nowhere for a market")
-}
-
-// This land has no site due south of the middle.
-expect founded(1730).markets.size == 1
 
 test "nothing happens until there's a market" {
   var world = World(1, Land.flat())
-  pass_years(edit world, 5)
+  grow_to(edit world, 1205)
   expect world.month == 0 and world.town.treasury.balance == 25_000
 }
 
 test "a market becomes a square with no lots in it, and four roads out" {
   var world = World(1, Land.flat())
   world.found_market(vec2(1000, 600))
-  pass_years(edit world, 40)
+  grow_to(edit world, 1240)
   expect world.markets[0].outline.corners.all(corner => world.town.streets_at(corner).size >= 3)
   expect world.town.lots.size > 50
   expect world.town.lots.all(lot => (lot.front().middle() - vec2(1000, 600)).length() > 18)
@@ -45,22 +27,21 @@ test "a second market needs open ground, and a refusal changes nothing" {
   expect world.markets == before.markets and world.crews == before.crews
 
   world.found_market(vec2(1400, 600))
-  pass_years(edit world, 100)
+  grow_to(edit world, 1300)
   expect world.town.lots.any(lot => lot.front().middle().x < 1100)
   expect world.town.lots.any(lot => lot.front().middle().x > 1300)
 }
 
 test "on any landscape, taxes soon pay for more streets than the purse did" {
   set_time_limit(120s)
-  var world = founded(each(0..20))
-  pass_years(edit world, 150)
+  var world = grown(each(0..20), 1350, sites: many_sites)
   expect world.town.treasury.construction > 2 * founding_purse
 }
 
 test "every block that's small enough has lots as soon as it's closed" {
   var world = World(each(1, 2), Land.flat())
   world.found_market(vec2(1000, 600))
-  pass_years(edit world, 150)
+  grow_to(edit world, 1350)
   for index, street in world.town.streets {
     closed = Block.beside(world.town, block.Side { street: index, line: street.line })
     if closed.area() < 600 or closed.area() > 9000 or world.is_market_square(closed) { continue }
@@ -73,14 +54,13 @@ test "every block that's small enough has lots as soon as it's closed" {
 }
 
 test "no stroke floods a street or a lot, or takes the river from under a bridge" {
-  var world = founded(4)
-  pass_years(edit world, 120)
+  var world = grown(4, 1320, sites: many_sites)
   brush = each(Brush.river, Brush.level)
   for k in 0..30 {
     world.paint(brush, vec2(600, 200 + F32(k) * 30), vec2(1400, 200 + F32(k) * 30))
   }
 
-  expect world.journal.size() > 101 and world.country != founded(4).country
+  expect world.journal.size() > 101 and world.country != bare(4).country
 
   (town, country) = (world.town, world.country)
   expect town.streets.any(street => street.is_bridge)
@@ -95,7 +75,7 @@ test "a river that's painted near a new market doesn't stop its square from bein
   world.found_market(vec2(1000, 600))
   ring = copy world.crews[0].route
   world.paint(:river, vec2(1090, 100), vec2(1090, 1100))
-  pass_years(edit world, 40)
+  grow_to(edit world, 1240)
   expect not world.country.is_dry(vec2(1090, 600))
   expect ring.stretches.all(line => stands(world, line)) and not world.is_stranded()
 }
@@ -117,7 +97,7 @@ test "a market at the edge of filled ground is refused as too wet, and not as to
 
 test "looking back from 2000 finds each month's ledger just as it was then" {
   set_time_limit(5m)
-  var world = founded(1), seen = List<Treasury>()
+  var world = grown(1, 1200, sites: many_sites), seen = List<Treasury>()
   for _ in 0..800 * 12 {
     seen.push(world.town.treasury)
     world.pass_month()
@@ -131,8 +111,7 @@ test "looking back from 2000 finds each month's ledger just as it was then" {
 
 test "eight centuries make a sound town, with a quarter from every era" {
   set_time_limit(5m)
-  var world = founded(each(1, 2, 3))
-  pass_years(edit world, 800)
+  var world = grown(each(1, 2, 3), 2000, sites: many_sites)
   expect_sound(world)
   for age in Era.all {
     expect world.town.lots.count(lot => Era.at(lot.built) == age) > 200
@@ -151,8 +130,7 @@ test "eight centuries make a sound town, with a quarter from every era" {
 
 test "each street of a grown town was charged for its slope, and as a bridge if it's over water" {
   set_time_limit(5m)
-  var world = founded(4)
-  pass_years(edit world, 800)
+  var world = grown(4, 2000, sites: many_sites)
   (town, country) = (world.town, world.country)
   for street in town.streets {
     (from, to) = (street.line.from.meters(), street.line.to.meters())
@@ -221,13 +199,13 @@ test "whatever a person paints or founds, no name is shared or changed" (
   moves: [Move; 8],
 ) {
   set_time_limit(10m)
-  var world = founded(seed), waits: Waits = Map(), named: Names = Map()
+  var world = grown(seed, 1200, sites: many_sites), waits: Waits = Map(), named: Names = Map()
   for move in moves {
     play(edit world, edit waits, [move])
     watch_names(world, edit named)
   }
 
-  var twin = founded(seed), twin_waits: Waits = Map()
+  var twin = grown(seed, 1200, sites: many_sites), twin_waits: Waits = Map()
   play(edit twin, edit twin_waits, moves)
   expect names_in(twin) == named
 }
@@ -243,7 +221,7 @@ test "on any land, a town stays sound to the end, though it's meddled with in ev
   visits: [Visit; 5],
 ) {
   set_time_limit(30m)
-  var world = founded(seed), waits: Waits = Map(), named: Names = Map()
+  var world = grown(seed, 1200, sites: many_sites), waits: Waits = Map(), named: Names = Map()
   for k, age in Era.all {
     visit = visits[k]
     years = age.years() * Int(visit.when) / 255
@@ -265,7 +243,7 @@ test "no stroke raises or sinks a street, whether it's built or only pegged out"
   set_time_limit(5m)
   var world = World(1, Land.shaped_by(at => 20 + at.x / 50))
   world.found_market(vec2(1000, 600))
-  pass_years(edit world, years % 32)
+  grow_to(edit world, 1200 + Int(years % 32))
   lines = world.town.streets.map(street => street.line)
     + world.crews.flat_map(crew => crew.route.stretches)
   places = lines.flat_map(line => [line.from.meters(), line.middle(), line.to.meters()])
@@ -335,8 +313,7 @@ fn watch_years(edit world: World, edit waits: Waits, years: Int) {
 }
 
 fn watched_until_2000(seed: Int, site: Vec2) -> World {
-  var world = World(seed, landscape.generate(seed)), waits: Waits = Map()
-  world.found_market(site)
+  var world = grown(seed, 1200, sites: [site]), waits: Waits = Map()
   watch_years(edit world, edit waits, 800)
   expect_sound(world)
   world
@@ -348,19 +325,19 @@ fn bridges_in(world: World, year: Int) -> Int {
 
 test "a young town on two banks builds its second bridge" {
   set_time_limit(5m)
-  world = watched_until_2000(7, vec2(1024, 555.2))
+  world = watched_until_2000(7, usual_site)
   expect bridges_in(world, 1450) >= 2 and bridges_in(world, 2000) >= 5
 }
 
 test "a bridge doesn't wait for centuries while its town spends on other things" {
   set_time_limit(5m)
-  (seed, site) = each((11, vec2(1024, 605.2)), (23, vec2(1024, 555.2)), (29, vec2(1024, 555.2)))
+  (seed, site) = each((11, vec2(1024, 605.2)), (23, usual_site), (29, usual_site))
   expect bridges_in(watched_until_2000(seed, site), 2000) >= 5
 }
 
 test "a town that builds its bridges still grows large, and finishes its work" {
   set_time_limit(5m)
-  world = watched_until_2000(4, vec2(1024, 555.2))
+  world = watched_until_2000(4, usual_site)
   expect world.town.lots.size >= 4500 and bridges_in(world, 2000) >= 5
   expect Era.all.all(age => world.town.lots.any(lot => Era.at(lot.built) == age))
   expect world.crews.is_empty()
@@ -369,7 +346,7 @@ test "a town that builds its bridges still grows large, and finishes its work" {
 // Two centuries take in the wall, and a new era's wages.
 test "on any land, a town builds the bridges that it pegs out" (seed: u16, moves: [Move; 4]) {
   set_time_limit(10m)
-  var world = founded(seed), waits: Waits = Map()
+  var world = grown(seed, 1200, sites: many_sites), waits: Waits = Map()
   play(edit world, edit waits, moves)
   watch_years(edit world, edit waits, 220)
   expect_sound(world)
@@ -386,7 +363,7 @@ fn with_causeway(rivers: Int) -> (World, Route) {
 
   var world = World(1, country)
   world.found_market(vec2(1000, 900))
-  pass_years(edit world, 180)
+  grow_to(edit world, 1380)
   chord = Segment {
     from: Point.nearest(vec2(100, 30)),
     to: Point.nearest(vec2(100 + F32(rivers) * 130, 30)),
@@ -401,11 +378,11 @@ test "streets, the wall and new squares all wait for a bridge that needs most of
   var (world, causeway) = with_causeway(3)
   expect 30 <= causeway.price / world.town.yearly_taxes() <= 36
   for k in 0..10 { world.found_market(vec2(1950, 100 + F32(k) * 120)) }
-  pass_years(edit world, 40)
+  grow_to(edit world, 1420)
   expect causeway.stretches.all(line => stands(world, line))
 
   // They get their turn afterward.
-  pass_years(edit world, 60)
+  grow_to(edit world, 1480)
   expect world.town.walls.size > 40
   expect world.markets.all(
     square => square.outline.corners.all(at => world.town.streets_at(at).size >= 2)
@@ -413,7 +390,7 @@ test "streets, the wall and new squares all wait for a bridge that needs most of
 }
 
 test "a town with no money gives up its pegged streets for good, and keeps what it has built" {
-  var world = overspent_town_after(0), waits: Waits = Map()
+  var world = overspent_in(1200), waits: Waits = Map()
   watch_years(edit world, edit waits, 30)
   before = copy world
   expect before.town.lots.is_empty() and before.crews.any(crew => crew.done > 0)
@@ -468,7 +445,7 @@ test "a route that's given up after 40 years holds up no other street or bridge"
   expect 0 < ruin.size < causeway.stretches.size
 
   lots = world.town.lots.size
-  pass_years(edit world, 350)
+  grow_to(edit world, 1770)
   expect world.town.lots.size > lots + 500 and bridges_in(world, 1770) > bridges_in(world, 1420)
   expect causeway.stretches.filter(line => stands(world, line)) == ruin
   expect_sound(world)
@@ -480,29 +457,29 @@ test "a square is never given up for want of money" {
     world.found_market(vec2(100, 500) + vec2(F32(k), F32(k % 2)) * 100)
   }
 
-  pass_years(edit world, 800)
+  grow_to(edit world, 2000)
   expect world.crews.count(crew => is_around_a_square(world, crew.route)) == 19
 }
 
 test "squares that have waited over 40 years are finished once the taxes come in" {
   var world = World(1, Land.flat())
   world.found_market(vec2(1000, 1000))
-  pass_years(edit world, 30)
+  grow_to(edit world, 1230)
   for k in 0..60 {
     world.found_market(vec2(100, 100) + vec2(F32(k % 15), F32(k / 15)) * 130)
   }
 
   rings = world.crews.map(crew => crew.route).filter(route => is_around_a_square(world, route))
-  pass_years(edit world, 41)
+  grow_to(edit world, 1271)
   expect rings.count(ring => not ring.stretches.all(line => stands(world, line))) > 30
-  pass_years(edit world, 300)
+  grow_to(edit world, 1571)
   expect rings.size == 60 and rings.all(ring => ring.stretches.all(line => stands(world, line)))
 }
 
 test "nothing that's under way waits for a bridge that can't be paid for in time" {
   var (world, causeway) = with_causeway(6)
   others = world.pegged_lines().filter(line => not causeway.stretches.has(line))
-  pass_years(edit world, 10)
+  grow_to(edit world, 1390)
   expect not others.is_empty() and others.all(line => stands(world, line))
   expect not world.town.walls.is_empty()
 }
@@ -511,15 +488,14 @@ test "nothing that's under way waits for a bridge that can't be paid for in time
 
 test "no house is built on a market square, even if its streets were never finished" {
   set_time_limit(5m)
-  var world = founded(1)
-  pass_years(edit world, 100)
+  var world = grown(1, 1300, sites: many_sites)
   well = vec2(1440, 650)
   world.found_market(well)
   ring = copy world.crews[world.crews.size - 1].route
 
   // Unlike a brush, this makes the ground too steep for them.
   world.country.dig_river(vec2(1440, 560), vec2(1440, 560), 17)
-  pass_years(edit world, 700)
+  grow_to(edit world, 2000)
   expect not ring.stretches.all(line => stands(world, line))
 
   corners = world.town.lots.flat_map(lot => lot.outline.meters())
@@ -528,10 +504,9 @@ test "no house is built on a market square, even if its streets were never finis
 }
 
 test "a church that's founded while the masons are at work leaves no hole in the wall" {
-  var world = founded(8)
-  pass_years(edit world, 185)
+  var world = grown(8, 1385, sites: many_sites)
   planned = world.town.walls.size + world.wall_plan.size
-  pass_years(edit world, 60)
+  grow_to(edit world, 1445)
   expect world.town.lots.any(lot => lot.is_church and lot.built >= 185 * 12)
   expect world.town.walls.size == planned
 }
@@ -560,7 +535,7 @@ test "whatever a person paints, founds or razes, the journal gives the same worl
   after: [Move; 5],
 ) {
   set_time_limit(10m)
-  var world = founded(seed), waits: Waits = Map()
+  var world = grown(seed, 1200, sites: many_sites), waits: Waits = Map()
   play(edit world, edit waits, before)
   expect_regrows(world)
   (world, waits) = (world.razed(), Map())
@@ -570,11 +545,10 @@ test "whatever a person paints, founds or razes, the journal gives the same worl
 }
 
 test "a river that was narrowed by a town is as narrow when that town has been razed" {
-  var world = founded(1), bare = World(1, landscape.generate(1))
-  pass_years(edit world, 30)
+  var world = grown(1, 1230, sites: many_sites), open_land = bare(1)
   world.paint(:river, vec2(700, 560), vec2(1300, 560))
-  bare.paint(:river, vec2(700, 560), vec2(1300, 560))
-  expect world.razed().country != bare.country
+  open_land.paint(:river, vec2(700, 560), vec2(1300, 560))
+  expect world.razed().country != open_land.country
   expect_regrows(world.razed())
 }
 
@@ -598,8 +572,8 @@ test "a journal that nobody could have written is refused" {
 }
 
 test "the fingerprint notices a year's growth, a dab and a market" {
-  var world = founded(1), seen = Set.of([world.fingerprint()])
-  pass_years(edit world, 1)
+  var world = grown(1, 1200, sites: many_sites), seen = Set.of([world.fingerprint()])
+  grow_to(edit world, 1201)
   seen.add(world.fingerprint())
   world.paint(:hill, vec2(200, 200), vec2(200, 200))
   seen.add(world.fingerprint())
@@ -624,22 +598,21 @@ test "a stroke that's taken back at once leaves no trace, however near the town 
   to: (u8, u8),
 ) {
   set_time_limit(10m)
-  var world = founded(7)
-  pass_years(edit world, years)
+  var world = grown(penden, 1200 + Int(years), sites: many_sites)
   var twin = copy world
   mark = stroke(edit world, brush, scattered(from), scattered(to))
   expect world.take_back(mark)
-  pass_years(edit world, 30)
-  pass_years(edit twin, 30)
+  grow_to(edit world, 1230 + Int(years))
+  grow_to(edit twin, 1230 + Int(years))
   expect_alike(twin, world)
 }
 
 test "a stroke that the town has kept away from is taken back, and every market and year stays" {
-  var world = founded(7)
+  var world = grown(penden, 1200, sites: many_sites)
   mark = stroke(edit world, :river, vec2(100, 100), vec2(300, 100))
-  pass_years(edit world, 20)
+  grow_to(edit world, 1220)
   world.found_market(vec2(1600, 640))
-  pass_years(edit world, 20)
+  grow_to(edit world, 1240)
   before = copy world
   expect world.take_back(mark) and world.country == landscape.generate(7)
   expect (world.month, world.markets.size) == (40 * 12, 2) and world.town == before.town
@@ -658,7 +631,7 @@ test "a river isn't let back over a market, even one that's only pegged out" {
   world.paint(:river, vec2(1000, 100), vec2(1000, 1100))
   mark = stroke(edit world, :level, vec2(1000, 400), vec2(1000, 800))
   world.found_market(vec2(1000, 600))
-  pass_years(edit world, each(0, 30))
+  grow_to(edit world, each(1200, 1230))
   expect_refused(edit world, mark)
 }
 
@@ -668,7 +641,7 @@ test "a hill isn't taken from under a street, nor a river from under a bridge" {
   mark = stroke(edit world, brush, vec2(1200, 100), vec2(1200, 1100))
   world.found_market(vec2(1000, 600))
   expect world.can_take_back(mark)
-  pass_years(edit world, 150)
+  grow_to(edit world, 1350)
   expect world.town.streets.any(street => street.line.to.meters().x > 1200)
   expect_refused(edit world, mark)
 }
@@ -676,9 +649,9 @@ test "a hill isn't taken from under a street, nor a river from under a bridge" {
 test "a pond isn't let back under a lot, a wall or a well, though no street would notice" {
   set_time_limit(2m)
   var world = World(1, Land.flat())
-  bare = world.mark()
+  unbuilt = world.mark()
   world.found_market(vec2(1000, 600))
-  pass_years(edit world, 186)
+  grow_to(edit world, 1386)
   church = world.town.lots.first_where(lot => lot.is_church) else panic("there's no church")
   far = world.wall_plan.max_by(wall => world.distance_to_streets(wall.line.from.meters()))
     else panic("there's no wall")
@@ -688,8 +661,8 @@ test "a pond isn't let back under a lot, a wall or a well, though no street woul
   var wet = Land.flat()
   wet.dig_river(at, at, 1)
   expect world.town.streets.all(street => keeps_its_bed(street.line, world.country, wet))
-  expect world.can_take_back(bare)
-  expect_refused(edit world, Mark { ..bare, country: wet })
+  expect world.can_take_back(unbuilt)
+  expect_refused(edit world, Mark { ..unbuilt, country: wet })
 }
 
 fn with_deeds(acts: [journal.Act]) -> World? {

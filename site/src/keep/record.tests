@@ -1,10 +1,10 @@
 import codec
 import shading { vec2 }
-import ../grow/helpers { expect_sound }
+import ../helpers/measures { expect_sound }
+import ../helpers/reading { names_in }
+import ../helpers/towns { bare, grow_to, grown, kept_penden, penden, usual_site }
 import ../land/landscape
 import ../story/chronicle
-import ../story/helpers as towns { names_in, run_to }
-import ./helpers as records { penden_in }
 
 fn through_a_file(world: World) -> World {
   Record.from_file(Record.of(world, world.month).to_file()).reopen()
@@ -18,40 +18,38 @@ fn tells(world: World, year: Int, text: Str) -> Bool {
 
 test "Penden comes back in 1600, and has its old future, or Osterbury's" {
   set_time_limit(5m)
-  var world = penden_in(1600).reopen()
+  var world = kept_penden(1600).reopen()
   expect figures(world) == (2175, 5834)
   expect tells(world, 1417, "St Mary's is founded on Leek Alley.")
 
   var other = copy world
-  run_to(edit world, 2000)
+  grow_to(edit world, 2000)
   expect figures(world) == (5122, 582_527)
 
   other.found_market(vec2(1600, 640))
   other = through_a_file(other)
   expect tells(other, 1600, "A market is chartered at Osterbury.")
-  run_to(edit other, 2000)
+  grow_to(edit other, 2000)
   expect figures(other) == (5386, 693_737)
 }
 
 test "a town that's saving up for a bridge still builds it" {
   set_time_limit(5m)
-  saved = penden_in(1670)
+  saved = kept_penden(1670)
   expect saved.file_name() == "Penden 1670.town"
   var world = Record.from_file(saved.to_file()).reopen()
   expect figures(world) == (2555, 91_807) and world.crews.any(crew => crew.route.has_bridge)
-  run_to(edit world, 2000)
+  grow_to(edit world, 2000)
   expect tells(world, 1676, "Triumph Bridge opens, for 164,857 crowns.")
   expect figures(world) == (5122, 582_527)
 }
 
 fn meddled_with(is_reopened: Bool) -> World {
-  var world = World(7, landscape.generate(7))
+  var world = bare(penden)
   for year in [1200, 1200, 1300, 1400, 1500] {
-    if not world.is_untouched() and world.markets.is_empty() {
-      world.found_market(towns.usual_site)
-    }
+    if not world.is_untouched() and world.markets.is_empty() { world.found_market(usual_site) }
 
-    run_to(edit world, year)
+    grow_to(edit world, year)
     match year {
       1300 => world.paint(:level, vec2(1400, 300), vec2(1500, 380))
       1400 => world.found_market(vec2(1600, 640))
@@ -66,7 +64,7 @@ fn meddled_with(is_reopened: Bool) -> World {
     if is_reopened { world = through_a_file(world) }
   }
 
-  run_to(edit world, 2000)
+  grow_to(edit world, 2000)
   world
 }
 
@@ -88,7 +86,7 @@ test "a file that was saved by the first version still opens" {
   file = codec.from_base64(
     "VG93biBGcm9tIGEgQ3Jvc3Nyb2FkcwqIji8FQT+JtI//nunsQvr3/gEBGWgBGWgBgbW1VQAAAAAAAACARM3MCkQAAAAAAAAAAAcYmBtv+uFokOUgUg=="
   ) else panic("that isn't base64")
-  expect Record.of(Record.from_file(file).reopen(), 30 * 12) == penden_in(1230)
+  expect Record.of(Record.from_file(file).reopen(), 30 * 12) == kept_penden(1230)
 }
 
 test "a file with paint from before strokes could be undone still opens" {
@@ -102,7 +100,7 @@ test "a file with paint from before strokes could be undone still opens" {
 // ## Refusals
 
 test "a file that's cut short, or has any byte changed, is refused" {
-  file = penden_in(1210).to_file()
+  file = kept_penden(1210).to_file()
   for k in 0..file.size {
     refusal: Refusal = if k < signature.size { :not_a_town } else { :damaged }
     var changed = copy file
@@ -119,7 +117,7 @@ test "a file that's cut short, or has any byte changed, is refused" {
 }
 
 test "a record that doesn't match the town that it grows is refused" {
-  saved = penden_in(1230)
+  saved = kept_penden(1230)
   expect Record { ..saved, growth: 2 }.reopen() fails Refusal.other_version
   forged = each(
     Record { ..saved, seed: 1 },
@@ -133,14 +131,13 @@ test "a record that doesn't match the town that it grows is refused" {
 }
 
 test "bare land isn't a town" {
-  expect Record.of(World(7, landscape.generate(7)), 0).reopen() fails Refusal.not_a_town
+  expect Record.of(bare(penden), 0).reopen() fails Refusal.not_a_town
 }
 
 // A forger can mend the checksum and the fingerprint, so this goes around both.
 test "however a journal is edited, it's refused or gives a sound town" (edits: [(u8, u8); 2]) {
   set_time_limit(10m)
-  var world = towns.founded(7)
-  run_to(edit world, 1210)
+  var world = grown(penden, 1210)
   world.paint(:river, vec2(1024, 380), vec2(1030, 380))
   world.paint(:hill, vec2(1200, 555), vec2(1200, 555))
   world.found_market(vec2(1600, 640))
@@ -150,5 +147,5 @@ test "however a journal is edited, it's refused or gives a sound town" (edits: [
 
   var forged = copy world.journal
   for (at, byte) in edits { forged.bytes[Int(at) * 37 % forged.bytes.size] ^= byte }
-  if World.regrown(7, forged, 40 * 12) is some(grown) { expect_sound(grown) }
+  if World.regrown(7, forged, 40 * 12) is some(twin) { expect_sound(twin) }
 }

@@ -1,12 +1,11 @@
 import shading { vec2 }
-import ../story/helpers as towns { run_to }
+import ../helpers/towns { grown, penden }
 
 type Move = wait | found | paint
 
 // Penden of 1205, after some more moves.
 fn after(moves: [Move]) -> Record {
-  var world = towns.founded(7)
-  run_to(edit world, 1205)
+  var world = grown(penden, 1205)
   for move in moves {
     match move {
       :wait => world.pass_month()

@@ -1,6 +1,6 @@
 import shading
 import test_tabs { BrowserTab, css, role, wait }
-import ../keep/helpers as records { penden_in }
+import ../helpers/towns { kept_penden }
 import ../keep/record
 import ./shelf { Trouble }
 
@@ -8,7 +8,7 @@ with test_tabs
 
 // Penden in 1300, on a touch screen. The test stands in for the other tab.
 fn open_in_trouble(trouble: Trouble) -> BrowserTab {
-  (tab, penden) = (test_tabs.open_blank_tab(), penden_in(1300))
+  (tab, penden) = (test_tabs.open_blank_tab(), kept_penden(1300))
   tab.add_touch_screen()
   tab.visit("/?seed=7")
   tab.store_file("town/0", penden.to_file())

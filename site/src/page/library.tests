@@ -3,7 +3,7 @@ import test_tabs { BrowserTab, css, open_tab, role, wait }
 import ../helpers {
   choose, listed, on_table, open_keeping, open_penden, paint_a_hill, reload, run_to, tap_in_penden,
 }
-import ../keep/helpers as records { penden_in }
+import ../helpers/towns { kept_penden }
 import ../keep/record { Record, Refusal }
 
 with test_tabs
@@ -49,7 +49,7 @@ test "two towns of one seed are two entries, which are opened, deleted and razed
 
 test "an entry gives the latest year, and not the one on show" {
   set_time_limit(5m)
-  tab = open_keeping([penden_in(1600)])
+  tab = open_keeping([kept_penden(1600)])
   tab.type("Year", "1450")
   expect listed(tab) == ["Penden 1600 · 2,175 lots"]
 }
@@ -68,7 +68,7 @@ test "untouched land has no entry, and painted land is unsettled until it's foun
 
 test "a razed town's paint stays, and Undo leaves the list as it was" {
   set_time_limit(5m)
-  tab = open_keeping([penden_in(1230)])
+  tab = open_keeping([kept_penden(1230)])
   paint_a_hill(tab)
   tab.click("Raze the town")
   expect listed(tab) == ["Unsettled land 1200 · 0 lots"]
@@ -88,7 +88,7 @@ test "a razed town's paint stays, and Undo leaves the list as it was" {
 
 test "deleting the town on the table leaves its seed's bare land, until that's undone" {
   set_time_limit(5m)
-  tab = open_keeping([penden_in(1230)])
+  tab = open_keeping([kept_penden(1230)])
   paint_a_hill(tab)
   tab.press("t")
   tab.click("Delete Penden, 1230 · 152 lots")
@@ -108,7 +108,7 @@ test "deleting the town on the table leaves its seed's bare land, until that's u
 
 test "a town that's deleted while it's opening doesn't come to the table" {
   set_time_limit(5m)
-  tab = open_keeping([penden_in(1230)])
+  tab = open_keeping([kept_penden(1230)])
   tab.reload()
   tab.press("t")
   tab.click("Delete Penden, 1230 · 152 lots")
@@ -118,7 +118,7 @@ test "a town that's deleted while it's opening doesn't come to the table" {
 
 test "a kept town that can't be brought back is refused, and stays until it's deleted" {
   set_time_limit(5m)
-  good = penden_in(1230)
+  good = kept_penden(1230)
   tab = open_keeping([Record { ..good, lots: 7 }, Record { ..good, growth: 0, lots: 8 }, good])
   expect tab.is_visible(Refusal.inexact.reason) and on_table(tab) == "no town"
   tab.store_file("town/torn", good.to_file()[..50])
@@ -136,7 +136,7 @@ test "a kept town that can't be brought back is refused, and stays until it's de
 
 test "the list has room for twenty finished towns, fits a phone and works by the keys" {
   set_time_limit(5m)
-  tab = open_keeping([penden_in(1230)] + List.filled(20, penden_in(2000)))
+  tab = open_keeping([kept_penden(1230)] + List.filled(20, kept_penden(2000)))
   tab.click("New land")
   tab.resize(375, 700)
   tab.press("t")

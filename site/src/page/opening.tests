@@ -1,6 +1,6 @@
 import test_tabs { BrowserTab, css, open_tab, wait }
 import ../helpers { choose, listed, on_table, open_keeping, open_penden, run_to }
-import ../keep/helpers as records { penden_in }
+import ../helpers/towns { kept_penden }
 
 with test_tabs
 
@@ -46,7 +46,7 @@ test "a town that's saving up for a bridge goes to another browser, and builds i
 
 test "a file is named for the year on show, and opening it replaces no entry" {
   set_time_limit(5m)
-  tab = open_keeping([penden_in(1230)])
+  tab = open_keeping([kept_penden(1230)])
   tab.type("Year", "1215")
   file = saved_by(tab)
   expect file.name == "Penden 1215.town"
@@ -59,7 +59,7 @@ test "a file is named for the year on show, and opening it replaces no entry" {
 
 test "a file that's damaged or isn't a town is refused, and nothing changes" {
   set_time_limit(5m)
-  (good, tab) = (penden_in(1670), open_keeping([penden_in(1230)]))
+  (good, tab) = (kept_penden(1670), open_keeping([kept_penden(1230)]))
   tab.type("Year", "1220")
   (before, file) = (on_table(tab), good.to_file())
   var changed = copy file
@@ -70,7 +70,7 @@ test "a file that's damaged or isn't a town is refused, and nothing changes" {
     (file[..file.size / 2], :damaged),
     (changed, :damaged),
     (Record { ..good, growth: 2 }.to_file(), :other_version),
-    (Record { ..penden_in(1230), fingerprint: 1 }.to_file(), :inexact),
+    (Record { ..kept_penden(1230), fingerprint: 1 }.to_file(), :inexact),
   ]
 
   for (contents, refusal) in spoiled {
@@ -90,7 +90,7 @@ test "a file that's too large to keep isn't read" {
 
 test "with storage full, a town says that it isn't kept, can be saved, and costs no other" {
   set_time_limit(5m)
-  tab = open_keeping([penden_in(1230)])
+  tab = open_keeping([kept_penden(1230)])
   tab.set_storage_full(true)
   tab.visit("/?seed=1")
   tab.press("x")

@@ -4,7 +4,7 @@ import ../helpers {
   draw_frame, figures_in_2000, kept_for, listed, on_table, open_keeping, open_penden, open_wide,
   paint_a_hill, run_to, stroke,
 }
-import ../keep/helpers as records { penden_in }
+import ../helpers/towns { kept_penden }
 import ../land/land { Land }
 
 with test_tabs
@@ -150,7 +150,7 @@ test "the years run on through an undo, and the button dims when the town reache
 
 test "an undo leaves an earlier year on show, and the view where it was" {
   set_time_limit(5m)
-  tab = open_keeping([penden_in(1230)])
+  tab = open_keeping([kept_penden(1230)])
   paint_a_hill(tab)
   with_hill = kept_land(tab)
   tab.type("Year", "1210")

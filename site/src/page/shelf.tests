@@ -4,7 +4,7 @@ import ../helpers {
   color_at, draw_frame, kept_for, listed, on_table, open_keeping, open_penden, open_wide,
   paint_a_hill, reload, run_to, tap_in_penden,
 }
-import ../keep/helpers as records { penden_in }
+import ../helpers/towns { kept_penden }
 import ../land/landscape
 
 with test_tabs
@@ -137,7 +137,7 @@ fn two_tabs(town: Record) -> (BrowserTab, BrowserTab) {
 
 test "two tabs that both change a town keep both versions, and each reloads to its own" {
   set_time_limit(10m)
-  (one, other) = two_tabs(penden_in(1600))
+  (one, other) = two_tabs(kept_penden(1600))
   found_second_market(one)
   one.click("Pause")
   other.click("Hill")
@@ -155,7 +155,7 @@ test "two tabs that both change a town keep both versions, and each reloads to i
 
 test "a tab that only turns the years makes no entry, and loses nothing of the other's" {
   set_time_limit(10m)
-  (one, other) = two_tabs(penden_in(1230))
+  (one, other) = two_tabs(kept_penden(1230))
   found_second_market(one)
   one.click("Pause")
   run_to(other, 1260)
@@ -169,7 +169,7 @@ test "a tab that only turns the years makes no entry, and loses nothing of the o
 
 test "paint in one tab doesn't cost the years that the other is running through" {
   set_time_limit(10m)
-  (one, other) = two_tabs(penden_in(1230))
+  (one, other) = two_tabs(kept_penden(1230))
   other.click("Play")
   wait(3s)
   for _ in 0..3 {
@@ -185,7 +185,7 @@ test "paint in one tab doesn't cost the years that the other is running through"
 }
 
 fn two_quick_tabs() -> (BrowserTab, BrowserTab) {
-  (one, other) = (open_keeping([penden_in(1230)]), open_tab("/"))
+  (one, other) = (open_keeping([kept_penden(1230)]), open_tab("/"))
   wait(500ms)
   (one, other)
 }
@@ -241,7 +241,7 @@ test "a town that another tab has razed comes back for paint, but not for turnin
 
 test "a stroke that's undone isn't back after a reload, which leaves nothing to undo" {
   set_time_limit(5m)
-  tab = open_keeping([penden_in(1230)])
+  tab = open_keeping([kept_penden(1230)])
   paint_a_hill(tab)
   one_hill = kept_for(tab).reopen().country
   for key in ["x", "ctrl+z"] { tab.press(key) }
@@ -261,7 +261,7 @@ test "land whose only stroke is undone keeps its entry, and opens bare" {
 
 test "a razed town leaves no paint that was undone, and has no stroke to undo when it's back" {
   set_time_limit(5m)
-  tab = open_keeping([penden_in(1230)])
+  tab = open_keeping([kept_penden(1230)])
   paint_a_hill(tab)
   tab.press("ctrl+z")
   tab.click("Raze the town")
@@ -278,7 +278,7 @@ test "a razed town leaves no paint that was undone, and has no stroke to undo wh
 
 test "a stroke waits while a town is opening, and can be undone if that's canceled" {
   set_time_limit(5m)
-  tab = open_keeping([penden_in(1230), penden_in(1210)])
+  tab = open_keeping([kept_penden(1230), kept_penden(1210)])
   paint_a_hill(tab)
   tab.press("t")
   tab.click(css(".entry", text: "Penden 1210 · 55 lots"))
@@ -296,7 +296,7 @@ test "a stroke waits while a town is opening, and can be undone if that's cancel
 
 test "an undo in one tab loses nothing that the other has painted, before or since" {
   set_time_limit(5m)
-  one = open_keeping([penden_in(1230)])
+  one = open_keeping([kept_penden(1230)])
   paint_a_hill(one)
   other = open_tab("/")
   wait(500ms)

@@ -1,7 +1,7 @@
 import random
 import test_tabs { BoundingBox, BrowserTab, css, role, wait }
 import ../helpers { figures_in_2000, listed, on_table, open_keeping, open_wide, run_to, stroke }
-import ../keep/helpers as records { penden_in }
+import ../helpers/towns { kept_penden }
 
 with test_tabs
 
@@ -67,7 +67,7 @@ test "a double click on Unsettled land opens it with no market, and a later tap 
 
 test "a double click on Undo doesn't press the Redo that takes its place" {
   set_time_limit(5m)
-  tab = open_keeping([penden_in(1230)])
+  tab = open_keeping([kept_penden(1230)])
   helpers.paint_a_hill(tab)
   tab.click("Raze the town")
   tab.double_click("Undo")
@@ -110,7 +110,7 @@ test "whichever button is double-clicked, the second press does nothing to the m
   (part, (pointer, width, height, tool_key)) =
     (each(Part.all), each((Pointer.mouse, 1280, 800, "m"), (Pointer.finger, 390, 844, "h")))
   set_time_limit(20m)
-  tab = open_keeping([penden_in(1230), penden_in(1210)])
+  tab = open_keeping([kept_penden(1230), kept_penden(1210)])
   tab.resize(width, height)
   var index = 0
   loop {
@@ -140,7 +140,7 @@ test "only a press within half a second and ten pixels of one on a button is ign
     (0ms, -11.0, 0.0, false),
   )
   set_time_limit(5m)
-  tab = open_keeping([penden_in(1230)])
+  tab = open_keeping([kept_penden(1230)])
   tab.click("Raze the town")
   tab.press("h")
   (x, y) = middle_of(tab.bounding_box("Dismiss"))
@@ -199,7 +199,7 @@ fn Pointer.paint(self, tab: BrowserTab, path: [(F64, F64)], rests: Int) -> List<
 
 test "wherever a stroke of any brush rests, it paints the same dabs as one that doesn't" {
   set_time_limit(10m)
-  (tab, pointer) = (open_keeping([penden_in(1200)]), each(Pointer.all))
+  (tab, pointer) = (open_keeping([kept_penden(1200)]), each(Pointer.all))
   var rng = random.new(Int(pointer))
   for tool in Tool.all.filter(tool => tool.brush is not none) {
     tab.click(tool.label)

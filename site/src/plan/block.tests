@@ -1,4 +1,4 @@
-import ../rules/helpers { lay_lanes, town_with_lanes }
+import ../helpers/shapes { lay_lanes, segment, town_with_lanes }
 
 const square: List<(F32, F32)> = [(0, 0), (100, 0), (100, 100), (0, 100), (0, 0)]
 
@@ -27,7 +27,7 @@ test "joining two separate sets of streets closes nothing" {
 
 test "a street can tell what it would close before it's built" {
   town = town_with_lanes(square)
-  blocks = would_close(town, [helpers.segment(200, 0, 0, 200)], 30)
+  blocks = would_close(town, [segment(200, 0, 0, 200)], 30)
   expect blocks.map(block => (block.area(), block.is_sliver())) == [(200, true), (9800, false)]
-  expect would_close(town, [helpers.segment(200, 0, 0, 200)], 10).size == 1
+  expect would_close(town, [segment(200, 0, 0, 200)], 10).size == 1
 }

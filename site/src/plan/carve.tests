@@ -1,4 +1,4 @@
-import ../rules/helpers { box }
+import ../helpers/shapes { box }
 
 test "a lot with nothing in its way is left alone" {
   expect carve(box(0, 0, 80, 200), [box(80, 0, 160, 200)]) == box(0, 0, 80, 200)

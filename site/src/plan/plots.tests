@@ -1,5 +1,5 @@
 import shading { vec2 }
-import ../rules/helpers { town_with_lanes }
+import ../helpers/shapes { town_with_lanes }
 
 fn divided(corners: [(F32, F32)], country: Land = Land.flat(), month: Month = 0) -> Town {
   var town = town_with_lanes(corners + corners[..1]), rng = random.new(1)

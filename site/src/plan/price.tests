@@ -1,5 +1,5 @@
 import shading { vec2 }
-import ../rules/helpers { segment }
+import ../helpers/shapes { segment }
 
 // Sixty meters, from west to east.
 fn quote_across(country: Land) -> Quote? { quote(country, segment(3700, 3000, 4300, 3000), 10) }

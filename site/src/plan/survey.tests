@@ -1,5 +1,5 @@
 import shading { vec2 }
-import ../rules/helpers { lay_lanes, point, segment, town_with_lanes }
+import ../helpers/shapes { lay_lanes, point, segment, town_with_lanes }
 
 // Surveys east from (300, 300).
 fn route_to(town: Town, country: Land, goals: [Vec2]) -> Route? {

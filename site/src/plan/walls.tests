@@ -1,5 +1,5 @@
 import shading { vec2 }
-import ../rules/helpers { lay_lanes, town_with_lanes }
+import ../helpers/shapes { lay_lanes, town_with_lanes }
 
 test "a wall makes one closed ring outside the blocks, and ignores the roads out" {
   var town = town_with_lanes([(100, 100), (300, 100), (300, 300), (100, 300), (100, 100)])

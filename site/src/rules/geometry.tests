@@ -1,4 +1,4 @@
-import ./helpers { point, segment }
+import ../helpers/shapes { point, segment }
 
 expect Point.nearest(vec2(1.26, -0.34)) == point(13, -3)
 

@@ -1,5 +1,5 @@
 import ./geometry { Point }
-import ./helpers { box, point, segment }
+import ../helpers/shapes { box, point, segment }
 
 // It runs east from the origin, and has its curbs at y = -24 and y = 24.
 fn lane(is_bridge: Bool = false) -> Street {

@@ -1,4 +1,4 @@
-import ./helpers { box, point }
+import ../helpers/shapes { box, point }
 
 test "corners have to run clockwise around a convex shape" {
   expect Polygon.convex([point(0, 0), point(9, 0), point(0, 9)]) is not none

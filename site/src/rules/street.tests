@@ -1,5 +1,5 @@
 import ./geometry { Coordinate }
-import ./helpers { box, segment }
+import ../helpers/shapes { box, segment }
 
 const high_street = Segment { from: Point { x: 0, y: 0 }, to: Point { x: 400, y: 0 } }
 

@@ -1,5 +1,5 @@
 import ./geometry { Segment }
-import ./helpers { box, point, segment }
+import ../helpers/shapes { box, point, segment }
 import ./polygon { Polygon }
 
 fn lane(line: Segment, price: Crowns = 10) -> Street {

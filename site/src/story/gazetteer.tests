@@ -1,11 +1,12 @@
 import shading { vec2 }
+import ../helpers/reading { expect_kept, expect_well_named, names_in, of_kind }
+import ../helpers/towns { grow_to, grown, penden, usual_site }
 import ../land/land { Land }
 import ./chronicle
-import ./helpers { expect_kept, expect_well_named, finished, founded, names_in, of_kind, run_to }
 
 test "Penden has a believable number of inns" {
   set_time_limit(5m)
-  world = finished(7)
+  world = grown(penden, 2000)
   expect world.town.lots.size == 5122
   expect 40 <= of_kind(names_in(world), :inn).size <= 150
 }
@@ -13,8 +14,8 @@ test "Penden has a believable number of inns" {
 test "any town has 40 to 150 inns to each 5,000 lots, from its 500th lot on" (seed: u16) {
   set_time_limit(10m)
   var world = World(seed, Land.flat()), inns = 0
-  world.found_market(helpers.usual_site)
-  run_to(edit world, 1450)
+  world.found_market(usual_site)
+  grow_to(edit world, 1450)
   expect world.town.lots.size > 500
   for k in 0..world.town.lots.size {
     if Place.lot(k).article(world).title.ends_with(", an inn") { inns += 1 }
@@ -24,7 +25,7 @@ test "any town has 40 to 150 inns to each 5,000 lots, from its 500th lot on" (se
 
 test "no two places in Penden share a name" {
   set_time_limit(5m)
-  world = finished(7)
+  world = grown(penden, 2000)
   named = names_in(world)
   expect world.town.lots.size == 5122 and world.town.treasury.balance == 582_527
   expect of_kind(named, :market) == ["Penden"] and of_kind(named, :street).size == 486
@@ -34,7 +35,7 @@ test "no two places in Penden share a name" {
 
 test "two bridges on one road have a name each" {
   set_time_limit(5m)
-  world = finished(9)
+  world = grown(9, 2000)
   expect world.town.lots.size == 5232 and world.town.streets.size == 2140
   openings = chronicle.of(world)
     .filter(told => year_of(told.month) is 1842 | 1845 and told.text.contains(" opens, "))
@@ -44,10 +45,9 @@ test "two bridges on one road have a name each" {
 
 test "a second market doesn't take the first one's name" {
   set_time_limit(5m)
-  var world = founded(10)
-  run_to(edit world, 1300)
+  var world = grown(10, 1300)
   world.found_market(vec2(1600, 900))
-  run_to(edit world, 2000)
+  grow_to(edit world, 2000)
   named = names_in(world)
   expect of_kind(named, :market) is ["Yargate", second] and second != "Yargate"
   expect_well_named(named)
@@ -55,13 +55,12 @@ test "a second market doesn't take the first one's name" {
 
 test "a later market, a river and five centuries change no name" {
   set_time_limit(5m)
-  var world = founded(7)
-  run_to(edit world, 1450)
+  var world = grown(penden, 1450)
   (named, entries, before) = (names_in(world), chronicle.of(world), copy world.country)
   world.found_market(vec2(1600, 900))
   world.paint(:river, vec2(300, 100), vec2(300, 1200))
   expect world.country != before
-  run_to(edit world, 2000)
+  grow_to(edit world, 2000)
   expect_kept(named, names_in(world))
   expect chronicle.of(world).filter(told => year_of(told.month) < 1450)
     == entries.filter(told => year_of(told.month) < 1450)
@@ -76,7 +75,7 @@ fn founded_on_level_land() -> World {
 test "a town that covers level land doesn't run out of names" {
   set_time_limit(5m)
   var world = founded_on_level_land()
-  run_to(edit world, 2000)
+  grow_to(edit world, 2000)
   named = names_in(world)
   expect world.town.lots.size == 8499 and of_kind(named, :church).size == 26
   expect_well_named(named)
@@ -87,14 +86,14 @@ test "nor does one that gets a new market every five years, while there's room" 
   var world = founded_on_level_land()
   var sites = List.filled_by(63 * 37, k => vec2(90, 90) + vec2(F32(k % 63), F32(k / 63)) * 30)
   for year in 1300..2000 by 5 {
-    run_to(edit world, year)
+    grow_to(edit world, year)
     while sites.pop() is some(site) {
       world.found_market(site) catch _ { continue }
       break
     }
   }
 
-  run_to(edit world, 2000)
+  grow_to(edit world, 2000)
   expect world.markets.size > 50
   expect_well_named(names_in(world))
 }
@@ -103,6 +102,6 @@ test "nor does one that gets a new market every five years, while there's room" 
 test "a seed's first market has the name that it has always had" {
   (seed, name) = each((0, "Netherstow"), (3, "Osterminster"), (99_999, "Yarstow"), (-5, "Kingsden"))
   var world = World(seed, Land.flat())
-  world.found_market(helpers.usual_site)
+  world.found_market(usual_site)
   expect of_kind(names_in(world), :market) == [name]
 }

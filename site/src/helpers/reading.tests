@@ -1,31 +1,8 @@
-// Grows towns, and reads their names as a person would, off the cards and the chronicle.
-import shading { Vec2, vec2 }
+// Reads a town's names as a person would, off the cards and the chronicle.
 import ../grow/world { World }
-import ../land/landscape
 import ../rules/era { Era }
-import ./chronicle
-import ./gazetteer { Place }
-
-// Where a tap lands, a little above the middle of the window.
-pub const usual_site: Vec2 = vec2(1024, 555.2)
-
-pub fn founded(seed: Int, site: Vec2 = usual_site) -> World {
-  var world = World(seed, landscape.generate(seed))
-  world.found_market(site)
-  world
-}
-
-pub fn run_to(edit world: World, year: Int) {
-  while world.month < (year - 1200) * 12 { world.pass_month() }
-}
-
-pub fn finished(seed: Int, site: Vec2 = usual_site) -> World {
-  var world = founded(seed, site: site)
-  run_to(edit world, 2000)
-  world
-}
-
-// ## Reading names
+import ../story/chronicle
+import ../story/gazetteer { Place }
 
 pub type Kind = street | bridge | church | inn | market
 

@@ -1,13 +1,13 @@
 // Measures a world against the rules, in floats, with none of the code that keeps them.
 import shading { Vec2 }
+import ../grow/world { World }
 import ../plan/carve
 import ../plane { distance_to_segment }
 import ../rules/geometry { Point, Segment }
-import ../rules/helpers as shapes
 import ../rules/polygon { Polygon, are_apart }
 import ../rules/street { Street }
 import ../rules/town { Town }
-import ./world { World }
+import ./shapes
 
 pub fn expect_balanced(world: World) {
   town = world.town

@@ -1,9 +1,9 @@
 // Shapes and towns for tests, in decimeters.
 import shading { vec2 }
-import ./geometry { Coordinate, Point, Segment }
-import ./polygon { Polygon }
-import ./street { Street }
-import ./town { Town }
+import ../rules/geometry { Coordinate, Point, Segment }
+import ../rules/polygon { Polygon }
+import ../rules/street { Street }
+import ../rules/town { Town }
 
 pub fn point(x: Coordinate, y: Coordinate) -> Point { Point { x, y } }
 
