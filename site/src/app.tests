@@ -1,12 +1,14 @@
 import shading { Vec2, vec2 }
 import test_tabs { BrowserTab, css, open_tab, role, wait }
-import ./helpers {
-  color_at, drag, draw_frame, found_market, is_leaf, is_paving, is_red_roof, is_water, open_map,
-  open_penden, tap, tap_in_penden,
-}
-
 import ./draw/traffic
-import ./helpers/towns { grown, kept_penden, overspent_in, penden, penham_in, penham_site }
+import ./helpers/pictures {
+  color_at, draw_frame, is_crop, is_leaf, is_paving, is_red_roof, is_water, small_window,
+}
+import ./helpers/tabs {
+  at_pixel, drag, figures_in_2000, on_table, open_founded, open_founded_by_keys, open_keeping,
+  open_map, run_to, tap, tap_market,
+}
+import ./helpers/towns { grown, kept_penden, overspent_in, penden, penham, penham_in, penham_site }
 import ./rules/era { Era }
 import ./rules/geometry { Point }
 
@@ -14,7 +16,7 @@ with test_tabs
 
 test "the landscape has a river, a meadow, a hill and a wood" {
   set_time_limit(10m)
-  tab = open_map()
+  tab = open_map(penham, window: small_window)
   draw_frame(tab)
   expect is_water(color_at(tab, vec2(400, 720)))
   meadow = color_at(tab, vec2(930, 400))
@@ -26,8 +28,8 @@ test "the landscape has a river, a meadow, a hill and a wood" {
 
 test "a tap grows streets and houses, just where the town has them" {
   set_time_limit(10m)
-  (tab, town) = (open_map(), penham_in(1220).town)
-  found_market(tab)
+  (tab, town) = (open_map(penham, window: small_window), penham_in(1220).town)
+  tap_market(tab, penham_site)
   wait(10s)
   tab.resize(1024, 640, pixel_ratio: 2)
   draw_frame(tab)
@@ -54,27 +56,27 @@ test "a tap grows streets and houses, just where the town has them" {
 
 test "streets bring fields to the meadows, and clear the woods" {
   set_time_limit(10m)
-  tab = open_map()
+  tab = open_map(penham, window: small_window)
   wood = List.filled_by(8, k => vec2(1900 + F32(k) * 4, 400))
   meadow = List.filled_by(24, k => vec2(1150, 520 + F32(k) * 6))
   draw_frame(tab)
-  expect not meadow.any(at => helpers.is_crop(color_at(tab, at)))
+  expect not meadow.any(at => is_crop(color_at(tab, at)))
   expect wood.count(at => is_leaf(color_at(tab, at))) > 4
 
-  found_market(tab)
-  found_market(tab, vec2(1914, 400))
+  tap_market(tab, penham_site)
+  tap_market(tab, vec2(1914, 400))
   wait(20s)
   draw_frame(tab)
   expect not wood.any(at => is_leaf(color_at(tab, at)))
-  expect meadow.count(at => helpers.is_crop(color_at(tab, at))) > 10
+  expect meadow.count(at => is_crop(color_at(tab, at))) > 10
 }
 
 test "the brushes paint rivers and hills, and level them" {
   set_time_limit(10m)
-  tab = open_map()
+  tab = open_map(penham, window: small_window)
   tab.click("River")
   expect tab.is_visible("Drag to paint a river.")
-  drag(tab, vec2(700, 400), vec2(1000, 400))
+  drag(tab, [vec2(700, 400), vec2(1000, 400)])
   tab.click("Hill")
   for _ in 0..6 { tap(tab, vec2(1000, 1050)) }
   tab.click("Level")
@@ -88,16 +90,16 @@ test "the brushes paint rivers and hills, and level them" {
 
 test "without a brush, a drag moves the map" {
   set_time_limit(10m)
-  tab = open_map()
-  drag(tab, vec2(400, 720), vec2(930, 400))
+  tab = open_map(penham, window: small_window)
+  drag(tab, [vec2(400, 720), vec2(930, 400)])
   draw_frame(tab)
   expect is_water(color_at(tab, vec2(930, 400)))
 }
 
 test "time can be paused, hurried, and turned back to an earlier map" {
   set_time_limit(10m)
-  tab = open_map()
-  found_market(tab)
+  tab = open_map(penham, window: small_window)
+  tap_market(tab, penham_site)
   wait(2s)
   tab.click("4×")
   wait(4s)
@@ -128,8 +130,8 @@ fn expect_accounts(tab: BrowserTab, year: Int, title: Str = "Charter lanes") {
 
 test "the ledger and the chronicle are those of the year that's shown" {
   set_time_limit(10m)
-  tab = open_map()
-  found_market(tab)
+  tab = open_map(penham, window: small_window)
+  tap_market(tab, penham_site)
   tab.type("Year", "1260")
   wait(5s)
   expect_accounts(tab, 1260)
@@ -144,8 +146,8 @@ test "the ledger and the chronicle are those of the year that's shown" {
 
 test "the ledger counts the wall only as far as it had been built" {
   set_time_limit(10m)
-  tab = open_map()
-  found_market(tab)
+  tab = open_map(penham, window: small_window)
+  tap_market(tab, penham_site)
   tab.type("Year", "1600")
   wait(30s)
   expect_accounts(tab, 1600, title: "Crown avenues")
@@ -160,7 +162,7 @@ test "the ledger counts the wall only as far as it had been built" {
 
 test "a market in the river is refused, with the reason" {
   set_time_limit(10m)
-  tab = open_map()
+  tab = open_map(penham, window: small_window)
   tap(tab, vec2(400, 720))
   expect tab.is_visible("That's too near the water for a market.")
   expect tab.texts(css("h1")) == ["Town From a Crossroads"]
@@ -168,8 +170,8 @@ test "a market in the river is refused, with the reason" {
 
 test "the wall and the bridges are drawn" {
   set_time_limit(10m)
-  (tab, town) = (open_map(), penham_in(1430).town)
-  found_market(tab)
+  (tab, town) = (open_map(penham, window: small_window), penham_in(1430).town)
+  tap_market(tab, penham_site)
   tab.type("Year", "1435")
   wait(20s)
   draw_frame(tab)
@@ -181,8 +183,8 @@ test "the wall and the bridges are drawn" {
 
 test "a tap on a house or a street tells its past, but not before it was built" {
   set_time_limit(10m)
-  (tab, twin) = (open_map(), penham_in(1230))
-  found_market(tab)
+  (tab, twin) = (open_map(penham, window: small_window), penham_in(1230))
+  tap_market(tab, penham_site)
   tab.type("Year", "1230")
   wait(3s)
 
@@ -204,7 +206,7 @@ test "a tap on a house or a street tells its past, but not before it was built" 
 
 test "the camera closes in on a new market, and shows its stalls" {
   set_time_limit(10m)
-  tab = open_map()
+  tab = open_map(penham, window: small_window)
   tap(tab, penham_site)
   tab.type("Year", "1201")
   wait(10s)
@@ -222,8 +224,8 @@ test "the camera closes in on a new market, and shows its stalls" {
 
 test "carts and boats move while the town stands still" {
   set_time_limit(10m)
-  (tab, twin) = (open_map(), penham_in(1350))
-  found_market(tab)
+  (tab, twin) = (open_map(penham, window: small_window), penham_in(1350))
+  tap_market(tab, penham_site)
   tab.type("Year", "1350")
   wait(12s)
 
@@ -251,8 +253,8 @@ test "carts and boats move while the town stands still" {
 
 test "razing leaves bare land, and the town survives both an undo and the loss of the GPU" {
   set_time_limit(10m)
-  tab = open_map()
-  found_market(tab)
+  tab = open_map(penham, window: small_window)
+  tap_market(tab, penham_site)
   wait(3s)
   tab.click("Raze the town")
   wait(1s)
@@ -268,7 +270,7 @@ test "razing leaves bare land, and the town survives both an undo and the loss o
 
 test "the keys found a town and save its picture" {
   set_time_limit(10m)
-  tab = open_map()
+  tab = open_map(penham, window: small_window)
   tab.press_in(css("canvas"), "up")
   tab.press("x")
   tab.press("p")
@@ -282,8 +284,8 @@ test "the keys found a town and save its picture" {
 
 test "on a phone, the panels fit and leave the middle of the map clear" {
   set_time_limit(10m)
-  tab = open_map()
-  found_market(tab)
+  tab = open_map(penham, window: small_window)
+  tap_market(tab, penham_site)
   tab.resize(375, 700)
   wait(20s)
   middle = test_tabs.BoundingBox { x: 0, y: 260, width: 375, height: 230 }
@@ -303,12 +305,7 @@ fn expect_apart_in_window(boxes: [test_tabs.BoundingBox], width: Int, height: In
 
 test "on a touch screen, every panel and button is in the window, and none covers another" {
   set_time_limit(10m)
-  tab = test_tabs.open_blank_tab()
-  tab.add_touch_screen()
-  tab.visit("/?seed=7")
-  tab.store_file("town/0", kept_penden(1300).to_file())
-  tab.visit("/")
-  wait(500ms)
+  tab = open_keeping([kept_penden(1300)], has_touch_screen: true)
 
   // The panels are at their largest with a card open, and a warning.
   if each(false, true) {
@@ -333,15 +330,15 @@ test "on a touch screen, every panel and button is in the window, and none cover
 
 test "a town that's stranded on an islet says so" {
   set_time_limit(10m)
-  tab = open_map()
+  tab = open_map(penham, window: small_window)
   tab.click("River")
   islet = vec2(1000, 800)
   for radius in 68..=188 by 24 {
     corners = List.filled_by(9, k => islet + shading.direction(F32(k) * 0.79) * F32(radius))
-    for k in 0..8 { drag(tab, corners[k], corners[k + 1]) }
+    for k in 0..8 { drag(tab, [corners[k], corners[k + 1]]) }
   }
 
-  found_market(tab, islet)
+  tap_market(tab, islet)
   tab.type("Year", "1250")
   wait(5s)
   expect tab.texts(css(".hint")) == [try_other_ground]
@@ -349,8 +346,8 @@ test "a town that's stranded on an islet says so" {
 
 test "a street that's given up loses its dotted line, and the ledger doesn't change" {
   set_time_limit(10m)
-  (tab, twin) = (open_map(), overspent_in(1240))
-  for square in twin.markets { found_market(tab, square.center()) }
+  (tab, twin) = (open_map(penham, window: small_window), overspent_in(1240))
+  for square in twin.markets { tap_market(tab, square.center()) }
   tab.type("Year", "1240")
   wait(3s)
   tab.resize(1024, 640, pixel_ratio: 2)
@@ -381,8 +378,8 @@ fn era_of_roof(color: test_tabs.TestColor) -> Era {
 
 test "the finished map shows each era in its own ink, as the key does" {
   set_time_limit(10m)
-  (tab, town) = (open_map(), penham_in(1990).town)
-  found_market(tab)
+  (tab, town) = (open_map(penham, window: small_window), penham_in(1990).town)
+  tap_market(tab, penham_site)
   tab.type("Year", "2000")
   wait(52s)
   draw_frame(tab)
@@ -406,26 +403,18 @@ test "without a GPU, the page says what it needs" {
 
 // ## Keeping a person's work
 
-// Without a GPU no time passes, which is quicker.
-fn open_founded() -> BrowserTab {
-  tab = open_tab("/?seed=1")
-  tab.press("x")
-  expect tab.texts(css("h1")) == ["Penham 1200"]
-  tab
-}
-
 // The newest notice is at the top.
 fn take_oldest_offer(tab: BrowserTab) { tab.click(css(".toast:last-of-type button:first-of-type")) }
 
 test "an undo brings back a town after a double click on New land" {
-  tab = open_founded()
+  tab = open_founded_by_keys(penham)
   tab.double_click("New land")
   take_oldest_offer(tab)
   expect tab.texts(css("h1")) == ["Penham 1200"]
 }
 
 test "an undo is kept for painted land too, though its town was razed long before" {
-  tab = open_founded()
+  tab = open_founded_by_keys(penham)
   tab.press_in(css("canvas"), "right")
   tab.press("h")
   tab.press("x")
@@ -438,7 +427,7 @@ test "an undo is kept for painted land too, though its town was razed long befor
 }
 
 test "an undo doesn't lose a town that has been founded since" {
-  tab = open_founded()
+  tab = open_founded_by_keys(penham)
   tab.click("Raze the town")
   tab.press("x")
   tab.press_in(css("canvas"), "right")
@@ -452,7 +441,7 @@ test "an undo doesn't lose a town that has been founded since" {
 }
 
 test "an undo doesn't set a paused town growing" {
-  tab = open_founded()
+  tab = open_founded_by_keys(penham)
   tab.click("Pause")
   tab.click("Raze the town")
   tab.click("Undo")
@@ -465,7 +454,7 @@ test "however a person starts over, each town can be had back while the notices 
   steps: [Step; 6],
 ) {
   set_time_limit(30m)
-  tab = open_founded()
+  tab = open_founded_by_keys(penham)
   var founded = tab.texts(css("h1"))
   for step in steps {
     match step {
@@ -496,7 +485,7 @@ test "however a person starts over, each town can be had back while the notices 
 }
 
 test "the link to this land opens without asking, since it loses nothing" {
-  tab = open_founded()
+  tab = open_founded_by_keys(penham)
   tab.set_storage_full(true)
   tab.press_in(css("canvas"), "right")
   for key in ["h", "x"] { tab.press(key) }
@@ -526,13 +515,13 @@ test "someone who steers by the keys can see where the tool will land" {
 
 // The title and the address on the card of what's there.
 fn read_card(tab: BrowserTab, place: Vec2) -> List<Text> {
-  tap_in_penden(tab, place)
+  tap(tab, place)
   tab.texts(css(".place h2")) + tab.texts(css(".address"))
 }
 
 test "a church, its street and the chronicle agree, in every year and after an undo" {
   set_time_limit(10m)
-  (tab, town) = (open_penden(), grown(penden, 2000).town)
+  (tab, town) = (open_founded(penden), grown(penden, 2000).town)
   church = town.lots.first_where(lot => lot.is_church and lot.built / 12 == 217)
     else panic("no church was founded in 1417")
   places = [church.behind_door(10), town.streets[church.street].line.middle()]
@@ -564,7 +553,7 @@ test "a church, its street and the chronicle agree, in every year and after an u
 
 test "a picture of bare land is saved under the name that its town would have" {
   set_time_limit(10m)
-  tab = open_map()
+  tab = open_map(penham, window: small_window)
   draw_frame(tab)
   tab.click("Save a picture")
   expect test_tabs.becomes_true(5s, () => tab.downloads().size == 1)
@@ -579,38 +568,32 @@ const try_other_ground =
 const try_one_market =
   "No block has closed here yet. You could raze the town, and start with one market."
 
-// The places are in pixels, with the whole map in view.
-fn founded_at(seed: Int, places: [(F64, F64)]) -> BrowserTab {
-  tab = helpers.open_wide("/?seed={seed}")
-  for place in places { helpers.stroke(tab, "Market", [place]) }
-  tab
-}
-
 fn advice_in(tab: BrowserTab, year: Int) -> List<Text> {
-  helpers.run_to(tab, year)
+  run_to(tab, year)
   tab.texts(role(:alert))
 }
 
 test "Yargate, whose first block is waiting to be divided, gets no advice to raze" {
   set_time_limit(10m)
-  tab = founded_at(10, [(429, 695)])
+  tab = open_founded(10, sites: [at_pixel(429, 695)])
   for year in 1239..=1250 { expect advice_in(tab, year).is_empty() }
-  expect helpers.on_table(tab).starts_with("Yargate 1250, 90 lots")
-  expect helpers.figures_in_2000(tab).0 == 5092
+  expect on_table(tab).starts_with("Yargate 1250, 90 lots")
+  expect figures_in_2000(tab).0 == 5092
 }
 
 test "Elmwick is advised to try other ground from its fortieth year, until it recovers" {
   set_time_limit(10m)
-  tab = founded_at(4, [(1188, 428)])
+  tab = open_founded(4, sites: [at_pixel(1188, 428)])
   expect advice_in(tab, 1239).is_empty()
   for year in [1240, 1241, 1700] { expect advice_in(tab, year) == [try_other_ground] }
   expect advice_in(tab, 2000).is_empty()
-  expect helpers.on_table(tab).starts_with("Elmwick 2000, 3,323 lots")
+  expect on_table(tab).starts_with("Elmwick 2000, 3,323 lots")
 }
 
 test "Bramstead, whose four markets spent its purse, is advised to start with one" {
   set_time_limit(10m)
-  tab = founded_at(2, [(356, 313), (1002, 615), (538, 623), (452, 410)])
+  sites = [at_pixel(356, 313), at_pixel(1002, 615), at_pixel(538, 623), at_pixel(452, 410)]
+  tab = open_founded(2, sites: sites)
   expect advice_in(tab, 1241) == [try_one_market]
-  expect helpers.on_table(tab) == "Bramstead 1241, 0 lots, 240 crowns"
+  expect on_table(tab) == "Bramstead 1241, 0 lots, 240 crowns"
 }

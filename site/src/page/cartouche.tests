@@ -1,5 +1,6 @@
-import shading
+import shading { vec2 }
 import test_tabs { BrowserTab, css, role, wait }
+import ../helpers/tabs { open_keeping }
 import ../helpers/towns { kept_penden }
 import ../keep/record
 import ./shelf { Trouble }
@@ -8,18 +9,14 @@ with test_tabs
 
 // Penden in 1300, on a touch screen. The test stands in for the other tab.
 fn open_in_trouble(trouble: Trouble) -> BrowserTab {
-  (tab, penden) = (test_tabs.open_blank_tab(), kept_penden(1300))
-  tab.add_touch_screen()
-  tab.visit("/?seed=7")
-  tab.store_file("town/0", penden.to_file())
-  tab.visit("/")
-  wait(500ms)
+  town = kept_penden(1300)
+  tab = open_keeping([town], has_touch_screen: true)
   match trouble {
     :refused => tab.set_storage_full(true)
     :deleted => tab.store_file("town/0", none)
     :overtaken => {
-      var changed = penden.reopen()
-      changed.paint(:hill, shading.vec2(1760, 1040), shading.vec2(1760, 1040))
+      var changed = town.reopen()
+      changed.paint(:hill, vec2(1760, 1040), vec2(1760, 1040))
       tab.store_file("town/0", record.Record.of(changed, changed.month).to_file())
     }
   }

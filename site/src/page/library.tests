@@ -1,9 +1,9 @@
-import shading { vec2 }
-import test_tabs { BrowserTab, css, open_tab, role, wait }
-import ../helpers {
-  choose, listed, on_table, open_keeping, open_penden, paint_a_hill, reload, run_to, tap_in_penden,
+import test_tabs { css, open_tab, role, wait }
+import ../helpers/tabs {
+  at_pixel, choose, listed, on_table, open_founded, open_keeping, paint_a_hill, reload, run_to, tap,
+  visit,
 }
-import ../helpers/towns { kept_penden }
+import ../helpers/towns { kept_penden, penden }
 import ../keep/record { Record, Refusal }
 
 with test_tabs
@@ -12,14 +12,12 @@ const young = "Penden 1230 · 152 lots"
 
 test "two towns of one seed are two entries, which are opened, deleted and razed apart" {
   set_time_limit(10m)
-  tab = open_penden()
+  tab = open_founded(penden)
   run_to(tab, 2000)
   wait(2s)
-  tab.visit("/?seed=7")
-  tab.set_gpu_drawing(false)
-  wait(500ms)
+  visit(tab, "/?seed=7")
   expect on_table(tab) == "no town"
-  tap_in_penden(tab, vec2(641, 347) * 1.6)
+  tap(tab, at_pixel(641, 347))
   run_to(tab, 2000)
   tab.click("New land")
   (east, west) = ("Penden 2000 · 5,327 lots", "Penden 2000 · 5,122 lots")

@@ -1,6 +1,7 @@
 import test_tabs { BrowserTab, css, open_tab, wait }
-import ../helpers { choose, listed, on_table, open_keeping, open_penden, run_to }
-import ../helpers/towns { kept_penden }
+import ../helpers/pictures { color_at, draw_frame, is_water, small_window }
+import ../helpers/tabs { choose, listed, on_table, open_founded, open_keeping, open_map, run_to }
+import ../helpers/towns { kept_penden, penden, penham }
 
 with test_tabs
 
@@ -18,13 +19,13 @@ fn saved_by(tab: BrowserTab) -> test_tabs.TestFile {
 
 test "a town that's saving up for a bridge goes to another browser, and builds it there" {
   set_time_limit(10m)
-  tab = open_penden()
+  tab = open_founded(penden)
   run_to(tab, 1670)
   file = saved_by(tab)
   expect file.name == "Penden 1670.town"
   tab.close()
 
-  friend = helpers.open_map(browser: "friend")
+  friend = open_map(penham, window: small_window, browser: "friend")
   open_file(friend, file.body)
   expect on_table(friend) == "Penden 1670, 2,555 lots, 91,807 crowns" and friend.is_visible("Play")
   expect listed(friend) == ["Penden 1670 · 2,555 lots"]
@@ -34,10 +35,9 @@ test "a town that's saving up for a bridge goes to another browser, and builds i
     else panic("no bridge is pegged out")
   span = crew.unbuilt().max_by(line => line.span().length()) else panic("it's finished")
   friend.resize(1024, 640, pixel_ratio: 2)
-  helpers.draw_frame(friend)
-  colors =
-    List.filled_by(12, k => helpers.color_at(friend, span.middle() + span.span() * F32(k) / 60))
-  expect colors.any(helpers.is_water) and colors.any(color => color.r > color.b)
+  draw_frame(friend)
+  colors = List.filled_by(12, k => color_at(friend, span.middle() + span.span() * F32(k) / 60))
+  expect colors.any(is_water) and colors.any(color => color.r > color.b)
 
   run_to(friend, 2000)
   expect on_table(friend) == "Penden 2000, 5,122 lots, 582,527 crowns"

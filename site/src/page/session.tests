@@ -1,10 +1,11 @@
 import shading { vec2 }
-import test_tabs { BrowserTab, css, open_tab, role, wait }
-import ../helpers {
-  draw_frame, figures_in_2000, kept_for, listed, on_table, open_keeping, open_penden, open_wide,
-  paint_a_hill, run_to, stroke,
+import test_tabs { BrowserTab, open_tab, role, wait }
+import ../helpers/pictures { color_at, draw_frame, is_water }
+import ../helpers/tabs {
+  at_pixel, drag, figures_in_2000, kept_for, listed, on_table, open_founded, open_keeping, open_map,
+  paint_a_hill, point_at, run_to, tap, tap_market,
 }
-import ../helpers/towns { kept_penden }
+import ../helpers/towns { kept_penden, penden, usual_site }
 import ../land/land { Land }
 
 with test_tabs
@@ -12,11 +13,15 @@ with test_tabs
 const no_stroke = "There's no stroke to take back."
 const plain_penden = "Penden 2000, 5,122 lots, 582,527 crowns"
 
-fn the_river(tab: BrowserTab) { stroke(tab, "River", [(900, 500), (1100, 500)]) }
+fn the_river(tab: BrowserTab) {
+  tab.click("River")
+  drag(tab, [at_pixel(900, 500), at_pixel(1100, 500)])
+}
 
-fn the_hill(tab: BrowserTab) { stroke(tab, "Hill", [(1100, 650)]) }
-
-fn found_penden(tab: BrowserTab) { stroke(tab, "Market", [(640, 347)]) }
+fn the_hill(tab: BrowserTab) {
+  tab.click("Hill")
+  tap(tab, at_pixel(1100, 650))
+}
 
 fn undo(tab: BrowserTab) { tab.click(role(:button, "Undo stroke")) }
 
@@ -25,7 +30,7 @@ fn is_dimmed(tab: BrowserTab) -> Bool { tab.is_disabled(role(:button, "Undo stro
 fn kept_land(tab: BrowserTab) -> Land { kept_for(tab).reopen().country }
 
 fn penden_of_1300() -> BrowserTab {
-  tab = open_penden()
+  tab = open_founded(penden)
   run_to(tab, 1300)
   tab.press("w")
   wait(500ms)
@@ -33,38 +38,37 @@ fn penden_of_1300() -> BrowserTab {
   tab
 }
 
-fn color_at(tab: BrowserTab, x: F64) -> test_tabs.TestColor { tab.color_at(css("canvas"), x, 500) }
-
 test "a river that's undone on bare land leaves the map as it was, and Penden as it would be" {
   set_time_limit(10m)
-  tab = open_wide("/?seed=7")
+  tab = open_map(penden)
   expect is_dimmed(tab)
   tab.press("ctrl+z")
   expect tab.is_visible(no_stroke)
 
   draw_frame(tab)
-  meadow = color_at(tab, 1000)
+  meadow = color_at(tab, at_pixel(1000, 500))
   the_river(tab)
   draw_frame(tab)
-  expect helpers.is_water(color_at(tab, 1000)) and not is_dimmed(tab)
+  expect is_water(color_at(tab, at_pixel(1000, 500))) and not is_dimmed(tab)
   undo(tab)
   draw_frame(tab)
-  expect color_at(tab, 1000) == meadow and is_dimmed(tab)
+  expect color_at(tab, at_pixel(1000, 500)) == meadow and is_dimmed(tab)
 
-  found_penden(tab)
+  tap_market(tab, usual_site)
   run_to(tab, 2000)
   expect on_table(tab) == plain_penden
 }
 
 test "undoing Level makes the river that it crossed whole again" {
   set_time_limit(10m)
-  tab = open_wide("/?seed=7")
+  tab = open_map(penden)
   the_river(tab)
-  stroke(tab, "Level", [(1000, 450), (1000, 550)])
+  tab.click("Level")
+  drag(tab, [at_pixel(1000, 450), at_pixel(1000, 550)])
   expect kept_land(tab).is_dry(vec2(1600, 800))
   undo(tab)
   expect not kept_land(tab).is_dry(vec2(1600, 800))
-  found_penden(tab)
+  tap_market(tab, usual_site)
   expect figures_in_2000(tab) == (5134, 604_028)
 }
 
@@ -78,7 +82,8 @@ test "a drag is taken back whole, and taps one at a time" {
   }
 
   lands.push(kept_land(tab))
-  stroke(tab, "River", List.filled_by(11, k => (900 + F64(k) * 20, 500.0)))
+  tab.click("River")
+  drag(tab, List.filled_by(11, k => at_pixel(900 + F32(k) * 20, 500)))
   for earlier in reverse lands {
     expect kept_land(tab) != earlier
     tab.press("ctrl+z")
@@ -107,7 +112,8 @@ test "a tap that changes nothing doesn't count, and nor does a market" {
   set_time_limit(10m)
   tab = penden_of_1300()
   the_hill(tab)
-  stroke(tab, "River", [(640, 347)])
+  tab.click("River")
+  tap(tab, usual_site)
   undo(tab)
   expect kept_land(tab) == landscape.generate(7) and is_dimmed(tab)
   tab.press("ctrl+z")
@@ -116,7 +122,7 @@ test "a tap that changes nothing doesn't count, and nor does a market" {
 
 test "twenty strokes are undone, and New land has none to undo" {
   set_time_limit(10m)
-  tab = open_wide("/?seed=7")
+  tab = open_map(penden)
   for _ in 0..20 { the_hill(tab) }
   for _ in 0..20 { tab.press("ctrl+z") }
   expect kept_land(tab) == landscape.generate(7) and is_dimmed(tab)
@@ -128,10 +134,9 @@ test "twenty strokes are undone, and New land has none to undo" {
 
 test "the years run on through an undo, and the button dims when the town reaches a stroke" {
   set_time_limit(10m)
-  tab = open_wide("/?seed=7")
+  tab = open_map(penden)
   the_river(tab)
-  found_penden(tab)
-  tab.click("Follow")
+  tap_market(tab, usual_site)
   the_hill(tab)
   wait(2s)
   tab.press("meta+z")
@@ -179,16 +184,16 @@ test "a press of X is one stroke, however long it's held" {
 
 test "an undo in the middle of a drag takes what's painted so far, and the rest is a stroke" {
   set_time_limit(5m)
-  tab = open_wide("/?seed=7")
+  tab = open_map(penden)
   the_hill(tab)
   one_hill = kept_land(tab)
   tab.click("River")
-  tab.point_at(css("canvas"), 900, 500)
+  point_at(tab, at_pixel(900, 500))
   tab.pointer_down()
-  tab.point_at(css("canvas"), 1000, 500)
+  point_at(tab, at_pixel(1000, 500))
   tab.press("ctrl+z")
   expect kept_land(tab) == one_hill
-  tab.point_at(css("canvas"), 1100, 500)
+  point_at(tab, at_pixel(1100, 500))
   tab.press("x")
   tab.pointer_up()
   expect kept_land(tab) != one_hill

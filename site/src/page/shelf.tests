@@ -1,17 +1,18 @@
 import shading { vec2 }
 import test_tabs { BrowserTab, css, open_tab, wait }
-import ../helpers {
-  color_at, draw_frame, kept_for, listed, on_table, open_keeping, open_penden, open_wide,
-  paint_a_hill, reload, run_to, tap_in_penden,
+import ../helpers/pictures { color_at, draw_frame, is_water, small_window }
+import ../helpers/tabs {
+  drag, kept_for, listed, on_table, open_founded, open_founded_by_keys, open_keeping, open_map,
+  paint_a_hill, reload, run_to, store_towns, tap, visit,
 }
-import ../helpers/towns { kept_penden }
+import ../helpers/towns { bare, kept_penden, penden, penham }
 import ../land/landscape
 
 with test_tabs
 
 test "a reload brings Penden back in 1600, or in the year that it was turned back to" {
   set_time_limit(10m)
-  tab = open_penden()
+  tab = open_founded(penden)
   run_to(tab, 1600)
   wait(2s)
   reload(tab)
@@ -23,7 +24,7 @@ test "a reload brings Penden back in 1600, or in the year that it was turned bac
   reload(tab)
   expect on_table(tab) == "Penden 1450, 1,351 lots, 7,809 crowns"
   tab.click("Market")
-  tap_in_penden(tab, vec2(1600, 640))
+  tap(tab, vec2(1600, 640))
   expect tab.texts(css(".chronicle li"))[0] == "1600 A market is chartered at Osterbury."
   run_to(tab, 2000)
   expect on_table(tab) == "Penden 2000, 5,386 lots, 693,737 crowns"
@@ -32,7 +33,7 @@ test "a reload brings Penden back in 1600, or in the year that it was turned bac
 
 test "a town is kept while its years run" {
   set_time_limit(10m)
-  tab = open_penden()
+  tab = open_founded(penden)
   wait(10s)
   year = tab.value("Year").to_int() else panic("there's no year")
   reload(tab)
@@ -43,24 +44,15 @@ test "a town is kept while its years run" {
 
 test "paint comes back after a reload" {
   set_time_limit(10m)
-  tab = helpers.open_map()
+  tab = open_map(penham, window: small_window)
   tab.click("River")
-  helpers.drag(tab, vec2(700, 400), vec2(1000, 400))
+  drag(tab, [vec2(700, 400), vec2(1000, 400)])
   tab.click("Hill")
-  for _ in 0..6 { helpers.tap(tab, vec2(1000, 1050)) }
+  for _ in 0..6 { tap(tab, vec2(1000, 1050)) }
   reload(tab)
   draw_frame(tab)
-  expect helpers.is_water(color_at(tab, vec2(850, 400)))
+  expect is_water(color_at(tab, vec2(850, 400)))
   expect color_at(tab, vec2(1000, 1050)).r > color_at(tab, vec2(1000, 1050)).g + 15
-}
-
-// Without a GPU no time passes, which is quicker.
-fn founded(seed: Int) -> BrowserTab {
-  tab = open_tab("/?seed={seed}")
-  tab.press_in(css("canvas"), "up")
-  tab.press("x")
-  expect tab.is_visible("Raze the town")
-  tab
 }
 
 fn title_after(tab: BrowserTab, address: Str?) -> Text {
@@ -71,7 +63,7 @@ fn title_after(tab: BrowserTab, address: Str?) -> Text {
 
 test "a reload gives the tab's town, a plain visit the last one, and a seed bare land" {
   set_time_limit(5m)
-  (first, second) = (founded(1), founded(7))
+  (first, second) = (open_founded_by_keys(penham), open_founded_by_keys(penden))
   expect title_after(open_tab("/?seed=7"), none) == "Town From a Crossroads"
   expect title_after(second, "/") == "Penden 1200"
   expect title_after(first, none) == "Penham 1200"
@@ -83,7 +75,7 @@ test "a reload gives the tab's town, a plain visit the last one, and a seed bare
 
 test "the page says that it's opening, takes no taps meanwhile, and can cancel" {
   set_time_limit(5m)
-  tab = founded(7)
+  tab = open_founded_by_keys(penden)
   tab.reload()
   tab.press("x")
   expect tab.is_visible("Opening the town…") and on_table(tab) == "no town"
@@ -123,16 +115,15 @@ fn has_osterbury(tab: BrowserTab) -> Bool { tab.has_text(css(".chronicle"), "Ost
 
 fn found_second_market(tab: BrowserTab) {
   tab.click("Market")
-  tap_in_penden(tab, vec2(1600, 640))
+  tap(tab, vec2(1600, 640))
 }
 
 // Both have a GPU, and this town on the table.
 fn two_tabs(town: Record) -> (BrowserTab, BrowserTab) {
-  one = open_wide("/?seed=7")
-  one.store_file("town/0", town.to_file())
-  one.visit("/")
-  one.set_gpu_drawing(false)
-  (one, open_wide("/"))
+  (one, other) = (open_map(penden), open_map(penden))
+  store_towns(one, [town])
+  for tab in [one, other] { visit(tab, "/") }
+  (one, other)
 }
 
 test "two tabs that both change a town keep both versions, and each reloads to its own" {
@@ -141,7 +132,7 @@ test "two tabs that both change a town keep both versions, and each reloads to i
   found_second_market(one)
   one.click("Pause")
   other.click("Hill")
-  tap_in_penden(other, vec2(1800, 1000))
+  tap(other, vec2(1800, 1000))
   wait(2s)
   expect listed(one).size == 2 and listed(other).size == 2
   for tab in [one, other] { reload(tab) }

@@ -1,5 +1,6 @@
 import test_tabs { BrowserTab, wait }
-import ../helpers { listed, on_table, open_penden, run_to }
+import ../helpers/tabs { listed, on_table, open_founded, run_to }
+import ../helpers/towns { penden }
 
 with test_tabs
 
@@ -7,7 +8,7 @@ fn year_on(tab: BrowserTab) -> Int { tab.value("Year").to_int() else panic("ther
 
 // The town can't grow as fast as 16× asks at these frame rates.
 fn hurried(frames_a_second: Int, time: Duration) -> BrowserTab {
-  tab = open_penden()
+  tab = open_founded(penden)
   tab.set_frame_rate(frames_a_second)
   tab.click("16×")
   wait(time)

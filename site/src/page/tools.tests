@@ -1,17 +1,18 @@
 import random
-import test_tabs { BoundingBox, BrowserTab, css, role, wait }
-import ../helpers { figures_in_2000, listed, on_table, open_keeping, open_wide, run_to, stroke }
-import ../helpers/towns { kept_penden }
+import test_tabs { BoundingBox, BrowserTab, css, open_tab, role, wait }
+import ../helpers/tabs {
+  Pointer, at_pixel, drag, figures_in_2000, kept_for, listed, on_table, open_founded, open_keeping,
+  open_map, paint_a_hill, run_to, tap_market,
+}
+import ../helpers/towns { kept_penden, penden, usual_site }
 
 with test_tabs
 
-type Pointer = mouse | finger
-
-// It lands on whatever is at that place in the window.
-fn Pointer.tap(self, tab: BrowserTab, x: F64, y: F64) {
+// It lands on whatever is at that pixel, which needn't be the map.
+fn press_window(tab: BrowserTab, x: F64, y: F64, pointer: Pointer = :mouse) {
   layer = css(if tab.count(css("dialog")) > 0 { "dialog" } else { "html" })
   box = tab.bounding_box(layer)
-  match self {
+  match pointer {
     :mouse => {
       tab.point_at(layer, x - box.x, y - box.y)
       tab.pointer_down()
@@ -33,14 +34,14 @@ fn middle_of(box: BoundingBox) -> (F64, F64) {
 test "a double click on Undo brings Penden back as it was, with Look in hand" {
   (order, pointer) = (each("Raze the town", "New land"), each(Pointer.mouse, Pointer.finger))
   set_time_limit(10m)
-  tab = helpers.open_penden()
+  tab = open_founded(penden)
   run_to(tab, 1300)
   tab.click(order)
   wait(1s)
   (x, y) = middle_of(tab.bounding_box("Undo"))
-  pointer.tap(tab, x, y)
+  press_window(tab, x, y, pointer: pointer)
   wait(150ms)
-  pointer.tap(tab, x, y)
+  press_window(tab, x, y, pointer: pointer)
   wait(1s)
   expect on_table(tab) == "Penden 1300, 524 lots, 1,595 crowns" and tab.is_visible("Play")
   expect tab.count(css(".chronicle li"), showing: "A market is chartered") == 1
@@ -50,25 +51,26 @@ test "a double click on Undo brings Penden back as it was, with Look in hand" {
 
 test "a double click on Unsettled land opens it with no market, and a later tap founds one" {
   set_time_limit(10m)
-  tab = open_wide("/?seed=7")
-  stroke(tab, "River", [(900, 500), (1100, 500)])
+  tab = open_map(penden)
+  tab.click("River")
+  drag(tab, [at_pixel(900, 500), at_pixel(1100, 500)])
   tab.click("New land")
   tab.click(role(:button, "My towns"))
   wait(1s)
-  Pointer.mouse.tap(tab, 510, 391)
+  press_window(tab, 510, 391)
   wait(300ms)
-  Pointer.mouse.tap(tab, 510, 391)
+  press_window(tab, 510, 391)
   wait(1s)
   expect on_table(tab) == "no town" and tab.address().starts_with("/?seed=7&town=")
   expect listed(tab) == ["Unsettled land 1200 · 0 lots"]
-  Pointer.mouse.tap(tab, 510, 391)
+  press_window(tab, 510, 391)
   expect on_table(tab).starts_with("Penden 1200")
 }
 
 test "a double click on Undo doesn't press the Redo that takes its place" {
   set_time_limit(5m)
   tab = open_keeping([kept_penden(1230)])
-  helpers.paint_a_hill(tab)
+  paint_a_hill(tab)
   tab.click("Raze the town")
   tab.double_click("Undo")
   expect on_table(tab).starts_with("Penden 1230") and tab.is_visible("Redo")
@@ -118,10 +120,10 @@ test "whichever button is double-clicked, the second press does nothing to the m
     buttons = tab.bounding_boxes(css(part.buttons))
     (x, y) = middle_of(buttons[index])
     if part is not :my_towns | :help { tab.press(tool_key) }
-    pointer.tap(tab, x, y)
+    press_window(tab, x, y, pointer: pointer)
     wait(450ms)
     before = marks_of_tools(tab)
-    pointer.tap(tab, x + 3, y - 4)
+    press_window(tab, x + 3, y - 4, pointer: pointer)
     expect marks_of_tools(tab) == before
 
     index += 1
@@ -144,57 +146,45 @@ test "only a press within half a second and ten pixels of one on a button is ign
   tab.click("Raze the town")
   tab.press("h")
   (x, y) = middle_of(tab.bounding_box("Dismiss"))
-  each(Pointer.all).tap(tab, x, y)
+  press_window(tab, x, y, pointer: each(Pointer.all))
   wait(gap)
-  Pointer.mouse.tap(tab, x + dx, y + dy)
+  press_window(tab, x + dx, y + dy)
   expect tab.is_disabled("Undo stroke") == is_ignored
 }
 
 test "two quick taps on the map are two taps" {
   set_time_limit(5m)
-  (tab, pointer) = (test_tabs.open_tab("/?seed=7"), each(Pointer.all))
+  (tab, pointer) = (open_tab("/?seed=7"), each(Pointer.all))
   tab.click("Hill")
-  for _ in 0..2 { pointer.tap(tab, 900, 450) }
-  expect helpers.kept_for(tab).journal.size() == 2
+  for _ in 0..2 { press_window(tab, 900, 450, pointer: pointer) }
+  expect kept_for(tab).journal.size() == 2
 }
 
 // ## Resting
 
 test "a pointer that rests at the end of a drag of Hill raises no more ground" {
   set_time_limit(10m)
-  tab = open_wide("/?seed=7")
-  stroke(tab, "Hill", [(900.0, 450.0)] + List.filled(13, (920.0, 450.0)))
-  stroke(tab, "Market", [(640, 347)])
+  tab = open_map(penden)
+  tab.click("Hill")
+  drag(tab, [at_pixel(900, 450)] + List.filled(13, at_pixel(920, 450)))
+  tap_market(tab, usual_site)
   expect figures_in_2000(tab) == (5186, 650_854)
 }
 
 test "a tap of Hill is one tap, however long it's held" {
   set_time_limit(10m)
-  tab = open_wide("/?seed=7")
-  stroke(tab, "Hill", List.filled(13, (900.0, 450.0)))
-  stroke(tab, "Market", [(640, 347)])
+  tab = open_map(penden)
+  tab.click("Hill")
+  drag(tab, List.filled(13, at_pixel(900, 450)))
+  tap_market(tab, usual_site)
   expect figures_in_2000(tab) == (5194, 656_432)
 }
 
-// Returns the dabs that it paints. It reports `rests` more times from each place on its path.
-fn Pointer.paint(self, tab: BrowserTab, path: [(F64, F64)], rests: Int) -> List<u8> {
-  (map, before) = (css("canvas"), helpers.kept_for(tab).journal.bytes.size)
-  for k, (x, y) in path {
-    for report in 0..=rests {
-      is_press = k == 0 and report == 0
-      match self {
-        :mouse => {
-          tab.point_at(map, x, y)
-          if is_press { tab.pointer_down() }
-        }
-        :finger if is_press => tab.finger_down(map, x, y)
-        :finger => tab.finger_move(map, x, y)
-      }
-    }
-  }
-
-  if self == :mouse { tab.pointer_up() } else { tab.finger_up() }
-  helpers.kept_for(tab).journal.bytes[before..]
+// The pointer reports `rests` more times from each place on its path.
+fn dabs_painted(tab: BrowserTab, pointer: Pointer, path: [Vec2], rests: Int) -> List<u8> {
+  before = kept_for(tab).journal.bytes.size
+  drag(tab, path.flat_map(place => List.filled(1 + rests, place)), pointer: pointer)
+  kept_for(tab).journal.bytes[before..]
 }
 
 test "wherever a stroke of any brush rests, it paints the same dabs as one that doesn't" {
@@ -206,9 +196,10 @@ test "wherever a stroke of any brush rests, it paints the same dabs as one that 
 
     // A path may be a tap, a tremble or a sweep.
     for spread in [1, 8, 200] {
-      path = List.filled_by(3, _ => (F64(800 + rng.below(spread)), F64(400 + rng.below(spread))))
-      dabs = pointer.paint(tab, path, 0)
-      expect not dabs.is_empty() and pointer.paint(tab, path, 1 + rng.below(2)) == dabs
+      path =
+        List.filled_by(3, _ => at_pixel(F32(800 + rng.below(spread)), F32(400 + rng.below(spread))))
+      dabs = dabs_painted(tab, pointer, path, 0)
+      expect not dabs.is_empty() and dabs_painted(tab, pointer, path, 1 + rng.below(2)) == dabs
     }
   }
 }
