@@ -63,3 +63,11 @@ pub fn expect_well_named(names: Names) {
 pub fn expect_kept(before: Names, after: Names) {
   for spot, name in before { expect after.get(spot) == name }
 }
+
+// Every place has a name of its own, and those in `named` have kept theirs.
+pub fn watch_names(world: World, edit named: Names) {
+  today = names_in(world)
+  expect_well_named(today)
+  expect_kept(named, today)
+  named = today
+}

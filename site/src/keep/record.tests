@@ -44,25 +44,27 @@ test "a town that's saving up for a bridge still builds it" {
   expect figures(world) == (5122, 582_527)
 }
 
-fn meddled_with(is_reopened: Bool) -> World {
+// Penden in 2000, after five steps. `between_steps` gives the world to carry on with.
+fn meddled_with(between_steps: fn(World) -> World) -> World {
   var world = bare(penden)
-  for year in [1200, 1200, 1300, 1400, 1500] {
-    if not world.is_untouched() and world.markets.is_empty() { world.found_market(usual_site) }
+  world.paint(:river, vec2(700, 300), vec2(900, 330))
+  world.paint(:hill, vec2(1250, 500), vec2(1250, 500))
+  world = between_steps(world)
 
-    grow_to(edit world, year)
-    match year {
-      1300 => world.paint(:level, vec2(1400, 300), vec2(1500, 380))
-      1400 => world.found_market(vec2(1600, 640))
-      1500 => world.paint(:river, vec2(1200, 200), vec2(1300, 900))
-      _ if world.is_untouched() => {
-        world.paint(:river, vec2(700, 300), vec2(900, 330))
-        world.paint(:hill, vec2(1250, 500), vec2(1250, 500))
-      }
-      else => {}
-    }
+  world.found_market(usual_site)
+  world = between_steps(world)
 
-    if is_reopened { world = through_a_file(world) }
-  }
+  grow_to(edit world, 1300)
+  world.paint(:level, vec2(1400, 300), vec2(1500, 380))
+  world = between_steps(world)
+
+  grow_to(edit world, 1400)
+  world.found_market(vec2(1600, 640))
+  world = between_steps(world)
+
+  grow_to(edit world, 1500)
+  world.paint(:river, vec2(1200, 200), vec2(1300, 900))
+  world = between_steps(world)
 
   grow_to(edit world, 2000)
   world
@@ -70,7 +72,7 @@ fn meddled_with(is_reopened: Bool) -> World {
 
 test "a town that's reopened after every step ends up as one that never was" {
   set_time_limit(5m)
-  (world, twin) = (meddled_with(true), meddled_with(false))
+  (world, twin) = (meddled_with(kept => through_a_file(kept)), meddled_with(same => same))
   expect world.country == twin.country and world.town == twin.town
   expect names_in(world) == names_in(twin)
   for month in 0..=last_month { expect world.treasury_in(month) == twin.treasury_in(month) }
@@ -79,7 +81,7 @@ test "a town that's reopened after every step ends up as one that never was" {
 // If this fails, towns grow differently than they did. Raise growth_version, and then mend this.
 test "this version grows the towns that it always has" {
   set_time_limit(5m)
-  expect (growth_version, meddled_with(false).fingerprint()) == (1, 2_497_782_536)
+  expect (growth_version, meddled_with(same => same).fingerprint()) == (1, 2_497_782_536)
 }
 
 test "a file that was saved by the first version still opens" {
