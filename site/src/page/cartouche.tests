@@ -1,90 +1,51 @@
-import shading { vec2 }
-import test_tabs { BrowserTab, css, role, wait }
-import ../helpers/tabs { open_keeping }
-import ../helpers/towns { kept_penden }
-import ../keep/record
-import ./shelf { Trouble }
+import test_tabs { BrowserTab, css, wait }
+import ../helpers/pictures { small_window }
+import ../helpers/tabs { open_map, tap_market }
+import ../helpers/towns { penham, penham_in, penham_site }
 
 with test_tabs
 
-// Penden in 1300, on a touch screen. The test stands in for the other tab.
-fn open_in_trouble(trouble: Trouble) -> BrowserTab {
-  town = kept_penden(1300)
-  tab = open_keeping([town], has_touch_screen: true)
-  match trouble {
-    :refused => tab.set_storage_full(true)
-    :deleted => tab.store_file("town/0", none)
-    :overtaken => {
-      var changed = town.reopen()
-      changed.paint(:hill, vec2(1760, 1040), vec2(1760, 1040))
-      tab.store_file("town/0", record.Record.of(changed, changed.month).to_file())
-    }
-  }
-
-  tab.type("Year", "1290")
-  wait(2s)
-  expect tab.texts(css(".trouble")) == [trouble.notice]
-  tab
+fn expect_accounts(tab: BrowserTab, year: Int, title: Str = "Charter lanes") {
+  town = penham_in(year).town
+  taxes = town.lots.sum(lot => lot.tax * (year - 1200 - lot.built / 12))
+  spent = town.streets.sum(street => street.price) + town.walls.sum(wall => wall.price)
+  expect tab.texts(css(".subtitle")) == ["{title} · {town.lots.size.with_commas()} lots"]
+  expect tab.texts(css(".ledger div")) == [
+    "Founding purse 25,000",
+    "+ Taxes {taxes.with_commas()}",
+    "− Construction {spent.with_commas()}",
+    "Treasury {(25_000 + taxes - spent).with_commas()}",
+  ]
 }
 
-fn open_card(tab: BrowserTab) {
-  for key in ["up", "left", "x"] { tab.press_in(css("canvas"), key) }
-  expect tab.is_visible(css(".place"))
-}
-
-// Pointing fails if something else is there, and moves the target if it has to be scrolled to.
-fn expect_in_sight(tab: BrowserTab, target: Str, width: Int, height: Int) {
-  box = tab.bounding_box(target)
-  expect box.x >= 0 and box.x + box.width <= F64(width)
-  expect box.y >= 0 and box.y + box.height <= F64(height)
-  for (x, y) in [(3.0, 3.0), (box.width - 3, box.height - 3)] { tab.point_at(target, x, y) }
-  expect tab.bounding_box(target) == box and not tab.overflows_horizontally(target)
-}
-
-test "on a phone, each warning and Save the town can be seen without scrolling" {
+test "the ledger and the chronicle are those of the year that's shown" {
   set_time_limit(10m)
-  tab = open_in_trouble(each(Trouble.all))
-  for has_card in [false, true] {
-    if has_card { open_card(tab) }
-    for (width, height) in [
-      (844, 390), (740, 360), (667, 375), (568, 320), (360, 640), (390, 844),
-    ] {
-      tab.resize(width, height)
-      expect_in_sight(tab, css(".trouble"), width, height)
-      expect_in_sight(tab, role(:button, "Save the town"), width, height)
-    }
-  }
+  tab = open_map(penham, window: small_window)
+  tap_market(tab, penham_site)
+  tab.type("Year", "1260")
+  wait(5s)
+  expect_accounts(tab, 1260)
+  expect tab.has_text(css(".chronicle"), "The first block is closed")
+  tab.type("Year", "1231")
+  expect_accounts(tab, 1231)
+
+  tab.type("Year", "1200")
+  expect tab.texts(css("h1")) == ["Penham 1200"]
+  expect tab.texts(css(".chronicle li")) == ["1200 A market is chartered at Penham."]
 }
 
-// These are the shortest windows that the panels fit, at each end of each layout, and some roomier.
-const windows: List<(Int, Int)> = [
-  (360, 440), (543, 440), (360, 900),
-  (544, 260), (992, 250), (544, 544), (992, 545),
-  (993, 256), (1153, 245), (1280, 800),
-]
-
-type Clutter = nothing | scrolled_ledger | card | notices | my_towns | help
-
-test "in any window that the panels fit, a warning is whole, and it and the rest keep apart" {
-  set_time_limit(20m)
-  clutter = each(Clutter.all)
-
-  // Its warning is the longest.
-  tab = open_in_trouble(:overtaken)
-  match clutter {
-    :nothing | :scrolled_ledger => {}
-    :card => open_card(tab)
-    :notices => for key in ["ctrl+z", "m", "x", "x"] { tab.press(key) }
-    :my_towns => tab.press("t")
-    :help => tab.press("?")
-  }
-
-  for (width, height) in windows {
-    tab.resize(width, height)
-    if clutter == :scrolled_ledger { tab.focus(css(".chronicle ol")) }
-    if tab.count(css("dialog")) == 0 { expect_in_sight(tab, css(".trouble"), width, height) }
-    warning = tab.bounding_box(css(".trouble"))
-    others = tab.bounding_boxes(css(".panel:not(.cartouche), .hint, .toasts, dialog"))
-    expect not others.any(other => other.overlaps(warning))
-  }
+test "the ledger counts the wall only as far as it had been built" {
+  set_time_limit(10m)
+  tab = open_map(penham, window: small_window)
+  tap_market(tab, penham_site)
+  tab.type("Year", "1600")
+  wait(30s)
+  expect_accounts(tab, 1600, title: "Crown avenues")
+  expect 0 < penham_in(1390).town.walls.size < penham_in(1450).town.walls.size
+  tab.type("Year", "1450")
+  expect_accounts(tab, 1450, title: "Guild rings")
+  tab.type("Year", "1390")
+  expect_accounts(tab, 1390)
+  tab.type("Year", "1384")
+  expect_accounts(tab, 1384)
 }

@@ -227,75 +227,3 @@ test "a town that another tab has razed comes back for paint, but not for turnin
   paint_a_hill(other)
   expect other.count(css(".trouble")) == 0 and listed(one).size == 1
 }
-
-// ## Strokes that are taken back
-
-test "a stroke that's undone isn't back after a reload, which leaves nothing to undo" {
-  set_time_limit(5m)
-  tab = open_keeping([kept_penden(1230)])
-  paint_a_hill(tab)
-  one_hill = kept_for(tab).reopen().country
-  for key in ["x", "ctrl+z"] { tab.press(key) }
-  expect title_after(tab, none) == "Penden 1230" and tab.browser_messages().is_empty()
-  expect kept_for(tab).reopen().country == one_hill and listed(tab) == ["Penden 1230 · 152 lots"]
-  expect tab.is_disabled("Undo stroke")
-}
-
-test "land whose only stroke is undone keeps its entry, and opens bare" {
-  set_time_limit(5m)
-  tab = open_tab("/?seed=7")
-  for key in ["h", "x", "ctrl+z"] { tab.press(key) }
-  expect title_after(tab, none) == "Town From a Crossroads" and tab.count(css(".toast")) == 0
-  expect listed(tab) == ["Unsettled land 1200 · 0 lots"]
-  expect kept_for(tab).reopen().country == landscape.generate(7)
-}
-
-test "a razed town leaves no paint that was undone, and has no stroke to undo when it's back" {
-  set_time_limit(5m)
-  tab = open_keeping([kept_penden(1230)])
-  paint_a_hill(tab)
-  tab.press("ctrl+z")
-  tab.click("Raze the town")
-  expect listed(tab).is_empty()
-  tab.click("Undo")
-
-  paint_a_hill(tab)
-  expect tab.is_enabled("Undo stroke")
-  for label in ["Raze the town", "Undo"] {
-    tab.click(label)
-    expect tab.is_disabled("Undo stroke")
-  }
-}
-
-test "a stroke waits while a town is opening, and can be undone if that's canceled" {
-  set_time_limit(5m)
-  tab = open_keeping([kept_penden(1230), kept_penden(1210)])
-  paint_a_hill(tab)
-  tab.press("t")
-  tab.click(css(".entry", text: "Penden 1210 · 55 lots"))
-  tab.press("ctrl+z")
-  expect tab.is_disabled("Undo stroke")
-  expect tab.is_visible("No stroke can be taken back while a town opens.")
-  tab.click("Cancel")
-  tab.click("Undo stroke")
-
-  // The keys still work, though the button that had the focus is dimmed.
-  tab.press("ctrl+z")
-  expect tab.is_visible("There's no stroke to take back.")
-  expect kept_for(tab).reopen().country == landscape.generate(7)
-}
-
-test "an undo in one tab loses nothing that the other has painted, before or since" {
-  set_time_limit(5m)
-  one = open_keeping([kept_penden(1230)])
-  paint_a_hill(one)
-  other = open_tab("/")
-  wait(500ms)
-  is_before = each(true, false)
-  if is_before { paint_a_hill(other) }
-  one.press("ctrl+z")
-  if not is_before { paint_a_hill(other) }
-  wait(2s)
-  expect listed(one).size == 2 and kept_for(one).reopen().country == landscape.generate(7)
-  expect kept_for(other).journal.paint_alone().size() == 2
-}

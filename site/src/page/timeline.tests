@@ -1,10 +1,32 @@
 import test_tabs { BrowserTab, wait }
-import ../helpers/tabs { listed, on_table, open_founded, run_to }
-import ../helpers/towns { penden }
+import ../helpers/pictures { color_at, draw_frame, is_red_roof, small_window }
+import ../helpers/tabs { listed, on_table, open_founded, open_map, run_to, tap_market }
+import ../helpers/towns { penden, penham, penham_in, penham_site }
 
 with test_tabs
 
 fn year_on(tab: BrowserTab) -> Int { tab.value("Year").to_int() else panic("there's no year") }
+
+test "time can be paused, hurried, and turned back to an earlier map" {
+  set_time_limit(10m)
+  tab = open_map(penham, window: small_window)
+  tap_market(tab, penham_site)
+  wait(2s)
+  tab.click("4×")
+  wait(4s)
+  tab.click("Pause")
+  wait(2s)
+  expect tab.value("Year") == "1254"
+
+  late_lots = penham_in(1248).town.lots.filter(lot => lot.built > 20 * 12)
+  draw_frame(tab)
+  expect late_lots[..10].count(lot => is_red_roof(color_at(tab, lot.behind_door(4)))) > 7
+  tab.type("Year", "1220")
+  draw_frame(tab)
+  expect late_lots[..10].count(lot => is_red_roof(color_at(tab, lot.behind_door(4)))) == 0
+}
+
+// ## On a slow device
 
 // The town can't grow as fast as 16× asks at these frame rates.
 fn hurried(frames_a_second: Int, time: Duration) -> BrowserTab {

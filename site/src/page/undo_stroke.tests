@@ -1,5 +1,7 @@
+// Undo stroke, as a person meets it on the page.
 import shading { vec2 }
-import test_tabs { BrowserTab, open_tab, role, wait }
+import test_tabs { BrowserTab, css, open_tab, role, wait }
+import ../grow/strokes
 import ../helpers/pictures { color_at, draw_frame, is_water }
 import ../helpers/tabs {
   at_pixel, drag, figures_in_2000, kept_for, listed, on_table, open_founded, open_keeping, open_map,
@@ -7,6 +9,7 @@ import ../helpers/tabs {
 }
 import ../helpers/towns { kept_penden, penden, usual_site }
 import ../land/land { Land }
+import ../land/landscape
 
 with test_tabs
 
@@ -199,4 +202,80 @@ test "an undo in the middle of a drag takes what's painted so far, and the rest 
   expect kept_land(tab) != one_hill
   undo(tab)
   expect kept_land(tab) == one_hill
+}
+
+// ## Keeping what has been taken back
+
+test "a stroke that's undone isn't back after a reload, which leaves nothing to undo" {
+  set_time_limit(5m)
+  tab = open_keeping([kept_penden(1230)])
+  paint_a_hill(tab)
+  one_hill = kept_for(tab).reopen().country
+  for key in ["x", "ctrl+z"] { tab.press(key) }
+  tab.reload()
+  wait(1s)
+  expect tab.texts(css("h1")) == ["Penden 1230"] and tab.browser_messages().is_empty()
+  expect kept_for(tab).reopen().country == one_hill and listed(tab) == ["Penden 1230 · 152 lots"]
+  expect is_dimmed(tab)
+}
+
+test "land whose only stroke is undone keeps its entry, and opens bare" {
+  set_time_limit(5m)
+  tab = open_tab("/?seed=7")
+  for key in ["h", "x", "ctrl+z"] { tab.press(key) }
+  tab.reload()
+  wait(1s)
+  expect tab.texts(css("h1")) == ["Town From a Crossroads"] and tab.count(css(".toast")) == 0
+  expect listed(tab) == ["Unsettled land 1200 · 0 lots"]
+  expect kept_for(tab).reopen().country == landscape.generate(7)
+}
+
+test "a razed town leaves no paint that was undone, and has no stroke to undo when it's back" {
+  set_time_limit(5m)
+  tab = open_keeping([kept_penden(1230)])
+  paint_a_hill(tab)
+  tab.press("ctrl+z")
+  tab.click("Raze the town")
+  expect listed(tab).is_empty()
+  tab.click("Undo")
+
+  paint_a_hill(tab)
+  expect tab.is_enabled("Undo stroke")
+  for label in ["Raze the town", "Undo"] {
+    tab.click(label)
+    expect is_dimmed(tab)
+  }
+}
+
+test "a stroke waits while a town is opening, and can be undone if that's canceled" {
+  set_time_limit(5m)
+  tab = open_keeping([kept_penden(1230), kept_penden(1210)])
+  paint_a_hill(tab)
+  tab.press("t")
+  tab.click(css(".entry", text: "Penden 1210 · 55 lots"))
+  tab.press("ctrl+z")
+  expect is_dimmed(tab)
+  expect tab.is_visible("No stroke can be taken back while a town opens.")
+  tab.click("Cancel")
+  tab.click("Undo stroke")
+
+  // The keys still work, though the button that had the focus is dimmed.
+  tab.press("ctrl+z")
+  expect tab.is_visible(no_stroke)
+  expect kept_for(tab).reopen().country == landscape.generate(7)
+}
+
+test "an undo in one tab loses nothing that the other has painted, before or since" {
+  set_time_limit(5m)
+  one = open_keeping([kept_penden(1230)])
+  paint_a_hill(one)
+  other = open_tab("/")
+  wait(500ms)
+  is_before = each(true, false)
+  if is_before { paint_a_hill(other) }
+  one.press("ctrl+z")
+  if not is_before { paint_a_hill(other) }
+  wait(2s)
+  expect listed(one).size == 2 and kept_for(one).reopen().country == landscape.generate(7)
+  expect kept_for(other).journal.paint_alone().size() == 2
 }
