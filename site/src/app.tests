@@ -8,6 +8,18 @@ import ./helpers/towns { penham }
 
 with test_tabs
 
+// This is the example in README.md.
+test "X and the timeline grow Penham, which is the same on a desk and on a phone" {
+  set_time_limit(10m)
+  tab = open_map(penham, window: each((1280, 800), (390, 844)))
+  tab.press("x")
+  run_to(tab, 2000)
+  expect on_table(tab) == "Penham 2000, 5,177 lots, 671,931 crowns"
+  tab.press("d")
+  expect test_tabs.becomes_true(5s, () => tab.downloads().size == 1)
+  expect tab.downloads()[0].name == "Penham 2000.town"
+}
+
 // ## The advice to raze
 
 const try_other_ground =
@@ -36,6 +48,15 @@ test "Elmwick is advised to try other ground from its fortieth year, until it re
   for year in [1240, 1241, 1700] { expect advice_in(tab, year) == [try_other_ground] }
   expect advice_in(tab, 2000).is_empty()
   expect on_table(tab).starts_with("Elmwick 2000, 3,323 lots")
+}
+
+test "the advice goes by the latest year that Elmwick has reached, and not the one on show" {
+  set_time_limit(10m)
+  tab = open_founded(4, sites: [at_pixel(1188, 428)])
+  run_to(tab, 1700)
+  expect advice_in(tab, 1210) == [try_other_ground]
+  run_to(tab, 2000)
+  expect advice_in(tab, 1700).is_empty() and on_table(tab).starts_with("Elmwick 1700, 0 lots")
 }
 
 test "Bramstead, whose four markets spent its purse, is advised to start with one" {

@@ -156,3 +156,15 @@ test "two quick taps on the map are two taps" {
   for _ in 0..2 { press_window(tab, 900, 450, pointer: pointer) }
   expect kept_for(tab).journal.size() == 2
 }
+
+test "a double click just outside My towns closes it, and then uses the tool" {
+  set_time_limit(10m)
+  tab = open_map(penden)
+  tab.click("Hill")
+  tab.click(role(:button, "My towns"))
+  press_window(tab, 1100, 650)
+  expect tab.count(css("dialog")) == 0 and tab.is_disabled("Undo stroke")
+  wait(150ms)
+  press_window(tab, 1100, 650)
+  expect listed(tab) == ["Unsettled land 1200 · 0 lots"] and kept_for(tab).journal.size() == 1
+}

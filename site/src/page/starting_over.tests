@@ -1,7 +1,9 @@
 // New land, Raze, and their Undo.
-import test_tabs { BrowserTab, css, role, wait }
-import ../helpers/tabs { open_founded_by_keys }
-import ../helpers/towns { penham }
+import test_tabs { BrowserTab, css, open_tab, role, wait }
+import ../helpers/tabs {
+  choose, kept_for, listed, open_founded, open_founded_by_keys, reload, run_to,
+}
+import ../helpers/towns { penden, penham }
 
 with test_tabs
 
@@ -84,4 +86,36 @@ test "however a person starts over, each town can be had back while the notices 
   for title in founded {
     expect seen.count(it => it == title) >= founded.count(it => it == title)
   }
+}
+
+test "dismissing the notice of a Raze removes the town at once" {
+  set_time_limit(10m)
+  tab = open_founded(penden)
+  run_to(tab, 1250)
+  wait(2s)
+  expect kept_for(tab).reached == 50 * 12
+  tab.click("Raze the town")
+  tab.click("Dismiss")
+  wait(500ms)
+  reload(tab)
+  expect listed(tab).is_empty()
+}
+
+fn in_hand(tab: BrowserTab) -> List<Text> { tab.texts(css(".tools [aria-pressed=true]")) }
+
+test "a map comes with Look if it's founded, and otherwise with Market, unless Undo brings it" {
+  set_time_limit(5m)
+  tab = open_tab("/?seed=1")
+  for key in ["h", "x"] { tab.press(key) }
+  tab.click("New land")
+  expect in_hand(tab) == ["Market"]
+  tab.press("r")
+  tab.click("Undo")
+  expect in_hand(tab) == ["River"]
+  choose(tab, "Unsettled land 1200 · 0 lots")
+  expect in_hand(tab) == ["Market"]
+
+  for key in ["x", "r"] { tab.press(key) }
+  choose(tab, "Penham 1200 · 0 lots")
+  expect in_hand(tab) == ["Look"]
 }

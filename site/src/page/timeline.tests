@@ -1,11 +1,19 @@
-import test_tabs { BrowserTab, wait }
+import test_tabs { BrowserTab, css, wait }
 import ../helpers/pictures { color_at, draw_frame, is_red_roof, small_window }
-import ../helpers/tabs { listed, on_table, open_founded, open_map, run_to, tap_market }
+import ../helpers/tabs {
+  at_pixel, listed, on_table, open_founded, open_map, run_to, tap, tap_market,
+}
 import ../helpers/towns { penden, penham, penham_in, penham_site }
 
 with test_tabs
 
 fn year_on(tab: BrowserTab) -> Int { tab.value("Year").to_int() else panic("there's no year") }
+
+fn years_in_four_seconds(tab: BrowserTab) -> Int {
+  before = year_on(tab)
+  wait(4s)
+  year_on(tab) - before
+}
 
 test "time can be paused, hurried, and turned back to an earlier map" {
   set_time_limit(10m)
@@ -26,6 +34,29 @@ test "time can be paused, hurried, and turned back to an earlier map" {
   expect late_lots[..10].count(lot => is_red_roof(color_at(tab, lot.behind_door(4)))) == 0
 }
 
+test "a market that's tapped while looking back is founded today, and the years play on at 4×" {
+  set_time_limit(10m)
+  tab = open_founded(penden)
+  run_to(tab, 1300)
+  tab.click("4×")
+  run_to(tab, 1250)
+  tab.click("Market")
+  tap(tab, at_pixel(1000, 400))
+  expect year_on(tab) == 1300 and tab.attribute("Look", "aria-pressed") == "true"
+  expect tab.texts(css(".chronicle li"))[0] == "1300 A market is chartered at Marlminster."
+  expect 47 <= years_in_four_seconds(tab) <= 49
+}
+
+test "Play in 2000 tells the story again from 1200, and the kept town loses no year" {
+  set_time_limit(10m)
+  tab = open_founded(penden)
+  run_to(tab, 2000)
+  tab.click("Play")
+  expect year_on(tab) == 1200
+  expect 11 <= years_in_four_seconds(tab) <= 13
+  expect listed(tab) == ["Penden 2000 · 5,122 lots"]
+}
+
 // ## On a slow device
 
 // The town can't grow as fast as 16× asks at these frame rates.
@@ -35,12 +66,6 @@ fn hurried(frames_a_second: Int, time: Duration) -> BrowserTab {
   tab.click("16×")
   wait(time)
   tab
-}
-
-fn years_in_four_seconds(tab: BrowserTab) -> Int {
-  before = year_on(tab)
-  wait(4s)
-  year_on(tab) - before
 }
 
 test "on a slow device, Pause stops in the year on show, and Play goes on from there" {

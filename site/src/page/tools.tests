@@ -1,8 +1,9 @@
 import random
-import test_tabs { BrowserTab, css }
+import test_tabs { BrowserTab, css, wait }
 import ../helpers/pictures { color_at, draw_frame, is_water, small_window }
 import ../helpers/tabs {
-  Pointer, at_pixel, drag, figures_in_2000, kept_for, open_keeping, open_map, tap, tap_market,
+  Pointer, at_pixel, drag, figures_in_2000, kept_for, listed, on_table, open_founded, open_keeping,
+  open_map, run_to, tap, tap_market,
 }
 import ../helpers/towns { kept_penden, penden, penham, usual_site }
 
@@ -31,6 +32,54 @@ test "a market in the river is refused, with the reason" {
   tap(tab, vec2(400, 720))
   expect tab.is_visible("That's too near the water for a market.")
   expect tab.texts(css("h1")) == ["Town From a Crossroads"]
+}
+
+fn penden_with_a_market_tapped_in(year: Int) -> BrowserTab {
+  tab = open_founded(penden)
+  run_to(tab, year)
+  tab.click("Market")
+  tap(tab, at_pixel(100, 700))
+  tab
+}
+
+test "a market is still chartered in 1987" {
+  set_time_limit(10m)
+  tab = penden_with_a_market_tapped_in(1987)
+  expect tab.texts(css(".chronicle li"))[0] == "1987 A market is chartered at Penstead."
+  run_to(tab, 2000)
+  expect on_table(tab) == "Penden 2000, 5,122 lots, 530,010 crowns"
+}
+
+test "a market is refused in 1988, and the town ends as it would have" {
+  set_time_limit(10m)
+  tab = penden_with_a_market_tapped_in(1988)
+  expect tab.is_visible("This town's story is over, so it's too late for a new market.")
+  run_to(tab, 2000)
+  expect on_table(tab) == "Penden 2000, 5,122 lots, 582,527 crowns"
+}
+
+test "a pinch with a brush in hand zooms, and paints nothing even once a finger is lifted" {
+  set_time_limit(10m)
+  (tab, map) = (open_map(penden, has_touch_screen: true), css("canvas"))
+  tab.click("River")
+  tab.finger_down(map, 600, 400, finger: 1)
+  tab.finger_down(map, 700, 400, finger: 2)
+  tab.finger_move(map, 500, 400, finger: 1)
+  tab.finger_move(map, 800, 400, finger: 2)
+  tab.finger_up(finger: 1)
+  tab.finger_move(map, 820, 400, finger: 2)
+  tab.finger_up(finger: 2)
+  expect tab.is_disabled("Undo stroke") and listed(tab).is_empty()
+  tab.click("Save the town")
+  wait(1s)
+  expect tab.is_visible("Paint or found something first.") and tab.downloads().is_empty()
+
+  // The fingers spread to three times as far apart, so these 300 pixels are 160 meters and not 480.
+  for x in [500, 800] { tap(tab, at_pixel(F32(x), 400)) }
+  journal = kept_for(tab).journal
+  acts = (journal.get(0)?.act, journal.get(1)?.act)
+  expect acts is (some(:paint(west)), some(:paint(east)))
+    and (east.at.x - west.at.x - 160).abs() < 1
 }
 
 // ## Resting
