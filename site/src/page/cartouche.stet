@@ -1,6 +1,7 @@
 // The map's title, with the town's accounts and chronicle as they stood in the year that's shown.
 import ../rules/era { Era }
 import ../story/chronicle
+import ./calendar
 import ./session
 import ./shelf
 
@@ -9,10 +10,9 @@ pub view Cartouche() {
     if shelf.trouble is some(trouble) { <p class="trouble" role="alert">{trouble.notice}</p> }
     <div class="contents">
       if session.is_founded {
-        <h1>{session.world.name_of(:market(0))} " " <span>"{session.year}"</span></h1>
-        <p class="subtitle">
-          "{Era.at(session.month).title} · {session.lot_count.with_noun("lot", "lots")}"
-        </p>
+        lots = session.world.lot_count_in(calendar.month)
+        <h1>{session.world.name_of(:market(0))} " " <span>"{calendar.year}"</span></h1>
+        <p class="subtitle">"{Era.at(calendar.month).title} · {lots.with_noun("lot", "lots")}"</p>
         <Ledger/>
         <Chronicle/>
       } else {
@@ -26,7 +26,7 @@ pub view Cartouche() {
 }
 
 view Ledger() {
-  treasury = session.world.treasury_in(session.month)
+  treasury = session.world.treasury_in(calendar.month)
 
   <dl class="ledger">
     <Sum label="Founding purse" crowns={treasury.purse}/>
@@ -47,7 +47,7 @@ view Chronicle() {
     <summary>"Chronicle"</summary>
     <ol tabindex="0">
       for k, entry in reverse @entries key k {
-        if entry.month > session.month { continue }
+        if entry.month > calendar.month { continue }
         <li><b>"{era.year_of(entry.month)}"</b>" "<span>{entry.text}</span></li>
       }
     </ol>

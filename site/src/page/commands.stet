@@ -1,5 +1,6 @@
 // Everything that a button or a key can ask for.
 import widgets/shortcuts { Command }
+import ./calendar
 import ./lens
 import ./map
 import ./session
@@ -51,7 +52,7 @@ pub fn obey(order: Order) {
     :pick(tool) => tools.pick(tool)
     :use_tool => tools.use_at(lens.camera.center)
     :undo_stroke => session.undo_stroke()
-    :play_or_pause => session.play_or_pause()
+    :play_or_pause => calendar.play_or_pause()
     :follow => lens.toggle_following()
     :whole_map => lens.set_mode(:whole_map)
     :raze => session.raze()

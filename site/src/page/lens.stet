@@ -1,6 +1,7 @@
 // The page's camera, which follows the town's growth until someone moves it.
 import shading { Vec2 }
 import extra/gestures { Motion }
+import ./calendar
 import ./camera { Camera }
 import ./session
 
@@ -19,8 +20,8 @@ pub fn update(window: Vec2, seconds: F32) {
 }
 
 fn places_of_interest() -> List<Vec2> {
-  squares = session.world.markets.filter(square => square.founded <= session.month)
-  lots = session.world.town.lots[..session.lot_count]
+  squares = session.world.markets.filter(square => square.founded <= calendar.month)
+  lots = session.world.town.lots[..session.world.lot_count_in(calendar.month)]
   squares.map(square => square.center()) + lots.map(lot => lot.outline.corners[0].meters())
 }
 

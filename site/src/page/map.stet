@@ -10,7 +10,9 @@ import ../draw/pointer { Ring }
 import ../draw/sheet { Sheet }
 import ../grow/market
 import ../story/names
+import ./calendar
 import ./lens
+import ./looking
 import ./session
 import ./tools
 
@@ -41,7 +43,7 @@ task play {
     // A hidden tab gets no frames, so the gap is limited.
     seconds = min((now - last_frame) / 1000, 0.25)
     last_frame = now
-    session.pass_time(seconds)
+    calendar.pass_time(seconds)
     graphics.resize_to_display(canvas)
     window_size = vec2(F32(max(canvas.client_width, 1)), F32(max(canvas.client_height, 1)))
     lens.update(window_size, F32(seconds))
@@ -53,7 +55,7 @@ pub action save_picture() {
   skip if running
 
   canvas = @screen else return
-  name = "{names.of_town(session.world.seed)} {session.year}.png"
+  name = "{names.of_town(session.world.seed)} {calendar.year}.png"
   match await canvas.blob("image/png") {
     some(picture) => Files.download(File([picture], name))
     none => toasts.show("The picture couldn't be saved.", kind: :error)
@@ -72,14 +74,14 @@ fn sheet_for(canvas: HTMLCanvasElement, milliseconds: F64) -> Sheet {
     view,
     pixel: view.size.x / F32(canvas.width),
     seconds: F32(milliseconds / 1000),
-    month: F32(session.exact_month),
+    month: F32(calendar.exact_month),
     variety: F32(session.world.seed.floor_mod(199)),
   }
 }
 
 fn tool_ring() -> Ring? {
   if tools.in_hand == :look {
-    return Ring { center: (try session.chosen_place).center(session.world), radius: 10 }
+    return Ring { center: (try looking.place).center(session.world), radius: 10 }
   }
 
   center = lens.camera.place_under(try tools.hover)

@@ -13,7 +13,19 @@ pub table Speed | factor: Int {
 }
 
 // `wanted` is in months. Between frames, it's only ahead of the town on the way to a chosen year.
-pub data Playhead { wanted: F64 = 0, speed: Speed = :gentle, is_playing: Bool = true }
+pub type Playhead {
+  wanted: F64 = 0,
+  pub readonly speed: Speed = :gentle,
+  pub readonly is_playing: Bool = true,
+}
+
+// New land has no years until it's founded, and then they play.
+pub fn Playhead.new() -> Playhead { Playhead {} }
+
+// A town that's opened waits in the month that was on show.
+pub fn Playhead.paused_in(month: Month) -> Playhead {
+  Playhead { wanted: F64(month), is_playing: false }
+}
 
 // The moment on show, for a town of this age. The fraction makes its drawing smooth.
 pub fn Playhead.shown(self, age: Month) -> F64 { min(@wanted, F64(age) + 0.99) }
@@ -37,6 +49,9 @@ pub fn Playhead.toggle(edit self, age: Month) {
 
   @is_playing = not @is_playing
 }
+
+// Founding a market asks the town to grow, so it ends a pause and any look at the past.
+pub fn Playhead.play_from(edit self, age: Month) { (@wanted, @is_playing) = (F64(age), true) }
 
 // Slowing down also ends any hurry to a chosen year, if Play was pressed on the way.
 pub fn Playhead.set_speed(edit self, speed: Speed, age: Month) {

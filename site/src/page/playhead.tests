@@ -23,6 +23,15 @@ test "it stops at the end, and plays again from the founding" {
   expect playhead == Playhead {}
 }
 
+test "an opened town waits in its month, and a market sets it playing from its latest at its speed" {
+  var playhead = Playhead.paused_in(600)
+  playhead.set_speed(:brisk, 1200)
+  playhead.advance(1, 1200)
+  expect playhead.shown(1200) == 600
+  playhead.play_from(1200)
+  expect playhead == Playhead { wanted: 1200, speed: :brisk, is_playing: true }
+}
+
 type FrameRate = Int where 4 <= it <= 60
 type Year = Int where era.founding_year <= it <= era.last_year
 type Step = wait(frames: u8) | press_button | set_speed(Speed) | choose(Year)

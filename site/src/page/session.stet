@@ -8,11 +8,12 @@ import ../grow/world { Brush, World }
 import ../keep/record { Record }
 import ../keep/vault
 import ../land/landscape
-import ../rules/era { Month, last_month }
-import ../story/gazetteer { Place }
+import ../rules/era { Month }
+import ./calendar
 import ./lens
+import ./looking
 import ./opening
-import ./playhead { Playhead, Speed }
+import ./playhead { Playhead }
 import ./shelf { Entry }
 import ./tools
 
@@ -22,9 +23,6 @@ pub var world = if router.query("seed")?.to_int() is some(seed) {
   any_world()
 }
 
-pub var time = Playhead {}
-var tapped_place: Place? = none
-
 // What has been painted since this world came to the table.
 var painted = Strokes()
 
@@ -33,56 +31,17 @@ pub var edition = 0
 
 pub live is_founded = not @world.markets.is_empty()
 
-pub live exact_month = @time.shown(@world.month)
-pub live month: Month = @exact_month.floor().to_int_clamped(0, last_month)
-pub live year = era.year_of(@month)
-
-pub live lot_count = @world.lot_count_in(@month)
-
-// A place drops out of sight in the years before it was built.
-pub live chosen_place = if @tapped_place is some(place) and place.built(@world) <= @month {
-  @tapped_place
-} else {
-  none
-}
-
 fn world_from(seed: Int) -> World { World(seed, landscape.generate(seed)) }
 
 fn any_world() -> World { world_from(Random.below(100_000)) }
 
-// ## Time
-
-pub fn pass_time(seconds: F64) {
-  if not @is_founded or opening.open.running { return }
-
-  @time.advance(seconds, @world.month)
-  for _ in 0..@time.months_to_grow(@world.month) { @world.pass_month() }
-}
-
-pub fn play_or_pause() { @time.toggle(@world.month) }
-
-pub fn set_speed(speed: Speed) { @time.set_speed(speed, @world.month) }
-
-pub fn go_to(wanted_year: Int) { @time.go_to(wanted_year) }
-
-// ## Looking
-
-pub fn look_at(at: Vec2) { @tapped_place = gazetteer.place_at(@world, at, @month) }
-
-pub fn look_away() { @tapped_place = none }
-
 // ## Changing the world
 
-// The past can't be changed, so this comes back to the present. Returns false if it's refused.
-pub fn found_market(at: Vec2) -> Bool {
-  @world.found_market(at) catch refusal {
-    toasts.show(refusal.reason)
-    return false
-  }
-
-  @time = Playhead { wanted: F64(@world.month), speed: @time.speed }
-  true
+pub fn grow(months: Int) {
+  for _ in 0..months { @world.pass_month() }
 }
+
+pub fn found_market(at: Vec2) { @world.found_market(at) }
 
 pub fn begin_stroke() { @painted.begin() }
 
@@ -101,14 +60,14 @@ pub fn undo_stroke() {
 
 // ## Keeping
 
-live progress = (@edition, @world.journal.size(), @world.month, @month)
+live progress = (@edition, @world.journal.size(), @world.month, calendar.month)
 var progress_kept = (0, 0, 0, 0)
 
 pub fn keep() {
   if @progress == @progress_kept { return }
 
   @progress_kept = @progress
-  if not @world.is_untouched() { shelf.offer(Record.of(@world, @month)) }
+  if not @world.is_untouched() { shelf.offer(Record.of(@world, calendar.month)) }
 }
 
 task keep_up {
@@ -127,13 +86,12 @@ task guard_work {
 
 pub fn download() {
   if @world.is_untouched() { return toasts.show("Paint or found something first.") }
-  Files.download(vault.file_of(Record.of(@world, @month)))
+  Files.download(vault.file_of(Record.of(@world, calendar.month)))
 }
 
 // Puts a town that has been opened on the table. `kept` is what its entry holds, if it has one.
 pub fn put_back(take opened: World, shown: Month, id: Text, kept: Record?) {
-  paused = Playhead { wanted: F64(shown), is_playing: false }
-  _ = swap_in(Scene { world: opened, time: paused, id }, kept: kept)
+  _ = swap_in(Scene { world: opened, time: Playhead.paused_in(shown), id }, kept: kept)
   tools.pick(if @is_founded { :look } else { :market })
   lens.set_mode(:whole_map)
 }
@@ -141,7 +99,7 @@ pub fn put_back(take opened: World, shown: Month, id: Text, kept: Record?) {
 // ## Starting over
 
 // A world, where its story had got to, and the id of its entry.
-data Scene { world: World, time: Playhead = Playhead {}, id: Text }
+data Scene { world: World, time: Playhead = Playhead(), id: Text }
 
 pub fn take_new_land() {
   notice = if @is_founded { "The town is in My towns." } else { "Here is new land." }
@@ -171,9 +129,11 @@ fn swap_in(take other: Scene, kept: Record? = none) -> Scene {
   opening.open.stop()
   remove.stop_for(other.id)
   keep()
-  before = Scene { world: @world, time: @time, id: shelf.id }
+  before = Scene { world: @world, time: calendar.time, id: shelf.id }
   shelf.begin(other.id, other.world.seed, kept)
-  (@world, @time, @tapped_place, @painted) = (other.world, other.time, none, Strokes())
+  (@world, @painted) = (other.world, Strokes())
+  calendar.set_time(other.time)
+  looking.look_away()
   @edition += 1
   keep()
   before
@@ -200,7 +160,7 @@ action offer_land_back(take scene: Scene, notice: Text) {
 data Undo { scene: Scene? = none, leftover: Entry? = none }
 
 pub fn raze() {
-  razed = Record.of(@world, @month)
+  razed = Record.of(@world, calendar.month)
   before = start_over(@world.razed())
   leftover = copy shelf.entries.first_where(entry => entry.id == shelf.id)
   remove(before.id, razed, "The town is gone.", Undo { scene: before, leftover })

@@ -2,6 +2,7 @@
 import icons { Icon }
 import ../draw/inks
 import ../rules/era { Era }
+import ./calendar
 import ./lens
 import ./playhead { Speed }
 import ./session
@@ -10,17 +11,17 @@ pub view Timeline() {
   <div class="panel timeline">
     <button
       class="primary icon"
-      aria-label={if session.time.is_playing { "Pause" } else { "Play" }}
-      on.click={session.play_or_pause()}
+      aria-label={if calendar.time.is_playing { "Pause" } else { "Play" }}
+      on.click={calendar.play_or_pause()}
     >
-      <Icon name={if session.time.is_playing { icons.pause } else { icons.play }}/>
+      <Icon name={if calendar.time.is_playing { icons.pause } else { icons.play }}/>
     </button>
     <div class="speeds" role="group" aria-label="Speed">
       for speed in Speed.all {
         <button
           class="ghost small"
-          aria-pressed={session.time.speed == speed}
-          on.click={session.set_speed(speed)}
+          aria-pressed={calendar.time.speed == speed}
+          on.click={calendar.set_speed(speed)}
         >
           "{speed.factor}×"
         </button>
@@ -32,8 +33,8 @@ pub view Timeline() {
         aria-label="Year"
         min={era.founding_year}
         max={era.last_year}
-        value={session.year}
-        on.input={session.go_to(value)}
+        value={calendar.year}
+        on.input={calendar.go_to(value)}
       />
       <ol>
         for age in Era.all { <Band age={age}/> }
@@ -55,7 +56,7 @@ view Band(age: Era) {
   <li
     style.flex-grow="{age.years()}"
     style.border-color="rgb({color >> 16} {(color >> 8) & 255} {color & 255})"
-    class.current={Era.at(session.month) == age}
+    class.current={Era.at(calendar.month) == age}
   >
     {age.title}
   </li>

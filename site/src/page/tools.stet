@@ -1,9 +1,12 @@
 // The tool that's in hand, and what the pointer does with it.
 import shading { Vec2, vec2 }
 import extra/gestures
+import widgets/toasts
 import ../grow/world { Brush }
+import ./calendar
 import ./double_click
 import ./lens
+import ./looking
 import ./opening
 import ./session
 
@@ -71,13 +74,20 @@ pub fn use_at(place: Vec2) {
   if @in_hand.brush is some(brush) {
     session.paint(brush, place, place)
   } else if @in_hand == :look {
-    session.look_at(place)
-  } else if session.found_market(place) {
-    @in_hand = :look
-    lens.set_mode(:following)
+    looking.look_at(place)
+  } else {
+    found_market(place)
   }
 
   session.keep()
+}
+
+// The past can't be changed, so this comes back to the present.
+fn found_market(place: Vec2) {
+  session.found_market(place) catch refusal { return toasts.show(refusal.reason) }
+  calendar.play_from_latest()
+  @in_hand = :look
+  lens.set_mode(:following)
 }
 
 fn pixel_at(x: F64, y: F64) -> Vec2 { vec2(F32(x), F32(y)) }
