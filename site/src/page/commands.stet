@@ -1,9 +1,11 @@
 // Everything that a button or a key can ask for.
 import widgets/shortcuts { Command }
 import ./calendar
+import ./keeping
 import ./lens
 import ./map
-import ./session
+import ./removal
+import ./scenes
 import ./tools { Tool }
 
 pub type Order =
@@ -51,14 +53,14 @@ pub fn obey(order: Order) {
   match order {
     :pick(tool) => tools.pick(tool)
     :use_tool => tools.use_at(lens.camera.center)
-    :undo_stroke => session.undo_stroke()
+    :undo_stroke => tools.undo_stroke()
     :play_or_pause => calendar.play_or_pause()
     :follow => lens.toggle_following()
     :whole_map => lens.set_mode(:whole_map)
-    :raze => session.raze()
-    :new_land => session.take_new_land()
+    :raze => removal.raze()
+    :new_land => scenes.take_new_land()
     :my_towns => @shows_towns = not @shows_towns
-    :save_town => session.download()
+    :save_town => keeping.download()
     :save => map.save_picture()
     :help => @shows_help = not @shows_help
   }

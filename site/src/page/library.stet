@@ -5,17 +5,19 @@ import widgets/dialog
 import ../keep/vault
 import ../rules/era
 import ./double_click
+import ./keeping
 import ./opening
-import ./session
+import ./removal
 import ./shelf { Entry }
 
 pub view Library(on.close) {
   var is_loaded = false
   live other_tabs = storage.watch(vault.folder, on.outside_change: shelf.refresh(""))
-  live listed = shelf.entries.filter(entry => not session.remove.running_for(entry.id))
+  live listed = shelf.entries.filter(entry => not removal.remove.running_for(entry.id))
 
   task load {
-    session.keep()
+    // The list gives the year that the town on the table has reached by now.
+    keeping.keep_now()
     shelf.move_to_front()
     await shelf.look_again("")
     @is_loaded = true
@@ -69,7 +71,7 @@ view Row(entry: Entry, is_first: Bool, on.open) {
       class="ghost icon"
       aria-label={if facts is some(known) { "Delete {title}, {known}" } else { "Delete {title}" }}
       data-tip="Delete"
-      on.click={session.delete(entry)}
+      on.click={removal.delete(entry)}
     >
       <Icon name={icons.trash_2}/>
     </button>

@@ -7,7 +7,8 @@ import worker
 import widgets/toasts
 import ../grow/world { World }
 import ../keep/record { Record, Refusal }
-import ./session
+import ./keeping
+import ./scenes
 import ./shelf
 
 // That's hours of unbroken painting. Keeping a much longer journal each second would hang the page.
@@ -31,7 +32,8 @@ task resume {
 pub action open(source: Source) {
   restart if running
 
-  session.keep()
+  // The town that's asked for may be the one on the table, which mustn't come back any older.
+  keeping.keep_now()
   @entry = none
   _ = await bring(source) catch refusal { toasts.show(refusal.reason, kind: :error, duration: 10s) }
 }
@@ -47,7 +49,7 @@ fn bring(source: Source) {
     :file(file) => {
       if Files.size(file) > largest_file { fail Refusal.too_large }
       (saved, grown) = await regrow(file)
-      session.put_back(grown, saved.shown, page.uuid(), none)
+      scenes.show_opened(grown, saved.shown, page.uuid(), none)
     }
   }
 }
@@ -56,7 +58,7 @@ fn bring_entry(id: Text, shown: Int?) {
   @entry = copy id
   file = await shelf.file_at(id) else fail Refusal.missing
   (kept, grown) = await regrow(file)
-  session.put_back(grown, (shown else kept.shown).clamp(0, kept.reached), id, kept)
+  scenes.show_opened(grown, (shown else kept.shown).clamp(0, kept.reached), id, kept)
 }
 
 fn regrow(file: File) -> (Record, World) {

@@ -29,7 +29,7 @@ pub view Toolbar() {
       order={:undo_stroke}
       icon={icons.undo_2}
       label="Undo stroke"
-      disabled={not session.can_undo_stroke}
+      disabled={not tools.can_undo_stroke}
     />
   </div>
   <div class="panel actions">

@@ -5,6 +5,7 @@ import widgets/toasts
 import ../grow/world { Brush }
 import ./calendar
 import ./double_click
+import ./keeping
 import ./lens
 import ./looking
 import ./opening
@@ -61,7 +62,7 @@ pub fn move(event: PointerEvent) {
 
 pub fn lift(event: PointerEvent) {
   if @pointers.lift(event) and @is_using_tool { use_at(place_at(event.x, event.y)) }
-  session.keep()
+  keep_deed()
 }
 
 pub fn cancel(event: PointerEvent) { @pointers.cancel(event) }
@@ -79,7 +80,7 @@ pub fn use_at(place: Vec2) {
     found_market(place)
   }
 
-  session.keep()
+  keep_deed()
 }
 
 // The past can't be changed, so this comes back to the present.
@@ -89,6 +90,20 @@ fn found_market(place: Vec2) {
   @in_hand = :look
   lens.set_mode(:following)
 }
+
+pub live can_undo_stroke = not opening.open.running and session.can_undo_stroke
+
+pub fn undo_stroke() {
+  if opening.open.running {
+    return toasts.show("No stroke can be taken back while a town opens.")
+  }
+
+  session.undo_stroke() catch refusal { return toasts.show(refusal.reason) }
+  keep_deed()
+}
+
+// Until a stroke, a market or an undo is kept, the browser would have to ask before leaving.
+fn keep_deed() { keeping.keep_now() }
 
 fn pixel_at(x: F64, y: F64) -> Vec2 { vec2(F32(x), F32(y)) }
 
