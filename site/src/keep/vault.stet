@@ -5,10 +5,14 @@ import ./versions
 
 pub const folder = "town/"
 
-// `failed` says nothing about the entry, only that the browser wouldn't tell.
-pub type Found = town(Record) | damaged | missing | failed
+// `refused` says nothing about the entry, only that the browser wouldn't tell.
+pub type Found = town(Record) | damaged | missing | refused
 
-pub type Receipt = stored(Record) | needs_new_entry | deleted | failed
+pub fn Found.record(self) -> Record? {
+  if self is :town(kept) { kept } else { none }
+}
+
+pub type Receipt = stored(Record) | needs_new_entry | deleted | refused
 
 // Every tab shares the storage, so they take turns from reading an entry to writing it. A browser
 // that refuses the lock will most likely refuse the storage too, but the work finds that out.
@@ -25,7 +29,7 @@ pub fn put(id: Str, offered: Record, may_create: Bool) -> Receipt {
   claim erase never called
 
   next = match await read(id) {
-    :failed => return :failed
+    :refused => return :refused
     :damaged => return :needs_new_entry
     :missing => if may_create { offered } else { return :deleted }
     :town(kept) => match versions.reconcile(kept, offered) {
@@ -35,7 +39,7 @@ pub fn put(id: Str, offered: Record, may_create: Bool) -> Receipt {
     }
   }
 
-  if await write(id, next) { :stored(next) } else { :failed }
+  if await write(id, next) { :stored(next) } else { :refused }
 }
 
 // Nothing is written over a town but that town, with all its work and all its years.
@@ -60,7 +64,7 @@ fn is_condemned(found: Found, condemned: Record?) -> Bool {
   match found {
     :town(kept) => condemned?.has_work_of(kept) == true
     :damaged => true
-    :missing | :failed => false
+    :missing | :refused => false
   }
 }
 
@@ -68,11 +72,11 @@ pub fn file_at(id: Str) -> File? {
   if await Storage.get_file("{folder}{id}") is :found(file) { file } else { none }
 }
 
-// The entries whose ids start so. One that can't be read has no record.
-pub fn entries(prefix: Str) -> Map<Text, Record?>? {
-  var found = Map<Text, Record?>()
+// The entries whose ids start so.
+pub fn entries(prefix: Str) -> Map<Text, Found>? {
+  var found = Map<Text, Found>()
   for (key, file) in try await Storage.files("{folder}{prefix}") {
-    found[key[folder.size..]] = if await read_file(file) is :town(kept) { kept } else { none }
+    found[key[folder.size..]] = await read_file(file)
   }
 
   found
@@ -82,12 +86,12 @@ fn read(id: Str) -> Found {
   match await Storage.get_file("{folder}{id}") {
     :found(file) => await read_file(file)
     :missing => :missing
-    :failed(_) => :failed
+    :failed(_) => :refused
   }
 }
 
 fn read_file(file: File) -> Found {
-  contents = await Files.read_bytes(file) else return :failed
+  contents = await Files.read_bytes(file) else return :refused
   :town(Record.from_file(contents) catch _ { return :damaged })
 }
 

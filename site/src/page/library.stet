@@ -38,7 +38,7 @@ pub view Library(on.close) {
             is_first={place == 0}
             on.open={
               on.close()
-              opening.open(:entry(entry.id))
+              opening.open(:chosen(entry.id))
             }
           />
         }
@@ -60,12 +60,12 @@ view Row(entry: Entry, is_first: Bool, on.open) {
     <button
       class="plain entry"
       autofocus={is_first}
-      aria-current={entry.id == shelf.id}
+      aria-current={entry.id == shelf.table_id}
       on.click={on.open()}
     >
       <b>{title}</b>" "
       if facts is some(known) { <span>{known}</span>" " }
-      if not entry.is_kept { <i>"Not being kept"</i> }
+      if entry.is_refused { <i>"Not being kept"</i> }
     </button>
     <button
       class="ghost icon"

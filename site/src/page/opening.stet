@@ -14,12 +14,12 @@ import ./shelf
 // That's hours of unbroken painting. Keeping a much longer journal each second would hang the page.
 const largest_file = 32_000_000
 
-pub type Source = last_on_table | reloaded(Text) | entry(Text) | file(File)
+pub type Source = last_on_table | reloaded(id: Text) | chosen(id: Text) | file(File)
 
 type Outcome = opened(Record, World) | refused(Refusal)
 
-// The entry that `open` was last asked for, unless that was a file.
-pub var entry: Text? = none
+// The id of the entry that `open` was last asked for, unless that was a file.
+pub var wanted_id: Text? = none
 
 task resume {
   if router.query("town") is some(id) {
@@ -34,7 +34,7 @@ pub action open(source: Source) {
 
   // The town that's asked for may be the one on the table, which mustn't come back any older.
   keeping.keep_now()
-  @entry = none
+  @wanted_id = none
   _ = await bring(source) catch refusal { toasts.show(refusal.reason, kind: :error, duration: 10s) }
 }
 
@@ -45,7 +45,7 @@ fn bring(source: Source) {
       if shelf.entries.first() is some(last) { await bring_entry(last.id, none) }
     }
     :reloaded(id) => await bring_entry(id, shelf.shown_in_this_tab(id))
-    :entry(id) => await bring_entry(id, none)
+    :chosen(id) => await bring_entry(id, none)
     :file(file) => {
       if Files.size(file) > largest_file { fail Refusal.too_large }
       (saved, grown) = await regrow(file)
@@ -55,7 +55,7 @@ fn bring(source: Source) {
 }
 
 fn bring_entry(id: Text, shown: Int?) {
-  @entry = copy id
+  @wanted_id = copy id
   file = await shelf.file_at(id) else fail Refusal.missing
   (kept, grown) = await regrow(file)
   scenes.show_opened(grown, (shown else kept.shown).clamp(0, kept.reached), id, kept)

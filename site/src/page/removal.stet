@@ -14,14 +14,14 @@ data Undo { scene: Scene? = none, leftover: Entry? = none }
 pub fn raze() {
   razed = keeping.record_on_table()
   before = scenes.start_over(session.world.razed())
-  leftover = copy shelf.entries.first_where(entry => entry.id == shelf.id)
+  leftover = copy shelf.entries.first_where(entry => entry.id == shelf.table_id)
   remove(before.id, razed, "The town is gone.", Undo { scene: before, leftover })
 }
 
 pub fn delete(entry: Entry) {
-  if opening.entry == entry.id { opening.open.stop() }
+  if opening.wanted_id == entry.id { opening.open.stop() }
 
-  scene: Scene? = if entry.id == shelf.id {
+  scene: Scene? = if entry.id == shelf.table_id {
     scenes.start_over(session.world_from(session.world.seed))
   } else {
     none

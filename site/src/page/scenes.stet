@@ -36,7 +36,7 @@ fn swap_in(take next: Scene, arrival: Arrival, kept: Record? = none) -> Scene {
 
   // Once the old map has gone, its last second of changes could never be kept.
   keeping.keep_now()
-  before = Scene { world: session.swap(next.world), time: calendar.time, id: shelf.id }
+  before = Scene { world: session.swap(next.world), time: calendar.time, id: shelf.table_id }
   calendar.set_time(next.time)
   looking.look_away()
 
