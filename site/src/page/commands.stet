@@ -19,7 +19,7 @@ pub type Order =
   | new_land
   | my_towns
   | save_town
-  | save
+  | save_picture
   | help
 
 pub live all: List<Command<Order>> = [
@@ -35,7 +35,7 @@ pub live all: List<Command<Order>> = [
   Command { id: :whole_map, label: "Fill the window with the map", keys: "w" },
   Command { id: :my_towns, label: "My towns", keys: "t" },
   Command { id: :save_town, label: "Save the town", keys: "d" },
-  Command { id: :save, label: "Save a picture", keys: "s" },
+  Command { id: :save_picture, label: "Save a picture", keys: "s" },
   Command { id: :help, label: "Help", keys: "?" },
 ]
 
@@ -45,14 +45,14 @@ var listener = shortcuts.Listener()
 
 pub fn press(event: KeyEvent) {
   order = @listener.press(event, @all) else return
-  if order == :use_tool { tools.press_key(event.repeat) }
-  obey(order)
+  obey(order, is_repeat: event.repeat)
 }
 
-pub fn obey(order: Order) {
+// `is_repeat` is whether it comes from a key that's being held down.
+pub fn obey(order: Order, is_repeat: Bool = false) {
   match order {
     :pick(tool) => tools.pick(tool)
-    :use_tool => tools.use_at(lens.camera.center)
+    :use_tool => tools.use_in_middle(is_repeat)
     :undo_stroke => tools.undo_stroke()
     :play_or_pause => calendar.play_or_pause()
     :follow => lens.toggle_following()
@@ -61,7 +61,7 @@ pub fn obey(order: Order) {
     :new_land => scenes.take_new_land()
     :my_towns => @shows_towns = not @shows_towns
     :save_town => keeping.download()
-    :save => map.save_picture()
+    :save_picture => map.save_picture()
     :help => @shows_help = not @shows_help
   }
 }

@@ -6,7 +6,7 @@ const farthest_pixels = 10.0
 
 var first_press: PointerEvent? = none
 
-// A dialog keeps its presses from the page, so each has to pass them on here too.
+// Page and Modal pass every press on to this.
 pub fn note(press: PointerEvent) {
   target = browser.event_of(press.handle)?.target?.as<Element>()
   if target?.closest("button, a, summary, input") is not none { @first_press = press }

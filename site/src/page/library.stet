@@ -1,11 +1,10 @@
 // My towns: the list of every town that this browser keeps.
 import icons { Icon }
 import storage
-import widgets/dialog
 import ../keep/vault
 import ../rules/era
-import ./double_click
 import ./keeping
+import ./modal { Modal }
 import ./opening
 import ./removal
 import ./shelf { Entry }
@@ -23,12 +22,7 @@ pub view Library(on.close) {
     @is_loaded = true
   }
 
-  <dialog.Dialog
-    class="library"
-    aria-label="My towns"
-    on.close={on.close()}
-    on.pointerdown={double_click.note(event)}
-  >
+  <Modal class="library" aria-label="My towns" on.close={on.close()}>
     <h2>"My towns"</h2>
     <ul class="list" tabindex="-1" aria-busy={not @is_loaded}>
       if @is_loaded {
@@ -48,7 +42,7 @@ pub view Library(on.close) {
       <p class="subtitle">"There are none yet. Any map that you paint or found is kept here."</p>
     }
     <footer><button class="primary" on.click={on.close()}>"Done"</button></footer>
-  </dialog.Dialog>
+  </Modal>
 }
 
 view Row(entry: Entry, is_first: Bool, on.open) {

@@ -1,11 +1,10 @@
 // The buttons along the top of the map.
 import icons { Icon }
 import uploads
-import widgets/dialog
 import widgets/shortcuts
 import ./commands { Order }
-import ./double_click
 import ./library { Library }
+import ./modal { Modal }
 import ./opening
 import ./session
 import ./tools { Tool }
@@ -48,7 +47,7 @@ pub view Toolbar() {
     >
       <Icon name={icons.folder_open}/>
     </uploads.FileButton>
-    <OrderButton order={:save} icon={icons.image_down} label="Save a picture"/>
+    <OrderButton order={:save_picture} icon={icons.image_down} label="Save a picture"/>
     <OrderButton order={:help} icon={icons.info} label="Help"/>
   </div>
   if commands.shows_towns { <Library on.close={commands.obey(:my_towns)}/> }
@@ -68,11 +67,7 @@ view OrderButton(order: Order, icon: icons.Drawing, label: Str, ...button) {
 }
 
 view Help() {
-  <dialog.Dialog
-    aria-label="How it works"
-    on.close={commands.obey(:help)}
-    on.pointerdown={double_click.note(event)}
-  >
+  <Modal aria-label="How it works" on.close={commands.obey(:help)}>
     <h2 tabindex="-1" autofocus>"How it works"</h2>
     <p>
       "Streets are paid for from the treasury, and cost more on slopes and over water. Each block "
@@ -103,5 +98,5 @@ view Help() {
       <a href="?seed={session.world.seed}" target="_blank">"A link to this land"</a>
       <button class="primary" on.click={commands.obey(:help)}>"Done"</button>
     </footer>
-  </dialog.Dialog>
+  </Modal>
 }

@@ -41,9 +41,10 @@ pub fn press(event: PointerEvent) {
 }
 
 // A key that's held down, or pressed in the middle of a drag, carries on the stroke.
-pub fn press_key(is_repeat: Bool) {
+pub fn use_in_middle(is_repeat: Bool) {
   is_dragging = @is_using_tool and @pointers.count() > 0
   if not is_repeat and not is_dragging { session.begin_stroke() }
+  use_at(lens.camera.center)
 }
 
 pub fn move(event: PointerEvent) {
@@ -69,7 +70,7 @@ pub fn cancel(event: PointerEvent) { @pointers.cancel(event) }
 
 pub fn leave() { @hover = none }
 
-pub fn use_at(place: Vec2) {
+fn use_at(place: Vec2) {
   if opening.open.running { return }
 
   if @in_hand.brush is some(brush) {
