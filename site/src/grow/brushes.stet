@@ -5,6 +5,16 @@ part of world
 // No lot reaches this many meters from its street.
 const safe_distance: F32 = 48
 
+// In meters, this is how much Hill raises the ground for a tap, and for each meter of a drag. The
+// other brushes' dabs have a rise too, which is kept in the journal but has no effect.
+const rise_of_a_tap: F32 = 9
+const rise_per_meter: F32 = 0.14
+
+const dabs_per_radius: F32 = 5
+
+// In meters. A brush that has narrowed to less than this paints nothing.
+const smallest_radius: F32 = 5
+
 pub table Brush | radius: F32 {
   river         | 19
   hill          | 150
@@ -16,8 +26,8 @@ pub fn World.paint(edit self, brush: Brush, from: Vec2, to: Vec2) {
   claim differ_only_in_paint(self, old self)
 
   length = (to - from).length()
-  dabs = (length / brush.radius * 5).ceil().to_int_clamped(1, 1000)
-  rise = if length == 0 { 9 } else { length / F32(dabs) * 0.14 }
+  dabs = (length / brush.radius * dabs_per_radius).ceil().to_int_clamped(1, 1000)
+  rise = if length == 0 { rise_of_a_tap } else { length / F32(dabs) * rise_per_meter }
   for k in 1..=dabs {
     at = from.mix(to, F32(k) / F32(dabs))
     @dab(Dab { brush, at, rise, room: @distance_to_streets(at) })
@@ -26,7 +36,7 @@ pub fn World.paint(edit self, brush: Brush, from: Vec2, to: Vec2) {
 
 fn World.dab(edit self, dab: Dab) {
   (at, radius) = (dab.at, dab.brush.radius_within(dab.room))
-  if radius < 5 { return }
+  if radius < smallest_radius { return }
 
   @journal.add(Deed { month: @month, act: :paint(dab) })
   match dab.brush {

@@ -139,6 +139,10 @@ fn World.give_up_routes_overdue_in(edit self, month: Month) {
 
 fn World.branch_out(edit self, parent: Bud, last: Segment) {
   square = copy @markets[parent.market]
+
+  // This goes by the road, and not by the crew's `is_square`. Once a ring has been blocked, an
+  // ordinary crew carries its road on, and the market still needs its highways when that one is
+  // done.
   if parent.road == square.road { return @open_highways(square, parent.market) }
 
   headings = taste.branches(Era.at(@month), square.layout, heading_of(last.span()), edit @rng)

@@ -176,3 +176,33 @@ test "squares that have waited over 40 years are finished once the taxes come in
   grow_to(edit world, 1571)
   expect rings.size == 60 and rings.all(ring => ring.stretches.all(line => stands(world, line)))
 }
+
+test "a square that's blocked gets its highways from the ordinary crew that carries its road on" {
+  var world = World(1, Land.flat())
+  world.found_market(vec2(1000, 600))
+  ring = copy world.crews[0].route
+
+  // A lane that ends inside the square is in the way of its ring.
+  middle = ring.stretches[4].middle()
+  inward = (vec2(1000, 600) - middle).normalize_or_zero()
+  line = Segment {
+    from: Point.nearest(middle - inward * 8),
+    to: Point.nearest(middle + inward * 8),
+  }
+
+  lane = Street.along(line, 0, 0, road: 99) else panic("it's too short")
+  expect world.town.build_street(lane) == :built
+
+  var has_carried_on = false
+  for _ in 0..20 * 12 {
+    world.pass_month()
+    if world.crews.any(crew => crew.bud.road == world.markets[0].road and not crew.is_square) {
+      has_carried_on = true
+    }
+
+    if world.crews.any(crew => crew.bud.purpose == :highway) { break }
+  }
+
+  expect has_carried_on and not ring.stretches.all(stretch => stands(world, stretch))
+  expect world.crews.any(crew => crew.bud.purpose == :highway)
+}

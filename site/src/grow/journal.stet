@@ -19,6 +19,11 @@ pub data Deed { month: Month, act: Act }
 pub data Journal { bytes: List<u8> = [] }
 
 const deed_size = 21
+
+// The first byte of a deed. The brushes follow one another in the order of their table. Kept towns
+// hold these, so neither they nor that order can change.
+const found_kind = 0
+const first_brush_kind = 1
 const take_back_kind = 255
 
 // In meters. No pointer reaches this far, and sums of such lengths stay finite.
@@ -30,9 +35,9 @@ pub fn Journal.starts_with(self, earlier: Journal) -> Bool { @bytes.starts_with(
 
 pub fn Journal.add(edit self, deed: Deed) {
   (kind, numbers) = match deed.act {
-    :found(at) => (0, [at.x.bits(), at.y.bits(), 0, 0])
+    :found(at) => (found_kind, [at.x.bits(), at.y.bits(), 0, 0])
     :paint(Dab { brush, at, rise, room }) =>
-      (1 + Int(brush), [at.x.bits(), at.y.bits(), rise.bits(), room.bits()])
+      (first_brush_kind + Int(brush), [at.x.bits(), at.y.bits(), rise.bits(), room.bits()])
     :take_back(since) => (take_back_kind, [u32(since), 0, 0, 0])
   }
 
@@ -46,17 +51,18 @@ pub fn Journal.get(self, position: Size) -> Deed? {
   if position >= @size() { return none }
 
   line = @bytes[position * deed_size..]
-  month = Int(try line.le32(1))
-  if line[0] == take_back_kind {
+  (kind, month) = (Int(line[0]), Int(try line.le32(1)))
+  if kind == take_back_kind {
     since = Int(try line.le32(5))
     return if since < position { Deed { month, act: :take_back(since) } } else { none }
   }
 
   at = vec2(try length_at(line, 5), try length_at(line, 9))
   (rise, room) = (try length_at(line, 13), try length_at(line, 17))
-  if line[0] == 0 { return Deed { month, act: :found(at) } }
+  if kind == found_kind { return Deed { month, act: :found(at) } }
   if rise < 0 { return none }
-  Deed { month, act: :paint(Dab { brush: try Brush.all.get(line[0] - 1), at, rise, room }) }
+  brush = try Brush.all.get(kind - first_brush_kind)
+  Deed { month, act: :paint(Dab { brush, at, rise, room }) }
 }
 
 fn length_at(line: [u8], offset: Size) -> F32? {

@@ -17,6 +17,15 @@ test "deeds read back exactly, in order" {
   for k, deed in deeds { expect journal.get(k) == deed }
 }
 
+// Kept towns are made of these bytes.
+test "each kind of deed is written with the byte that it always has been" {
+  acts = [Act.found(vec2(9, 9)), dab_of(:river), dab_of(:hill), dab_of(:level), Act.take_back(0)]
+  kinds: List<u8> = [0, 1, 2, 3, 255]
+  for k, act in acts {
+    expect journal_of([Deed { month: 0, act }]).bytes[0] == kinds[k]
+  }
+}
+
 test "what nobody could have done isn't read" {
   act = each(
     dab_of(:river, x: F32.nan()),

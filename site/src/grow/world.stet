@@ -22,13 +22,17 @@ part brushes
 part crews
 part enclosures
 part hiring
+part lemmas/squares
 part masons
 part naming
 part regrowth
-part squares
 part undoing
 
 pub const founding_purse = 25_000
+
+// No town is called stranded before this age. It has nothing to do with a route's
+// `years_to_finish`.
+const years_to_get_started = 40
 
 // Each random choice comes from `seed`, so the same steps always give the same town. `peggings`
 // is each route that has ever been pegged out, with the month when it was.
@@ -173,10 +177,12 @@ pub fn World.found_market(edit self, center: Vec2) {
   )
 }
 
-// On a hillside or an islet, the purse or the room may run out before any lot can pay a tax.
+// On a hillside or an islet, or with too many markets to pay for, the purse or the room may run out
+// before any lot can pay a tax. Enclosed ground that's waiting to be divided will still bring lots,
+// so a town that has some isn't stranded.
 pub fn World.is_stranded(self) -> Bool {
   @town.lots.is_empty()
-    and @month >= 40 * 12
+    and @month >= years_to_get_started * 12
     and @commons.all(common => common.uncut(@town) is none)
 }
 

@@ -23,7 +23,7 @@ test "it stops at the end, and plays again from the founding" {
   expect playhead == Playhead {}
 }
 
-test "an opened town waits in its month, and a market sets it playing from its latest at its speed" {
+test "an opened town waits, and a market plays it on from its latest month at its speed" {
   var playhead = Playhead.paused_in(600)
   playhead.set_speed(:brisk, 1200)
   playhead.advance(1, 1200)

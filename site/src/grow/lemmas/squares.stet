@@ -1,4 +1,5 @@
-// What can become of a market square that's pegged out. None of it mentions money.
+// What the claims say can become of a market square that's pegged out, and a proof that it stays
+// so. None of it mentions money. The squares themselves are built in ../crews.stet.
 part of world
 
 // The square's next stretch is still waiting, or has been built, or can't be at any price.
